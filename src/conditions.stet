@@ -1,0 +1,105 @@
+// Events, the conditions that consumers put on them, and when one condition covers another.
+
+pub type Number = Decimal(6)
+pub type Value = number(Number) | text(Text)
+pub data Event { name: Text, fields: Map<Text, Value> }
+
+// Both ends are included. Numbers are exact, so "below 10" ends at 9.999999.
+pub data Range { low: Number, high: Number } where low <= high
+
+// What a condition asks of one field. Some value passes every test.
+pub type Test = between(Range) | exactly(Text) | prefix(Text)
+
+pub fn Test.accepts(self, value: Value) -> Bool {
+  match (self, value) {
+    (:between(range), :number(number)) => range.low <= number <= range.high
+    (:exactly(wanted), :text(text)) => text == wanted
+    (:prefix(start), :text(text)) => text.starts_with(start)
+    else => false
+  }
+}
+
+fn Test.includes(self, other: Test) -> Bool {
+  claim if result {
+    every value: Value {
+      if other.accepts(value) { @accepts(value) }
+    }
+  }
+
+  match (self, other) {
+    (:between(outer), :between(inner)) => outer.low <= inner.low and inner.high <= outer.high
+    (:exactly(wanted), :exactly(text)) => text == wanted
+    (:prefix(start), :exactly(text) | :prefix(text)) => text.starts_with(start)
+    else => false
+  }
+}
+
+// Returns the test that asks for both, or none if no value passes both.
+fn Test.intersection(self, other: Test) -> Test? {
+  claim every value: Value {
+    (result is some(both) and both.accepts(value)) == (@accepts(value) and other.accepts(value))
+  }
+
+  if (self, other) is (:between(a), :between(b)) {
+    low = max(a.low, b.low)
+    high = min(a.high, b.high)
+    return if low <= high { :between(Range { low, high }) } else { none }
+  }
+
+  if @includes(other) { other } else if other.includes(self) { self } else { none }
+}
+
+pub data Clause { field: Text, test: Test }
+
+pub fn Clause.holds_for(self, event: Event) -> Bool {
+  event.fields.get(@field) is some(value) and @test.accepts(value)
+}
+
+fn Clause.includes(self, other: Clause) -> Bool {
+  @field == other.field and @test.includes(other.test)
+}
+
+// An event has to meet every clause. There's one clause for each field, in the order of their
+// names, so two conditions that mean the same are equal.
+pub type Condition { pub readonly clauses: List<Clause> }
+
+pub fn Condition.everything() -> Condition { Condition { clauses: [] } }
+
+pub fn Condition.matches(self, event: Event) -> Bool {
+  @clauses.all(clause => clause.holds_for(event))
+}
+
+// Returns the condition that asks for the clause as well, or none if no event could meet that.
+pub fn Condition.narrowed(self, clause: Clause) -> Condition? {
+  claim every event: Event {
+    (result is some(both) and both.matches(event)) == (@matches(event) and clause.holds_for(event))
+  }
+
+  var clauses = @clauses
+  at = clauses.find_where(other => other.field >= clause.field) else clauses.size
+  if at < clauses.size and clauses[at].field == clause.field {
+    clauses[at].test = try clauses[at].test.intersection(clause.test)
+  } else {
+    clauses.insert(at, clause)
+  }
+
+  Condition { clauses }
+}
+
+// Returns whether every event that meets `other` meets this condition too.
+pub fn Condition.covers(self, other: Condition) -> Bool {
+  @clauses.all(broad => other.clauses.any(narrow => broad.includes(narrow)))
+}
+
+// Withholding a covered condition costs its consumer no event.
+pub proof fn covering_loses_nothing(broad: Condition, narrow: Condition, event: Event) {
+  require broad.covers(narrow), narrow.matches(event)
+  claim broad.matches(event)
+}
+
+pub proof fn covers_itself(condition: Condition) { claim condition.covers(condition) }
+
+pub proof fn covering_is_transitive(a: Condition, b: Condition, c: Condition) {
+  require a.covers(b), b.covers(c)
+  claim a.covers(c)
+}

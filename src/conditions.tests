@@ -1,0 +1,32 @@
+import ./samples { Offer, Wish, and_also, number, prices }
+
+test "a condition matches just the events that the model wants" (wish: Wish, offer: Offer) {
+  expect wish.condition().matches(offer.event("e")) == wish.wants(offer)
+}
+
+test "a condition covers another just when no event tells against it" (a: Wish, b: Wish) {
+  expect a.condition().covers(b.condition()) == a.includes(b)
+  expect (a.condition() == b.condition()) == (a.includes(b) and b.includes(a))
+}
+
+test "a number never passes a test on text, or text a test on numbers" {
+  expect not Test.prefix("").accepts(:number(number(1)))
+  expect not prices(0, 9)
+    .matches(Event { name: "e", fields: Map.of_pairs([("price", Value.text("1"))]) })
+}
+
+test "the order of the clauses makes no difference" {
+  area_first =
+    and_also(and_also(Condition.everything(), "area", :prefix("eu")), "zone", :exactly("a"))
+  zone_first =
+    and_also(and_also(Condition.everything(), "zone", :exactly("a")), "area", :prefix("eu"))
+  expect area_first == zone_first
+}
+
+test "two tests on a field become one, unless they contradict each other" {
+  expect prices(0, 5).narrowed(prices(5, 9).clauses[0]) == prices(5, 5)
+  expect prices(0, 4).narrowed(prices(5, 9).clauses[0]) is none
+  expect Test.prefix("eu").intersection(:prefix("eu-w")) == :prefix("eu-w")
+  expect Test.exactly("eu-w").intersection(:prefix("eu")) == :exactly("eu-w")
+  expect Test.prefix("eu").intersection(:prefix("us")) is none
+}

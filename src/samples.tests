@@ -1,0 +1,88 @@
+// Small conditions and events for tests to generate, with a plain model of what they mean.
+import ./conditions { Clause, Condition, Event, Number, Range, Test, Value }
+
+pub type Price = Int where 0 <= it <= 4
+
+pub table Region | text: Str {
+  blank          | ""
+  eu             | "eu"
+  eu_west        | "eu-west"
+  eu_east        | "eu-east"
+  us             | "us"
+}
+
+pub type RegionWish = anywhere | only(Region) | under(Region)
+
+// The two prices may come in either order.
+pub data Wish { prices: (Price, Price)?, region: RegionWish }
+
+pub data Offer { price: Price?, region: Region? }
+
+pub fn number(whole: Int) -> Number { Number.units(whole * 1_000_000) }
+
+pub fn prices(low: Int, high: Int) -> Condition {
+  and_also(Condition.everything(), "price", :between(Range {
+    low: number(low),
+    high: number(high),
+  }))
+}
+
+pub fn and_also(condition: Condition, field: Str, test: Test) -> Condition {
+  condition.narrowed(Clause { field, test }) else panic("the sample contradicts itself")
+}
+
+pub fn Wish.condition(self) -> Condition {
+  priced = if @prices is some((a, b)) {
+    prices(min(a, b), max(a, b))
+  } else {
+    Condition.everything()
+  }
+
+  match @region {
+    :anywhere => priced
+    :only(region) => and_also(priced, "region", :exactly(region.text))
+    :under(region) => and_also(priced, "region", :prefix(region.text))
+  }
+}
+
+pub fn Offer.event(self, name: Str) -> Event {
+  var fields = Map<Text, Value>()
+  if @price is some(price) { fields["price"] = :number(number(price)) }
+  if @region is some(region) { fields["region"] = :text(region.text) }
+  Event { name, fields }
+}
+
+fn Wish.allows(self, price: Int?, region: Str?) -> Bool {
+  if @prices is some((a, b)) {
+    if not (price is some(n) and (a <= n <= b or b <= n <= a)) { return false }
+  }
+
+  match @region {
+    :anywhere => true
+    :only(wanted) => region == wanted.text
+    :under(start) => region is some(text) and text.starts_with(start.text)
+  }
+}
+
+pub fn Wish.wants(self, offer: Offer) -> Bool {
+  if offer.region is some(region) {
+    @allows(offer.price, region.text)
+  } else {
+    @allows(offer.price, none)
+  }
+}
+
+// Decides by trying every event that could tell two wishes apart.
+pub fn Wish.includes(self, other: Wish) -> Bool {
+  amounts: List<Int?> = [none, 0, 1, 2, 3, 4]
+  for price in amounts {
+    if other.allows(price, none) and not @allows(price, none) { return false }
+    for region in Region.all {
+      for text in ["{region.text}", "{region.text}!"] {
+        if other.allows(price, text) and not @allows(price, text) { return false }
+      }
+    }
+  }
+
+  true
+}
