@@ -1,0 +1,105 @@
+// The two ends of a link's subscriptions. An Announcer says what its side of the tree wants, and
+// the neighbor keeps that in a Table. Only one update is on its way at a time, and it's repeated
+// until it's acknowledged, so the table goes through the announcer's versions in order.
+import ./conditions { Condition, Event }
+import ./interest { Interest, is_covered }
+
+// A withdrawal travels in the same update as the conditions that it brings to light, so no loss or
+// delay can part them. An update that `is_whole` withdraws all that it doesn't install.
+pub data Update { version: Int, is_whole: Bool, install: Set<Condition>, withdraw: Set<Condition> }
+
+// Whether a table has the condition once this update is applied to it.
+pub spec fn Update.leaves(self, condition: Condition, before: Set<Condition>) -> Bool {
+  @install.has(condition)
+    or (before.has(condition) and not @is_whole and not @withdraw.has(condition))
+}
+
+// What a neighbor has asked for. After a crash it isn't complete until a whole update arrives.
+pub type Table {
+  pub readonly entries: Set<Condition>,
+  pub readonly is_complete: Bool,
+  pub readonly version: Int,
+}
+
+pub data Changes { installed: Set<Condition>, withdrawn: Set<Condition> }
+
+// When the tree first starts, nobody wants anything.
+pub fn Table.new() -> Table { Table { entries: Set(), is_complete: true, version: 0 } }
+
+pub fn Table.lost() -> Table { Table { entries: Set(), is_complete: false, version: 0 } }
+
+// The announcer has restarted. Its entries stay in force until it knows enough to replace them.
+pub fn Table.start_over(edit self) { @version = 0 }
+
+pub fn Table.asks_for(self, event: Event) -> Bool { @entries.any(entry => entry.matches(event)) }
+
+// Applies an update, unless it's a repeat, and returns what changed.
+pub fn Table.apply(edit self, update: Update) -> Changes {
+  claim if update.version <= old @version { identical(self, old self) }
+  claim if update.version > old @version {
+    @version == update.version
+      and @is_complete == (old @is_complete or update.is_whole)
+      and every entry: Condition { @entries.has(entry) == update.leaves(entry, old @entries) }
+  }
+
+  claim every entry: Condition {
+    result.installed.has(entry) == (@entries.has(entry) and not (old @entries).has(entry))
+      and result.withdrawn.has(entry) == ((old @entries).has(entry) and not @entries.has(entry))
+  }
+
+  if update.version <= @version { return Changes { installed: Set(), withdrawn: Set() } }
+  installed = update.install.difference(@entries)
+  withdrawn = if update.is_whole {
+    @entries.difference(update.install)
+  } else {
+    update.withdraw.filter(entry => @entries.has(entry) and not update.install.has(entry))
+  }
+
+  @entries.add_all(installed)
+  for entry in withdrawn { @entries.swap_remove(entry) }
+  @version = update.version
+  if update.is_whole { @is_complete = true }
+  Changes { installed, withdrawn }
+}
+
+// `told` is what the table has once it's at `version`. After a crash at either end, the table may
+// have more than that until a whole update is sent, and `is_exact` is false.
+pub type Announcer {
+  pub readonly told: Set<Condition> = Set(),
+  pub readonly is_exact: Bool,
+  pub readonly version: Int = 0,
+  pub readonly unacknowledged: Update? = none,
+}
+
+pub fn Announcer.new() -> Announcer { Announcer { is_exact: true } }
+
+pub fn Announcer.after_crash() -> Announcer { Announcer { is_exact: false } }
+
+// Returns the next update to send, if one is due. `is_complete` says whether the interest has all
+// that this side wants. If it may not, nothing is withdrawn, since an entry may be someone else's.
+pub fn Announcer.announce(edit self, interest: Interest, is_complete: Bool) -> Update? {
+  // Only the broadest conditions are ever sent.
+  claim if result is some(update) { interest.broadest.has_all(update.install) }
+
+  if @unacknowledged is not none { return none }
+  is_whole = is_complete and not @is_exact
+  install = if is_whole { copy interest.broadest } else { interest.broadest.difference(@told) }
+  withdraw = if is_complete { @told.difference(interest.broadest) } else { Set() }
+
+  // The first update after a crash goes even if it's empty, so that the neighbor hears of the
+  // crash.
+  is_greeting = @version == 0 and not @is_exact
+  if install.is_empty() and withdraw.is_empty() and not is_whole and not is_greeting { return none }
+
+  @told.add_all(install)
+  for entry in withdraw { @told.swap_remove(entry) }
+  @version += 1
+  if is_whole { @is_exact = true }
+  update = Update { version: @version, is_whole, install, withdraw }
+  @unacknowledged = update
+  update
+}
+
+pub fn Announcer.acknowledge(edit self, version: Int) {
+  if version == @version { @unacknowledged = none }
+}
