@@ -2,7 +2,7 @@
 // the neighbor keeps that in a Table. Only one update is on its way at a time, and it's repeated
 // until it's acknowledged, so the table goes through the announcer's versions in order.
 import ./conditions { Condition, Event }
-import ./interest { Interest, is_covered }
+import ./interest { Interest }
 
 // A withdrawal travels in the same update as the conditions that it brings to light, so no loss or
 // delay can part them. An update that `is_whole` withdraws all that it doesn't install.
@@ -80,6 +80,14 @@ pub fn Announcer.after_crash() -> Announcer { Announcer { is_exact: false } }
 pub fn Announcer.announce(edit self, interest: Interest, is_complete: Bool) -> Update? {
   // Only the broadest conditions are ever sent.
   claim if result is some(update) { interest.broadest.has_all(update.install) }
+
+  // The neighbor has been told all of them, unless this has to wait for an acknowledgment.
+  claim if old @unacknowledged is none {
+    every entry: Condition {
+      @told.has(entry)
+        == (interest.broadest.has(entry) or (not is_complete and (old @told).has(entry)))
+    }
+  }
 
   if @unacknowledged is not none { return none }
   is_whole = is_complete and not @is_exact
