@@ -1,0 +1,57 @@
+// The two ends of a link's events. The sender numbers each event and keeps it until it's
+// acknowledged or no longer wanted. The receiver takes each number once. Both ends are on disk.
+import ./conditions { Event }
+
+// `floor` tells the receiver that it will never need a lower number, so that it can forget those.
+pub type Outbox {
+  pub readonly events: Map<Int, Frozen<Event>> = Map(),
+  pub readonly floor: Int = 0,
+  next: Int = 0,
+}
+  claim @floor <= @next
+  claim every number, _ in @events { @floor <= number < @next }
+
+pub fn Outbox.new() -> Outbox { Outbox {} }
+
+// Returns the event's number, which no other event has had.
+pub fn Outbox.add(edit self, take event: Frozen<Event>) -> Int {
+  claim result == old @next and @next > result and @events.has(result)
+
+  number = @next
+  @next += 1
+  @events[number] = event
+  number
+}
+
+pub fn Outbox.remove(edit self, number: Int) {
+  claim every other: Int {
+    @events.has(other) == (other != number and (old @events).has(other))
+  }
+
+  claim @next == old @next
+
+  @events.swap_remove(number)
+  while @floor < @next and not @events.has(@floor) { @floor += 1 }
+}
+
+pub type Inbox { floor: Int = 0, seen: Set<Int> = Set() }
+
+pub fn Inbox.new() -> Inbox { Inbox {} }
+
+pub spec fn Inbox.is_done_with(self, number: Int) -> Bool { number < @floor or @seen.has(number) }
+
+// Returns whether the event with this number is new. `floor` is its sender's.
+pub fn Inbox.accept(edit self, number: Int, floor: Int) -> Bool {
+  claim result == not (old self).is_done_with(number)
+  claim every other: Int {
+    @is_done_with(other) == ((old self).is_done_with(other) or other == number or other < floor)
+  }
+
+  is_new = number >= @floor and @seen.add(number)
+  while @floor < floor {
+    @seen.swap_remove(@floor)
+    @floor += 1
+  }
+
+  is_new
+}
