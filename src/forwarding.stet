@@ -111,3 +111,7 @@ pub fn Announcer.announce(edit self, interest: Interest, is_complete: Bool) -> U
 pub fn Announcer.acknowledge(edit self, version: Int) {
   if version == @version { @unacknowledged = none }
 }
+
+pub fn Announcer.is_waiting_for(self, version: Int) -> Bool {
+  version == @version and @unacknowledged is not none
+}

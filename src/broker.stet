@@ -1,0 +1,125 @@
+// The rules that each broker follows. A broker knows its neighbors only by the numbers of its
+// links, and has no clock. Each call is one step, and returns what the broker does in that step.
+import ./conditions { Condition, Event }
+import ./forwarding { Changes, Update }
+import ./links { Link, Message }
+
+pub data Delivery { consumer: Text, event: Frozen<Event> }
+pub data Packet { link: Size, message: Message }
+
+// For each packet that needs an answer, the caller has to call `retry` after a while.
+pub data Reaction {
+  deliveries: List<Delivery> = [],
+  packets: List<Packet> = [],
+  changes: Changes? = none,  // To the table of the link that the message came by.
+}
+
+pub type Broker { pub readonly consumers: Map<Text, Condition>, pub readonly links: List<Link> }
+
+pub fn Broker.new(link_count: Size) -> Broker {
+  Broker { consumers: Map(), links: List.filled(link_count, Link {}) }
+}
+
+// Every delivery is to a present consumer, and meets that consumer's conditions.
+pub spec fn Broker.delivers_rightly(self, deliveries: [Delivery]) -> Bool {
+  every delivery in deliveries {
+    @consumers.get(delivery.consumer) is some(condition) and condition.matches(delivery.event)
+  }
+}
+
+pub fn Broker.subscribe(edit self, consumer: Str, condition: Condition) -> Reaction {
+  require not @consumers.has(consumer)
+  claim result.deliveries.is_empty() and @consumers.get(consumer) == condition
+
+  @consumers[consumer] = condition
+  for edit link in @links { link.interest.add(condition) }
+  Reaction { packets: announce_all(edit @links) }
+}
+
+pub fn Broker.cancel(edit self, consumer: Str) -> Reaction {
+  require @consumers.has(consumer)
+  claim result.deliveries.is_empty() and not @consumers.has(consumer)
+
+  condition = @consumers.swap_remove(consumer) else panic("the consumer has subscribed")
+  for edit link in @links { link.interest.remove(condition) }
+  Reaction { packets: announce_all(edit @links) }
+}
+
+pub fn Broker.publish(edit self, event: Frozen<Event>) -> Reaction {
+  claim @delivers_rightly(result.deliveries)
+
+  @route(event, source: none)
+}
+
+pub fn Broker.receive(edit self, source: Size, message: Message) -> Reaction {
+  require source < @links.size
+  claim @delivers_rightly(result.deliveries)
+
+  match message {
+    :update(update) => take_update(edit @links, source, update)
+    :update_received(version) => {
+      @links[source].announcer.acknowledge(version)
+      Reaction { packets: announce(edit @links, source) }
+    }
+    :event(parcel) => {
+      is_new = @links[source].inbox.accept(parcel.number, parcel.floor)
+      var reaction = if is_new { @route(parcel.event, source) } else { Reaction {} }
+      reaction.packets.push(Packet { link: source, message: :event_received(parcel.number) })
+      reaction
+    }
+    :event_received(number) => {
+      @links[source].outbox.remove(number)
+      Reaction {}
+    }
+  }
+}
+
+pub fn Broker.retry(edit self, packet: Packet) -> Reaction {
+  require packet.link < @links.size
+  claim result.deliveries.is_empty()
+
+  message = @links[packet.link].retry(packet.message) else return Reaction {}
+  Reaction { packets: [Packet { link: packet.link, message }] }
+}
+
+fn Broker.route(edit self, event: Frozen<Event>, source: Size?) -> Reaction {
+  claim @delivers_rightly(result.deliveries)
+
+  var reaction = Reaction {}
+  for consumer, condition in @consumers {
+    if condition.matches(event) { reaction.deliveries.push(Delivery { consumer, event }) }
+  }
+
+  for at, edit link in @links {
+    if at != source and link.forward(event) is some(parcel) {
+      reaction.packets.push(Packet { link: at, message: :event(parcel) })
+    }
+  }
+
+  reaction
+}
+
+// What one neighbor wants is wanted on this side of every other link.
+fn take_update(edit links: [Link], source: Size, update: Update) -> Reaction {
+  changes = links[source].table.apply(update)
+  for at, edit link in links {
+    if at == source { continue }
+    for condition in changes.installed { link.interest.add(condition) }
+    for condition in changes.withdrawn { link.interest.remove(condition) }
+  }
+
+  var packets = announce_all(edit links)
+  packets.push(Packet { link: source, message: :update_received(update.version) })
+  Reaction { packets, changes }
+}
+
+fn announce(edit links: [Link], at: Size) -> List<Packet> {
+  message = links[at].announce(is_complete: true) else return []
+  [Packet { link: at, message }]
+}
+
+fn announce_all(edit links: [Link]) -> List<Packet> {
+  var packets = List<Packet>()
+  for at in 0..links.size { packets.append(announce(edit links, at)) }
+  packets
+}

@@ -1,0 +1,63 @@
+import ./links { Parcel }
+import ./samples { Offer, Price, prices }
+
+fn priced(price: Price) -> Frozen<Event> { Frozen.of(Offer { price, region: none }.event("e")) }
+
+fn install(version: Int, condition: Condition) -> Message {
+  :update(Update { version, is_whole: false, install: Set.of([condition]), withdraw: Set() })
+}
+
+fn withdraw(version: Int, condition: Condition) -> Message {
+  :update(Update { version, is_whole: false, install: Set(), withdraw: Set.of([condition]) })
+}
+
+fn Reaction.links_with_events(self) -> List<Size> {
+  @packets.filter(packet => packet.message is :event(_)).map(packet => packet.link)
+}
+
+test "an event goes to the consumers whose conditions it meets, until they cancel" {
+  var broker = Broker.new(0)
+  _ = broker.subscribe("ann", prices(0, 2))
+  _ = broker.subscribe("bo", prices(2, 4))
+  expect broker.publish(priced(2)).deliveries.map(delivery => delivery.consumer) == ["ann", "bo"]
+  expect broker.publish(priced(3)).deliveries.map(delivery => delivery.consumer) == ["bo"]
+  _ = broker.cancel("bo")
+  expect broker.publish(priced(3)).deliveries.is_empty()
+}
+
+test "a neighbor's subscription is passed to the others, and not back" {
+  var broker = Broker.new(3)
+  expect broker.receive(1, install(1, prices(0, 2))).packets == [
+    Packet { link: 0, message: install(1, prices(0, 2)) },
+    Packet { link: 2, message: install(1, prices(0, 2)) },
+    Packet { link: 1, message: :update_received(1) },
+  ]
+}
+
+test "an event goes to the neighbors that asked for it, once, and never back" {
+  var broker = Broker.new(3)
+  _ = broker.receive(0, install(1, prices(0, 4)))
+  _ = broker.receive(1, install(1, prices(0, 2)))
+  expect broker.publish(priced(1)).links_with_events() == [0, 1]
+  expect broker.publish(priced(3)).links_with_events() == [0]
+
+  message = Message.event(Parcel { number: 0, floor: 0, event: priced(1) })
+  expect broker.receive(0, message).links_with_events() == [1]
+  expect broker.receive(0, message).packets == [Packet { link: 0, message: :event_received(0) }]
+}
+
+test "an event is repeated until it's acknowledged, or no longer wanted" {
+  var broker = Broker.new(1)
+  _ = broker.receive(0, install(1, prices(0, 4)))
+  first = broker.publish(priced(1)).packets[0]
+  second = broker.publish(priced(2)).packets[0]
+  expect broker.retry(first).packets == [first]
+
+  _ = broker.receive(0, :event_received(0))
+  expect broker.retry(first).packets.is_empty()
+  expect broker.retry(second).links_with_events() == [0]
+
+  _ = broker.receive(0, withdraw(2, prices(0, 4)))
+  expect broker.retry(second).packets.is_empty()
+  expect broker.links[0].outbox.events.is_empty()
+}
