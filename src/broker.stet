@@ -11,7 +11,7 @@ pub data Packet { link: Size, message: Message }
 pub data Reaction {
   deliveries: List<Delivery> = [],
   packets: List<Packet> = [],
-  changes: Changes? = none,  // To the table of the link that the message came by.
+  changes: (Size, Changes)? = none,  // A link, and what changed in its table.
 }
 
 pub type Broker { pub readonly consumers: Map<Text, Condition>, pub readonly links: List<Link> }
@@ -110,7 +110,7 @@ fn take_update(edit links: [Link], source: Size, update: Update) -> Reaction {
 
   var packets = announce_all(edit links)
   packets.push(Packet { link: source, message: :update_received(update.version) })
-  Reaction { packets, changes }
+  Reaction { packets, changes: (source, changes) }
 }
 
 fn announce(edit links: [Link], at: Size) -> List<Packet> {

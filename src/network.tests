@@ -1,0 +1,62 @@
+import ./samples { Offer, Price, prices }
+
+fn priced(price: Price) -> Frozen<Event> {
+  Frozen.of(Offer { price, region: none }.event("e{price}"))
+}
+
+// Returns all that happened, once nothing more can.
+fn Network.settle(edit self) -> List<Entry> {
+  while @step(deadline: none) {}
+  @take_log()
+}
+
+fn deliveries(log: [Entry]) -> List<Text> {
+  log.filter_map(entry => {
+    :delivered(delivery) = entry.happening else return none
+    "{delivery.event.name} to {delivery.consumer}"
+  })
+}
+
+fn crossings(log: [Entry]) -> List<(Size, Size)> {
+  log.filter_map(entry => if entry.happening is :sent(to, :event(_), _) {
+    (entry.node, to)
+  } else {
+    none
+  })
+}
+
+test "an event takes the one path to its consumer" {
+  var network = Network.new([0, 0, 1, 1], Faults {})
+  network.subscribe(3, "ann", prices(0, 2))
+  network.subscribe(4, "bo", prices(4, 4))
+  _ = network.settle()
+
+  network.publish(2, priced(1))
+  network.publish(2, priced(3))
+  log = network.settle()
+  expect crossings(log) == [(2, 0), (0, 1), (1, 3)]
+  expect deliveries(log) == ["e1 to ann"]
+}
+
+test "links lose and repeat about as often as they're asked to, and each event arrives once" {
+  var network = Network.new([0], Faults { loss: 50, repeat: 20, delay: 9 })
+  network.subscribe(1, "ann", prices(0, 2))
+  _ = network.settle()
+
+  for _ in 0..200 { network.publish(0, priced(1)) }
+  log = network.settle()
+  expect deliveries(log).size == 200
+
+  fates = log.filter_map(entry => if entry.happening is :sent(_, _, fate) { fate } else { none })
+  expect 45 <= fates.count(fate => fate == :lost) * 100 / fates.size <= 55
+  expect 7 <= fates.count(fate => fate == :repeated) * 100 / fates.size <= 13
+}
+
+test "a step stops at its deadline" {
+  var network = Network.new([0, 1, 2], Faults {})
+  network.subscribe(3, "ann", prices(0, 2))
+  while network.step(deadline: 2) {}
+  expect network.now == 2
+  expect not network.nodes[1].broker.links[1].table.entries.is_empty()
+  expect network.nodes[0].broker.links[0].table.entries.is_empty()
+}
