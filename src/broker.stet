@@ -2,7 +2,7 @@
 // links, and has no clock. Each call is one step, and returns what the broker does in that step.
 import ./conditions { Condition, Event }
 import ./forwarding { Changes, Update }
-import ./links { Link, Message }
+import ./links { Link, Message, Saved }
 
 pub data Delivery { consumer: Text, event: Frozen<Event> }
 pub data Packet { link: Size, message: Message }
@@ -14,10 +14,35 @@ pub data Reaction {
   changes: (Size, Changes)? = none,  // A link, and what changed in its table.
 }
 
-pub type Broker { pub readonly consumers: Map<Text, Condition>, pub readonly links: List<Link> }
+pub type Broker {
+  pub readonly boot: Int,
+  pub readonly consumers: Map<Text, Condition>,
+  pub readonly links: List<Link>,
+}
 
 pub fn Broker.new(link_count: Size) -> Broker {
-  Broker { consumers: Map(), links: List.filled(link_count, Link {}) }
+  Broker { boot: 0, consumers: Map(), links: List.filled(link_count, Link {}) }
+}
+
+// All that survives a crash. A step's changes to it are saved before its packets are sent.
+pub data Disk { boot: Int, links: List<Saved> }
+
+pub fn Broker.disk(self) -> Disk {
+  Disk { boot: @boot, links: @links.map(link => Saved { outbox: link.outbox, inbox: link.inbox }) }
+}
+
+// The consumers reconnect before anything is announced, or their subscriptions would be withdrawn.
+pub fn restart(disk: Disk, take consumers: Map<Text, Condition>) -> (Broker, Reaction) {
+  claim result.1.deliveries.is_empty()
+
+  boot = disk.boot + 1
+  var links = disk.links.map(saved => Link.restored(saved, boot))
+  for edit link in links {
+    for _, condition in consumers { link.interest.add(condition) }
+  }
+
+  packets = announce_all(edit links)
+  (Broker { boot, consumers, links }, Reaction { packets })
 }
 
 // Every delivery is to a present consumer, and meets that consumer's conditions.
@@ -56,9 +81,12 @@ pub fn Broker.receive(edit self, source: Size, message: Message) -> Reaction {
   claim @delivers_rightly(result.deliveries)
 
   match message {
-    :update(update) => take_update(edit @links, source, update)
-    :update_received(version) => {
-      @links[source].announcer.acknowledge(version)
+    :update(session, update) => {
+      if @links[source].hear(session) { return take_update(edit @links, source, update) }
+      Reaction { packets: announce(edit @links, source) }
+    }
+    :update_received(session, version) => {
+      if @links[source].hear(session) { @links[source].announcer.acknowledge(version) }
       Reaction { packets: announce(edit @links, source) }
     }
     :event(parcel) => {
@@ -109,12 +137,26 @@ fn take_update(edit links: [Link], source: Size, update: Update) -> Reaction {
   }
 
   var packets = announce_all(edit links)
-  packets.push(Packet { link: source, message: :update_received(update.version) })
+  packets.push(Packet {
+    link: source,
+    message: :update_received(links[source].session, update.version),
+  })
+
+  for parcel in links[source].release() {
+    packets.push(Packet { link: source, message: :event(parcel) })
+  }
+
   Reaction { packets, changes: (source, changes) }
 }
 
+// Whether the broker knows all that's wanted on its own side of a link.
+fn knows_all_behind(links: [Link], at: Size) -> Bool {
+  links[..at].all(link => link.table.is_complete)
+    and links[at + 1..].all(link => link.table.is_complete)
+}
+
 fn announce(edit links: [Link], at: Size) -> List<Packet> {
-  message = links[at].announce(is_complete: true) else return []
+  message = links[at].announce(knows_all_behind(links, at)) else return []
   [Packet { link: at, message }]
 }
 

@@ -1,14 +1,26 @@
-import ./links { Parcel }
+import ./links { Parcel, Session }
 import ./samples { Offer, Price, prices }
 
 fn priced(price: Price) -> Frozen<Event> { Frozen.of(Offer { price, region: none }.event("e")) }
 
+const first_session = Session { sender_boot: 0, receiver_boot: 0 }
+
 fn install(version: Int, condition: Condition) -> Message {
-  :update(Update { version, is_whole: false, install: Set.of([condition]), withdraw: Set() })
+  :update(first_session, Update {
+    version,
+    is_whole: false,
+    install: Set.of([condition]),
+    withdraw: Set(),
+  })
 }
 
 fn withdraw(version: Int, condition: Condition) -> Message {
-  :update(Update { version, is_whole: false, install: Set(), withdraw: Set.of([condition]) })
+  :update(first_session, Update {
+    version,
+    is_whole: false,
+    install: Set(),
+    withdraw: Set.of([condition]),
+  })
 }
 
 fn Reaction.links_with_events(self) -> List<Size> {
@@ -30,7 +42,7 @@ test "a neighbor's subscription is passed to the others, and not back" {
   expect broker.receive(1, install(1, prices(0, 2))).packets == [
     Packet { link: 0, message: install(1, prices(0, 2)) },
     Packet { link: 2, message: install(1, prices(0, 2)) },
-    Packet { link: 1, message: :update_received(1) },
+    Packet { link: 1, message: :update_received(first_session, 1) },
   ]
 }
 
@@ -60,4 +72,48 @@ test "an event is repeated until it's acknowledged, or no longer wanted" {
   _ = broker.receive(0, withdraw(2, prices(0, 4)))
   expect broker.retry(second).packets.is_empty()
   expect broker.links[0].outbox.events.is_empty()
+}
+
+// What a neighbor says once it has heard of the first restart.
+fn whole_table(conditions: [Condition]) -> Message {
+  update = Update { version: 1, is_whole: true, install: Set.of(conditions), withdraw: Set() }
+  :update(Session { sender_boot: 0, receiver_boot: 1 }, update)
+}
+
+test "a restarted broker holds events until it knows who wants them" {
+  var before = Broker.new(1)
+  _ = before.receive(0, install(1, prices(0, 4)))
+  _ = before.publish(priced(1))
+
+  var broker = restart(before.disk(), Map()).0
+  expect broker.publish(priced(2)).packets.is_empty()
+  expect broker.publish(priced(3)).packets.is_empty()
+  expect broker.receive(0, whole_table([prices(0, 2)])).links_with_events() == [0, 0]
+  expect broker.links[0].outbox.events.keys().sorted() == [0, 1]
+}
+
+test "a restarted broker remembers the events it has seen" {
+  var before = Broker.new(1)
+  _ = before.subscribe("ann", prices(0, 4))
+  message = Message.event(Parcel { number: 0, floor: 0, event: priced(1) })
+  expect before.receive(0, message).deliveries.size == 1
+
+  var broker = restart(before.disk(), before.consumers).0
+  expect broker.receive(0, message).deliveries.is_empty()
+}
+
+test "an update from before a crash, at either end, is ignored" {
+  var broker = restart(Broker.new(1).disk(), Map()).0
+  expect broker.receive(0, install(1, prices(0, 4))).changes is none
+
+  _ = broker.receive(0, :update_received(Session { sender_boot: 1, receiver_boot: 1 }, 1))
+  expect broker.receive(0, whole_table([prices(0, 4)])).changes is none
+}
+
+test "a restarted broker replaces a neighbor's table once it has heard from all the others" {
+  var broker = restart(Broker.new(3).disk(), Map()).0
+  _ = broker.receive(2, :update_received(Session { sender_boot: 0, receiver_boot: 1 }, 1))
+  expect broker.receive(0, whole_table([])).packets.all(packet => packet.link != 2)
+  expect broker.receive(1, whole_table([])).packets
+    .any(packet => packet is Packet { link: 2, message: :update(_, Update { is_whole: true, .. }) })
 }

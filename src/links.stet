@@ -6,30 +6,62 @@ import ./queues { Inbox, Outbox }
 
 pub data Parcel { number: Int, floor: Int, event: Frozen<Event> }
 
+// How often each end has restarted, as far as the sender knows. Versions start again after a crash,
+// so a version means nothing outside its session.
+pub data Session { sender_boot: Int, receiver_boot: Int }
+
 pub type Message =
-  | update(Update)
-  | update_received(version: Int)
+  | update(Session, Update)
+  | update_received(Session, version: Int)
   | event(Parcel)
   | event_received(number: Int)
 
 // Whether the sender has to repeat it until it's acknowledged.
 pub fn Message.needs_answer(self) -> Bool {
   match self {
-    :update(_) | :event(_) => true
-    :update_received(_) | :event_received(_) => false
+    :update(_, _) | :event(_) => true
+    :update_received(_, _) | :event_received(_) => false
   }
 }
 
+// What's left of a link after a crash.
+pub data Saved { outbox: Outbox, inbox: Inbox }
+
 pub data Link {
+  session: Session = Session { sender_boot: 0, receiver_boot: 0 },
   interest: Interest = Interest.new(),  // What's wanted on this side.
   announcer: Announcer = Announcer.new(),
   table: Table = Table.new(),  // What's wanted on the far side.
   outbox: Outbox = Outbox.new(),
   inbox: Inbox = Inbox.new(),
+  held: List<Int> = [],  // The events in the outbox that wait for the table to ask for them.
+}
+
+pub fn Link.restored(take saved: Saved, boot: Int) -> Link {
+  Link {
+    session: Session { sender_boot: boot, receiver_boot: 0 },
+    announcer: Announcer.after_crash(),
+    table: Table.lost(),
+    held: saved.outbox.events.keys().sorted(),
+    outbox: saved.outbox,
+    inbox: saved.inbox,
+  }
+}
+
+// Notes whether the neighbor has restarted, and returns whether its message is of the present
+// session. If it has yet to hear of a restart here, the first update of the session will tell it.
+pub fn Link.hear(edit self, theirs: Session) -> Bool {
+  if theirs.sender_boot > @session.receiver_boot {
+    @session.receiver_boot = theirs.sender_boot
+    @announcer = Announcer.after_crash()
+    @table.start_over()
+  }
+
+  theirs.sender_boot == @session.receiver_boot and theirs.receiver_boot == @session.sender_boot
 }
 
 pub fn Link.announce(edit self, is_complete: Bool) -> Message? {
-  :update(try @announcer.announce(@interest, is_complete))
+  :update(@session, try @announcer.announce(@interest, is_complete))
 }
 
 // Takes on an event for the far side, and returns it if it's to be sent.
@@ -43,10 +75,29 @@ pub fn Link.forward(edit self, event: Frozen<Event>) -> Parcel? {
 // Every event leaves by way of this function. It asks the table again for each repeat, so an event
 // stops crossing when its last consumer cancels.
 fn Link.offer(edit self, number: Int) -> Parcel? {
+  claim if result is some(parcel) { @table.asks_for(parcel.event) }
+
+  // An event is only given up if a complete table doesn't ask for it.
+  claim every other, event in old @outbox.events {
+    @outbox.events.has(other) or (@table.is_complete and not @table.asks_for(event))
+  }
+
   event = copy (try @outbox.events.get(number))
   if @table.asks_for(event) { return Parcel { number, floor: @outbox.floor, event } }
-  @outbox.remove(number)
+  if @table.is_complete { @outbox.remove(number) } else { @held.push(number) }
   none
+}
+
+// Returns the held events that the table now asks for.
+pub fn Link.release(edit self) -> List<Parcel> {
+  claim every parcel in result { @table.asks_for(parcel.event) }
+
+  var parcels = List<Parcel>()
+  for number in replace(edit @held, []) {
+    if @offer(number) is some(parcel) { parcels.push(parcel) }
+  }
+
+  parcels
 }
 
 // Returns what to send in place of a message whose answer is overdue, if it still matters.
@@ -54,8 +105,10 @@ pub fn Link.retry(edit self, message: Message) -> Message? {
   claim if result is some(:event(parcel)) { @table.asks_for(parcel.event) }
 
   match message {
-    :update(update) => if @announcer.is_waiting_for(update.version) { message } else { none }
+    :update(session, update) => {
+      if session == @session and @announcer.is_waiting_for(update.version) { message } else { none }
+    }
     :event(parcel) => :event(try @offer(parcel.number))
-    :update_received(_) | :event_received(_) => none
+    :update_received(_, _) | :event_received(_) => none
   }
 }
