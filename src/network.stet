@@ -1,6 +1,6 @@
 // A simulated tree of brokers. Its links lose, repeat and reorder messages, as a seed decides.
 import random
-import ./broker { Broker, Delivery, Packet, Reaction }
+import ./broker { Broker, Delivery, Disk, Packet, Reaction, restart }
 import ./conditions { Condition, Event }
 import ./forwarding { Changes }
 import ./links { Message }
@@ -28,10 +28,22 @@ pub data Entry { time: Int, node: Size, happening: Happening }
 // The far end of a link: a node, and that node's own number for the link.
 pub data Peer { node: Size, link: Size }
 
-pub data Node { broker: Broker, peers: List<Peer> }
+pub data Node { state: State, peers: List<Peer> }
+pub type State = up(Broker) | down(Outage)
+
+// A crashed broker's disk, and all who are waiting for it to come back.
+pub data Outage {
+  disk: Disk,
+  consumers: Map<Text, Condition>,
+  events: List<Frozen<Event>> = [],
+
+  // Neighbors would go on retrying in vain. Their timers wait here instead, so that a run can
+  // settle.
+  timers: List<(Size, Task)> = [],
+}
 
 // A timer's packet is one that the node sent, and an arrival's has the link that it came by.
-type Task = arrival(Packet) | timer(Packet)
+pub type Task = arrival(Packet) | timer(boot: Int, Packet)
 data Appointment { time: Int, order: Int, node: Size, task: Task }
 
 fn is_earlier(a: Appointment, b: Appointment) -> Bool { (a.time, a.order) < (b.time, b.order) }
@@ -56,20 +68,43 @@ pub fn Network.new(parents: [Size], faults: Faults) -> Network {
     peers[parent].push(Peer { node: at + 1, link: 0 })
   }
 
-  nodes = peers.map(ends => Node { broker: Broker.new(ends.size), peers: ends })
+  nodes = peers.map(ends => Node { state: :up(Broker.new(ends.size)), peers: ends })
   Network { nodes, faults, rng: random.new(faults.seed) }
 }
 
 pub fn Network.subscribe(edit self, node: Size, consumer: Str, condition: Condition) {
-  @act(node, broker => broker.subscribe(consumer, condition))
+  match edit @nodes[node].state {
+    :up(broker) => @carry_out(node, broker.subscribe(consumer, condition))
+    :down(outage) => outage.consumers[consumer] = condition
+  }
 }
 
 pub fn Network.cancel(edit self, node: Size, consumer: Str) {
-  @act(node, broker => broker.cancel(consumer))
+  match edit @nodes[node].state {
+    :up(broker) => @carry_out(node, broker.cancel(consumer))
+    :down(outage) => _ = outage.consumers.swap_remove(consumer)
+  }
 }
 
 pub fn Network.publish(edit self, node: Size, event: Frozen<Event>) {
-  @act(node, broker => broker.publish(event))
+  match edit @nodes[node].state {
+    :up(broker) => @carry_out(node, broker.publish(event))
+    :down(outage) => outage.events.push(event)
+  }
+}
+
+pub fn Network.crash(edit self, node: Size) {
+  :up(broker) = @nodes[node].state else panic("only a running broker can crash")
+  @nodes[node].state = :down(Outage { disk: broker.disk(), consumers: broker.consumers })
+}
+
+pub fn Network.restart(edit self, node: Size) {
+  :down(outage) = copy @nodes[node].state else panic("only a crashed broker can restart")
+  (broker, reaction) = restart(outage.disk, outage.consumers)
+  @nodes[node].state = :up(broker)
+  @carry_out(node, reaction)
+  for event in outage.events { @publish(node, event) }
+  for (neighbor, timer) in outage.timers { @schedule(@timeout(), neighbor, timer) }
 }
 
 // Lets the next thing happen. If nothing is due by the deadline, or at all, it returns false, and
@@ -82,19 +117,30 @@ pub fn Network.step(edit self, deadline: Int?) -> Bool {
 
   due = @agenda.pop(is_earlier) else panic("something is due")
   @now = due.time
-  match due.task {
-    :arrival(packet) => @act(due.node, broker => broker.receive(packet.link, packet.message))
-    :timer(packet) => @act(due.node, broker => broker.retry(packet))
-  }
-
+  if @run(due.node, due.task) is some(reaction) { @carry_out(due.node, reaction) }
   true
 }
 
 // Returns what has happened since the last call.
 pub fn Network.take_log(edit self) -> List<Entry> { replace(edit @log, []) }
 
-fn Network.act(edit self, node: Size, rule: fn(edit Broker) -> Reaction) {
-  @carry_out(node, rule(edit @nodes[node].broker))
+// A crashed broker hears nothing, and its timers are gone for good.
+fn Network.run(edit self, node: Size, task: Task) -> Reaction? {
+  if task is :timer(_, packet) {
+    neighbor = @nodes[node].peers[packet.link].node
+    if edit @nodes[neighbor].state is :down(outage) {
+      outage.timers.push((node, task))
+      return none
+    }
+  }
+
+  match edit @nodes[node].state {
+    :up(broker) => match task {
+      :arrival(packet) => broker.receive(packet.link, packet.message)
+      :timer(boot, packet) => if boot == broker.boot { broker.retry(packet) } else { none }
+    }
+    :down(_) => none
+  }
 }
 
 fn Network.carry_out(edit self, node: Size, take reaction: Reaction) {
@@ -115,9 +161,12 @@ fn Network.send(edit self, node: Size, packet: Packet) {
     @schedule(delay, peer.node, :arrival(Packet { link: peer.link, message: packet.message }))
   }
 
-  // The timer outlasts the slowest round trip, so only a loss causes a retry.
-  if packet.message.needs_answer() { @schedule(2 * Int(@faults.delay) + 1, node, :timer(packet)) }
+  :up(broker) = @nodes[node].state else panic("only a running broker sends")
+  if packet.message.needs_answer() { @schedule(@timeout(), node, :timer(broker.boot, packet)) }
 }
+
+// It outlasts the slowest round trip, so only a loss causes a retry.
+fn Network.timeout(self) -> Int { 2 * Int(@faults.delay) + 1 }
 
 fn Network.draw_fate(edit self) -> Fate {
   if @rng.below(100) < @faults.loss { return :lost }

@@ -10,6 +10,11 @@ fn Network.settle(edit self) -> List<Entry> {
   @take_log()
 }
 
+fn Network.entries(self, node: Size, link: Size) -> List<Condition> {
+  :up(broker) = @nodes[node].state else panic("the broker is down")
+  broker.links[link].table.entries.keys()
+}
+
 fn deliveries(log: [Entry]) -> List<Text> {
   log.filter_map(entry => {
     :delivered(delivery) = entry.happening else return none
@@ -57,6 +62,50 @@ test "a step stops at its deadline" {
   network.subscribe(3, "ann", prices(0, 2))
   while network.step(deadline: 2) {}
   expect network.now == 2
-  expect not network.nodes[1].broker.links[1].table.entries.is_empty()
-  expect network.nodes[0].broker.links[0].table.entries.is_empty()
+  expect network.entries(node: 1, link: 1) == [prices(0, 2)]
+  expect network.entries(node: 0, link: 0).is_empty()
+}
+
+test "events wait for a crashed broker, and are delivered when it's back" {
+  var network = Network.new([0, 1], Faults {})
+  network.subscribe(2, "ann", prices(0, 2))
+  _ = network.settle()
+
+  network.crash(1)
+  network.publish(0, priced(1))
+  network.publish(1, priced(2))
+  expect deliveries(network.settle()).is_empty()
+
+  network.restart(1)
+  expect deliveries(network.settle()).sorted() == ["e1 to ann", "e2 to ann"]
+}
+
+test "a consumer who cancels during an outage gets nothing after it" {
+  var network = Network.new([0], Faults {})
+  network.subscribe(1, "ann", prices(0, 2))
+  _ = network.settle()
+
+  network.crash(1)
+  network.publish(1, priced(1))
+  network.cancel(1, "ann")
+  network.subscribe(1, "bo", prices(1, 1))
+  network.restart(1)
+  expect deliveries(network.settle()) == ["e1 to bo"]
+  expect network.entries(node: 0, link: 0) == [prices(1, 1)]
+}
+
+test "a broker that stays down doesn't stop the others from serving new subscriptions" {
+  var network = Network.new([0, 1, 2], Faults {})
+  for node in 0..3 { network.crash(node) }
+  network.restart(1)
+  network.restart(2)
+  network.subscribe(1, "ann", prices(0, 2))
+  _ = network.settle()
+
+  network.publish(3, priced(4))
+  network.publish(2, priced(4))
+  network.publish(3, priced(1))
+  log = network.settle()
+  expect deliveries(log) == ["e1 to ann"]
+  expect crossings(log) == [(3, 2), (2, 1)]
 }
