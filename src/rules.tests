@@ -1,0 +1,216 @@
+// Plays random histories on random trees, and checks the rules in NOTES.md after every message.
+import random
+import ./conditions { Condition }
+import ./links { Link }
+import ./network { Faults, Network }
+import ./samples { Offer, Region, RegionWish, Wish }
+
+// `reached` has the nodes at which the subscription has taken effect.
+data Consumer { node: Size, wish: Wish, condition: Condition, reached: Set<Size> }
+data Published { offer: Offer, owed_to: List<Text>, received_by: Set<Text> = Set() }
+
+data Audit {
+  parents: List<Size>,
+  network: Network,
+  consumers: Map<Text, Consumer> = Map(),
+  events: Map<Text, Published> = Map(),
+}
+
+// The neighbor of `from` that's nearer to `to`.
+fn Audit.next_hop(self, from: Size, to: Size) -> Size {
+  var node = to
+  while node != 0 {
+    if @parents[node - 1] == from { return node }
+    node = @parents[node - 1]
+  }
+
+  @parents[from - 1]
+}
+
+fn Audit.wishes_beyond(self, from: Size, neighbor: Size) -> List<Wish> {
+  @consumers.values()
+    .filter(consumer => consumer.node != from and @next_hop(from, consumer.node) == neighbor)
+    .map(consumer => consumer.wish)
+}
+
+fn Audit.is_up(self, node: Size) -> Bool { @network.nodes[node].state is :up(_) }
+
+fn Audit.is_path_up(self, from: Size, to: Size) -> Bool {
+  @is_up(from) and (from == to or @is_path_up(@next_hop(from, to), to))
+}
+
+fn Audit.link(self, from: Size, to: Size) -> read Link? {
+  :up(broker) = @network.nodes[from].state else return none
+  broker.links[try @network.nodes[from].peers.find_where(peer => peer.node == to)]
+}
+
+fn Audit.is_settled(self) -> Bool {
+  @network.nodes.all(
+    node => node.state is :up(broker)
+      and broker.links.all(link => link.table.is_complete and link.announcer.unacknowledged is none)
+  )
+}
+
+fn Audit.check_log(edit self) {
+  for entry in @network.take_log() {
+    match entry.happening {
+      :delivered(delivery) => {
+        expect @consumers.has(delivery.consumer)  // Rule 1
+        consumer = @consumers[delivery.consumer]
+        edit event = @events[delivery.event.name]
+        expect consumer.node == entry.node and consumer.wish.wants(event.offer)  // Rule 1
+        expect event.received_by.add(delivery.consumer)                          // Rule 6
+      }
+      :sent(to, :event(parcel), _) => if @is_settled() {
+        offer = @events[parcel.event.name].offer
+        expect @wishes_beyond(entry.node, to).any(wish => wish.wants(offer))  // Rule 3
+      }
+      :sent(_, _, _) | :table_changed(_, _) => {}
+    }
+  }
+}
+
+// A subscription reaches a node when that node's table covers it, and the neighbor that knows of it
+// has nothing more to say. For one that's hidden from the start, that's at once.
+fn Audit.check_tables(edit self) {
+  for name in @consumers.keys() {
+    for node in 0..@network.nodes.size {
+      consumer = @consumers[name]
+      if node == consumer.node { continue }
+      neighbor = @next_hop(node, consumer.node)
+      link = @link(node, neighbor) else continue
+      is_covered = link.table.entries.any(entry => entry.covers(consumer.condition))
+      if consumer.reached.has(node) {
+        expect is_covered or not link.table.is_complete  // Rule 2
+      } else if is_covered
+          and consumer.reached.has(neighbor)
+          and @link(neighbor, node) is some(back)
+          and back.announcer.unacknowledged is none {
+        @consumers[name].reached.add(node)
+      }
+    }
+  }
+}
+
+fn Audit.run_until(edit self, deadline: Int?) {
+  loop {
+    @check_log()
+    @check_tables()
+    if not @network.step(deadline) { return }
+  }
+}
+
+fn Audit.settle(edit self) {
+  @run_until(none)
+  for _, consumer in @consumers {
+    for node in 0..@network.nodes.size {
+      if @is_path_up(node, consumer.node) { @check_reach(consumer, node) }
+    }
+  }
+
+  if @network.nodes.any(node => node.state is :down(_)) { return }
+  expect @is_settled()
+  for at, parent in @parents {
+    @check_settled_link(at + 1, parent)
+    @check_settled_link(parent, at + 1)
+  }
+
+  for _, event in @events {
+    // Rule 5
+    expect event.owed_to.all(name => event.received_by.has(name) or not @consumers.has(name))
+  }
+}
+
+// No outage elsewhere keeps a subscription from the brokers that can hear of it.
+fn Audit.check_reach(self, consumer: Consumer, node: Size) {
+  if node == consumer.node { return }
+  link = @link(node, @next_hop(node, consumer.node)) else panic("the node is up")
+  expect link.table.entries.any(entry => entry.covers(consumer.condition))
+}
+
+fn Audit.check_settled_link(self, from: Size, to: Size) {
+  link = @link(from, to) else panic("every broker is up")
+  wishes = @wishes_beyond(from, to)
+  broadest = wishes.filter(a => not wishes.any(b => b.includes(a) and not a.includes(b)))
+  expect link.table.entries == Set.of(broadest.map(wish => wish.condition()))  // Rule 4
+  expect link.outbox.events.is_empty() and link.held.is_empty()
+}
+
+fn draw_region(edit rng: random.Rng) -> Region { Region.all[rng.below(Region.all.size)] }
+
+fn draw_wish(edit rng: random.Rng) -> Wish {
+  region: RegionWish = match rng.below(3) {
+    0 => :anywhere
+    1 => :only(draw_region(edit rng))
+    else => :under(draw_region(edit rng))
+  }
+
+  Wish { prices: if rng.chance(0.8) { (rng.below(5), rng.below(5)) } else { none }, region }
+}
+
+fn Audit.take_random_step(edit self, edit rng: random.Rng, name: Str, crash_rate: F64) {
+  node = rng.below(@network.nodes.size)
+  match rng.below(20) {
+    0..=3 => {
+      wish = draw_wish(edit rng)
+      @consumers[name] = Consumer {
+        node,
+        wish,
+        condition: wish.condition(),
+        reached: Set.of([node]),
+      }
+
+      @network.subscribe(node, name, wish.condition())
+    }
+    4..=6 => if rng.choice(@consumers.keys()) is some(leaver) {
+      @network.cancel(@consumers[leaver].node, leaver)
+      @consumers.swap_remove(leaver)
+    }
+    7..=12 => {
+      offer = Offer { price: rng.below(5), region: draw_region(edit rng) }
+      owed = @consumers.filter(
+        (_, consumer) => consumer.reached.has(node) and consumer.wish.wants(offer)
+      )
+      @events[name] = Published { offer, owed_to: owed.keys() }
+      @network.publish(node, Frozen.of(offer.event(name)))
+    }
+    13..=16 => if not @is_up(node) {
+      @network.restart(node)
+    } else if rng.chance(crash_rate) {
+      @network.crash(node)
+      @run_until(@network.now + rng.below(3))
+      if rng.chance(0.6) { @network.restart(node) }
+    }
+    17 => @settle()
+    else => @run_until(@network.now + rng.below(30))
+  }
+
+  @run_until(@network.now + rng.below(2))
+}
+
+fn play(seed: Int, faults: Faults, crash_rate: F64) {
+  var rng = random.new(seed), parents = List<Size>()
+  for at in 0..1 + rng.below(5) { parents.push(rng.below(at + 1)) }
+
+  var audit = Audit { parents, network: Network.new(parents, faults) }
+  for step in 0..100 { audit.take_random_step(edit rng, "n{step}", crash_rate) }
+  for node in 0..=parents.size {
+    if not audit.is_up(node) { audit.network.restart(node) }
+  }
+
+  audit.settle()
+}
+
+test "the rules hold on perfect links" (seed: Int) { play(seed, Faults {}, crash_rate: 0.0) }
+
+test "the rules hold on links that lose, repeat and reorder" (seed: Int) {
+  play(seed, Faults { loss: 30, repeat: 30, delay: 8, seed }, crash_rate: 0.0)
+}
+
+test "the rules hold when brokers crash now and then" (seed: Int) {
+  play(seed, Faults { loss: 30, repeat: 30, delay: 8, seed }, crash_rate: 0.2)
+}
+
+test "the rules hold when messages outlive several crashes" (seed: Int) {
+  play(seed, Faults { loss: 10, repeat: 80, delay: 20, seed }, crash_rate: 1.0)
+}
