@@ -110,6 +110,10 @@ pub fn Broker.retry(edit self, packet: Packet) -> Reaction {
   Reaction { packets: [Packet { link: packet.link, message }] }
 }
 
+pub fn Broker.is_settled(self) -> Bool {
+  @links.all(link => link.table.is_complete and link.announcer.unacknowledged is none)
+}
+
 fn Broker.route(edit self, event: Frozen<Event>, source: Size?) -> Reaction {
   claim @delivers_rightly(result.deliveries)
 

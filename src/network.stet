@@ -95,7 +95,7 @@ pub fn Network.publish(edit self, node: Size, event: Frozen<Event>) {
 
 pub fn Network.crash(edit self, node: Size) {
   :up(broker) = @nodes[node].state else panic("only a running broker can crash")
-  @nodes[node].state = :down(Outage { disk: broker.disk(), consumers: broker.consumers })
+  @nodes[node].state = :down(Outage { disk: broker.disk(), consumers: copy broker.consumers })
 }
 
 pub fn Network.restart(edit self, node: Size) {
@@ -119,6 +119,11 @@ pub fn Network.step(edit self, deadline: Int?) -> Bool {
   @now = due.time
   if @run(due.node, due.task) is some(reaction) { @carry_out(due.node, reaction) }
   true
+}
+
+// Whether every broker is up, and every table is as it will stay. Events may still be on their way.
+pub fn Network.is_settled(self) -> Bool {
+  @nodes.all(node => node.state is :up(broker) and broker.is_settled())
 }
 
 // Returns what has happened since the last call.

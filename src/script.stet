@@ -17,7 +17,15 @@ pub type Command =
 // `parents` has the parent of each broker after the first.
 pub data Script { brokers: List<Text>, parents: List<Size>, commands: List<Command> }
 
-pub type Mistake = on_line(line: Int, column: Int, message: Text) | no_brokers
+pub type Mistake = on_line(line: Int, column: Int, message: Text) | no_brokers | not_utf8
+
+pub fn Mistake.describe(self) -> Text {
+  match self {
+    :on_line(line, column, message) => "line {line}, column {column}: {message}"
+    :no_brokers => "the script declares no broker"
+    :not_utf8 => "the script isn't UTF-8"
+  }
+}
 
 type Reader {
   nodes: Map<Text, Size> = Map(),

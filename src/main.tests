@@ -1,0 +1,88 @@
+// These run the real main on a simulated machine.
+import server/scenarios { CommandResult, run_command }
+
+const example: [u8] = embed "../examples/prices.txt"
+const example_output: [u8] = embed "../examples/prices.out"
+
+fn with_tool(scene: fn()) {
+  scenarios.run(main, autostart: false, files: [("prices.txt", example.utf8_lossy())], scene)
+}
+
+// The last tables without their heading, and all the deliveries without their times.
+fn outcome(output: Str) -> (Text, List<Text>) {
+  deliveries = output.lines().filter_map(line => {
+    if line.contains(" receives ") { Text(try line.cut(' ').1) } else { none }
+  })
+
+  ("{output.cut_last(']').1 else ""}", deliveries.sorted())
+}
+
+test "plays the example, from a file or standard input" with scenarios {
+  with_tool(() => {
+    expected = CommandResult { stdout: example_output.utf8_lossy() }
+    expect run_command("prices.txt") == expected
+    expect run_command("", input: example.utf8_lossy()) == expected
+  })
+}
+
+test "faults change when things happen, but not what, and a seed repeats a run" (seed: u8)
+    with scenarios {
+  with_tool(() => {
+    arguments = "prices.txt --loss 40 --repeat 40 --delay 9 --seed {seed}"
+    faulty = run_command(arguments)
+    expect faulty.stdout != example_output.utf8_lossy()
+    expect outcome(faulty.stdout) == outcome(example_output.utf8_lossy())
+    expect run_command(arguments) == faulty
+  })
+}
+
+test "the tables show who's down, who's recovering and what's waiting" with scenarios {
+  input = """
+    broker a
+    broker b under a
+    subscribe ann at a
+    settle
+    crash a
+    crash b
+    restart b
+    publish first at a
+    publish second at b
+    publish third at b
+    """
+  stdout = """
+    [6] tables, not settled
+      a is down, with 1 event waiting
+      b
+        to a: (still recovering)
+        to a: (2 events waiting)
+
+    """
+  with_tool(() => {
+    expect run_command("", input: input) == CommandResult { stdout }
+  })
+}
+
+test "a mistake anywhere in the script stops it before it starts" with scenarios {
+  with_tool(() => {
+    expect run_command("", input: "broker a\ntables\ncrash b\n") == CommandResult {
+      exit_code: 1,
+      stderr: "brokers: line 3, column 7: there's no broker named b\n",
+    }
+
+    expect run_command("", input: "")
+      == CommandResult { exit_code: 1, stderr: "brokers: the script declares no broker\n" }
+
+    scenarios.write_file("binary", [u8(255)])
+    expect run_command("binary")
+      == CommandResult { exit_code: 1, stderr: "brokers: the script isn't UTF-8\n" }
+  })
+}
+
+test "a missing file or a wrong option exits with 2" with scenarios {
+  with_tool(() => {
+    expect run_command("x")
+      == CommandResult { exit_code: 2, stderr: "brokers: \"x\": no such file or folder\n" }
+    expect run_command("prices.txt --loss 100").exit_code == 2
+    expect run_command("prices.txt --delay 0").exit_code == 2
+  })
+}

@@ -1,0 +1,39 @@
+// Plays a script on the simulated network, and prints what happens as it goes.
+import ./network { Faults, Network }
+import ./report { entry_lines, table_lines }
+import ./script { Command, Script }
+
+data Playback { network: Network, names: List<Text> }
+
+// Every script ends as if with `settle` and `tables`.
+pub fn play<E>(script: Script, faults: Faults, print: fn(Str) fails E) {
+  var playback = Playback { network: Network.new(script.parents, faults), names: script.brokers }
+  for command in script.commands { playback.run(command, print) }
+  playback.run(:settle, print)
+  playback.run(:tables, print)
+}
+
+fn Playback.run<E>(edit self, command: Command, print: fn(Str) fails E) {
+  match command {
+    :subscribe(node, consumer, condition) => @network.subscribe(node, consumer, condition)
+    :cancel(node, consumer) => @network.cancel(node, consumer)
+    :publish(node, event) => @network.publish(node, event)
+    :crash(node) => @network.crash(node)
+    :restart(node) => @network.restart(node)
+    :wait(ticks) => @advance(@network.now + ticks, print)
+    :settle => @advance(none, print)
+    :tables => for line in table_lines(@network, @names) { print(line) }
+  }
+
+  @print_log(print)
+}
+
+fn Playback.advance<E>(edit self, deadline: Int?, print: fn(Str) fails E) {
+  while @network.step(deadline) { @print_log(print) }
+}
+
+fn Playback.print_log<E>(edit self, print: fn(Str) fails E) {
+  for entry in @network.take_log() {
+    for line in entry_lines(entry) { print(line) }
+  }
+}

@@ -1,0 +1,62 @@
+// The lines that the command prints. `names` has the name of each node.
+import ./broker { Broker }
+import ./conditions { Condition, Event }
+import ./network { Entry, Network, Peer }
+import ./notation { write_condition, write_fields }
+
+pub fn entry_lines(entry: Entry) -> List<Text> {
+  :delivered(delivery) = entry.happening else return []
+  ["[{entry.time}] {delivery.consumer} receives {write_event(delivery.event)}"]
+}
+
+fn write_event(event: Event) -> Text {
+  if event.fields.is_empty() {
+    event.name
+  } else {
+    "{event.name} with {write_fields(event.fields)}"
+  }
+}
+
+fn write_sorted(conditions: Set<Condition>) -> List<Text> {
+  conditions.map(write_condition).sorted()
+}
+
+pub fn table_lines(network: Network, names: [Text]) -> List<Text> {
+  remark = if network.is_settled() { "" } else { ", not settled" }
+  var lines: List<Text> = ["[{network.now}] tables{remark}"]
+  for at, node in network.nodes {
+    match node.state {
+      :up(broker) => {
+        lines.push("  {names[at]}")
+        lines.append(broker_lines(broker, node.peers, names))
+      }
+      :down(outage) => {
+        waiting = outage.events.size + outage.disk.links.sum(link => link.outbox.events.size)
+        lines.push("  {names[at]} is down, with {waiting.with_noun("event", "events")} waiting")
+      }
+    }
+  }
+
+  lines
+}
+
+fn broker_lines(broker: Broker, peers: [Peer], names: [Text]) -> List<Text> {
+  var lines = broker.consumers
+    .map((consumer, condition) => "    for {consumer}: {write_condition(condition)}")
+    .sorted()
+  for at, link in broker.links {
+    start = "    to {names[peers[at].node]}:"
+    for entry in write_sorted(link.table.entries) { lines.push("{start} {entry}") }
+    if not link.table.is_complete {
+      lines.push("{start} (still recovering)")
+    } else if link.table.entries.is_empty() {
+      lines.push("{start} nothing")
+    }
+
+    if not link.outbox.events.is_empty() {
+      lines.push("{start} ({link.outbox.events.size.with_noun("event", "events")} waiting)")
+    }
+  }
+
+  lines
+}
