@@ -12,6 +12,7 @@ data Options {
   repeat: Percent = 0,    // percent of the others that arrive twice
   delay: Delay = 1,       // a message takes from 1 to this many ticks
   seed: Int = 0,          // chooses the losses, repeats and delays
+  trace: Bool,            // also print every message, crash and change to a table
 }
 
 Options is cli.Cli { file as "SCRIPT" }
@@ -38,7 +39,7 @@ fn main() -> u8 {
     seed: options.seed,
   }
 
-  io.with_stdout(add => play(script, faults, line => add("{line}\n"))) catch e {
+  io.with_stdout(add => play(script, faults, options.trace, line => add("{line}\n"))) catch e {
     return io.report(3, "brokers: output was lost: {e}")
   }
 

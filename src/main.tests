@@ -86,3 +86,49 @@ test "a missing file or a wrong option exits with 2" with scenarios {
     expect run_command("prices.txt --delay 0").exit_code == 2
   })
 }
+
+test "a trace shows the narrow subscription installed before the broad one is withdrawn"
+    with scenarios {
+  input = """
+    broker a
+    broker b under a
+    subscribe ann at b where x < 9
+    subscribe bo at b where x = 1
+    settle
+    cancel ann
+    publish e at a with x = 1
+    settle
+    crash b
+    restart b
+    """
+  stdout = """
+    [0] b -> a: update 1, +1 -0
+    [1] a installs, to b: x < 9
+    [1] a -> b: ack of update 1
+    [3] b -> a: update 2, +1 -1
+    [3] a -> b: event 0, e
+    [4] a installs, to b: x = 1
+    [4] a withdraws, to b: x < 9
+    [4] a -> b: ack of update 2
+    [4] bo receives e with x = 1
+    [4] b -> a: ack of event 0
+    [6] b crashes
+    [6] b restarts
+    [6] b -> a: update 1, a whole table of 1
+    [7] a -> b: update 1, a whole table of 0
+    [7] a -> b: ack of update 1
+    [8] b -> a: ack of update 1
+    [10] tables
+      a
+        to b: x = 1
+      b
+        for bo: x = 1
+        to a: nothing
+
+    """
+  with_tool(() => {
+    expect run_command("--trace", input: input) == CommandResult { stdout }
+    faulty = run_command("--trace --loss 50 --repeat 100", input: input).stdout
+    expect faulty.contains(" (lost)\n") and faulty.contains(" (repeated)\n")
+  })
+}

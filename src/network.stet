@@ -22,6 +22,8 @@ pub type Happening =
   | delivered(Delivery)
   | sent(to: Size, Message, Fate)
   | table_changed(toward: Size, Changes)
+  | crashed
+  | restarted
 
 pub data Entry { time: Int, node: Size, happening: Happening }
 
@@ -96,12 +98,14 @@ pub fn Network.publish(edit self, node: Size, event: Frozen<Event>) {
 pub fn Network.crash(edit self, node: Size) {
   :up(broker) = @nodes[node].state else panic("only a running broker can crash")
   @nodes[node].state = :down(Outage { disk: broker.disk(), consumers: copy broker.consumers })
+  @record(node, :crashed)
 }
 
 pub fn Network.restart(edit self, node: Size) {
   :down(outage) = copy @nodes[node].state else panic("only a crashed broker can restart")
   (broker, reaction) = restart(outage.disk, outage.consumers)
   @nodes[node].state = :up(broker)
+  @record(node, :restarted)
   @carry_out(node, reaction)
   for event in outage.events { @publish(node, event) }
   for (neighbor, timer) in outage.timers { @schedule(@timeout(), neighbor, timer) }

@@ -3,11 +3,16 @@ import ./network { Faults, Network }
 import ./report { entry_lines, table_lines }
 import ./script { Command, Script }
 
-data Playback { network: Network, names: List<Text> }
+data Playback { network: Network, names: List<Text>, is_tracing: Bool }
 
 // Every script ends as if with `settle` and `tables`.
-pub fn play<E>(script: Script, faults: Faults, print: fn(Str) fails E) {
-  var playback = Playback { network: Network.new(script.parents, faults), names: script.brokers }
+pub fn play<E>(script: Script, faults: Faults, is_tracing: Bool, print: fn(Str) fails E) {
+  var playback = Playback {
+    network: Network.new(script.parents, faults),
+    names: script.brokers,
+    is_tracing,
+  }
+
   for command in script.commands { playback.run(command, print) }
   playback.run(:settle, print)
   playback.run(:tables, print)
@@ -34,6 +39,7 @@ fn Playback.advance<E>(edit self, deadline: Int?, print: fn(Str) fails E) {
 
 fn Playback.print_log<E>(edit self, print: fn(Str) fails E) {
   for entry in @network.take_log() {
-    for line in entry_lines(entry) { print(line) }
+    if not @is_tracing and entry.happening is not :delivered(_) { continue }
+    for line in entry_lines(entry, @names) { print(line) }
   }
 }

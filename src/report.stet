@@ -1,12 +1,45 @@
 // The lines that the command prints. `names` has the name of each node.
 import ./broker { Broker }
 import ./conditions { Condition, Event }
-import ./network { Entry, Network, Peer }
+import ./links { Message }
+import ./network { Entry, Fate, Network, Peer }
 import ./notation { write_condition, write_fields }
 
-pub fn entry_lines(entry: Entry) -> List<Text> {
-  :delivered(delivery) = entry.happening else return []
-  ["[{entry.time}] {delivery.consumer} receives {write_event(delivery.event)}"]
+pub fn entry_lines(entry: Entry, names: [Text]) -> List<Text> {
+  start = "[{entry.time}] {names[entry.node]}"
+  match entry.happening {
+    :delivered(delivery) => [
+      "[{entry.time}] {delivery.consumer} receives {write_event(delivery.event)}",
+    ]
+    :sent(to, message, fate) => [
+      "{start} -> {names[to]}: {write_message(message)}{write_fate(fate)}",
+    ]
+    :table_changed(toward, changes) => {
+      installs =
+        write_sorted(changes.installed).map(text => "{start} installs, to {names[toward]}: {text}")
+      installs + write_sorted(changes.withdrawn)
+        .map(text => "{start} withdraws, to {names[toward]}: {text}")
+    }
+    :crashed => ["{start} crashes"]
+    :restarted => ["{start} restarts"]
+  }
+}
+
+fn write_message(message: Message) -> Text {
+  match message {
+    :update(_, update) if update.is_whole =>
+      "update {update.version}, a whole table of {update.install.size}"
+    :update(_, update) => "update {update.version}, +{update.install.size} -{update.withdraw.size}"
+    :update_received(_, version) => "ack of update {version}"
+    :event(parcel) => "event {parcel.number}, {parcel.event.name}"
+    :event_received(number) => "ack of event {number}"
+  }
+}
+
+table write_fate(fate: Fate) -> Str {
+  :carried  => ""
+  :lost     => " (lost)"
+  :repeated => " (repeated)"
 }
 
 fn write_event(event: Event) -> Text {

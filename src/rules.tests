@@ -65,7 +65,7 @@ fn Audit.check_log(edit self) {
         offer = @events[parcel.event.name].offer
         expect @wishes_beyond(entry.node, to).any(wish => wish.wants(offer))  // Rule 3
       }
-      :sent(_, _, _) | :table_changed(_, _) => {}
+      :sent(_, _, _) | :table_changed(_, _) | :crashed | :restarted => {}
     }
   }
 }
