@@ -38,7 +38,7 @@ pub fn restart(disk: Disk, take consumers: Map<Text, Condition>) -> (Broker, Rea
   boot = disk.boot + 1
   var links = disk.links.map(saved => Link.restored(saved, boot))
   for edit link in links {
-    for _, condition in consumers { link.interest.add(condition) }
+    for _, condition in consumers { link.announcer.add(condition) }
   }
 
   packets = announce_all(edit links)
@@ -57,7 +57,7 @@ pub fn Broker.subscribe(edit self, consumer: Str, condition: Condition) -> React
   claim result.deliveries.is_empty() and @consumers.get(consumer) == condition
 
   @consumers[consumer] = condition
-  for edit link in @links { link.interest.add(condition) }
+  for edit link in @links { link.announcer.add(condition) }
   Reaction { packets: announce_all(edit @links) }
 }
 
@@ -66,7 +66,7 @@ pub fn Broker.cancel(edit self, consumer: Str) -> Reaction {
   claim result.deliveries.is_empty() and not @consumers.has(consumer)
 
   condition = @consumers.swap_remove(consumer) else panic("the consumer has subscribed")
-  for edit link in @links { link.interest.remove(condition) }
+  for edit link in @links { link.announcer.remove(condition) }
   Reaction { packets: announce_all(edit @links) }
 }
 
@@ -83,11 +83,11 @@ pub fn Broker.receive(edit self, source: Size, message: Message) -> Reaction {
   match message {
     :update(session, update) => {
       if @links[source].hear(session) { return take_update(edit @links, source, update) }
-      Reaction { packets: announce(edit @links, source) }
+      Reaction { packets: announce(edit @links, source, count_incomplete(@links)) }
     }
     :update_received(session, version) => {
       if @links[source].hear(session) { @links[source].announcer.acknowledge(version) }
-      Reaction { packets: announce(edit @links, source) }
+      Reaction { packets: announce(edit @links, source, count_incomplete(@links)) }
     }
     :event(parcel) => {
       is_new = @links[source].inbox.accept(parcel.number, parcel.floor)
@@ -136,8 +136,8 @@ fn take_update(edit links: [Link], source: Size, update: Update) -> Reaction {
   changes = links[source].table.apply(update)
   for at, edit link in links {
     if at == source { continue }
-    for condition in changes.installed { link.interest.add(condition) }
-    for condition in changes.withdrawn { link.interest.remove(condition) }
+    for condition in changes.installed { link.announcer.add(condition) }
+    for condition in changes.withdrawn { link.announcer.remove(condition) }
   }
 
   var packets = announce_all(edit links)
@@ -153,19 +153,18 @@ fn take_update(edit links: [Link], source: Size, update: Update) -> Reaction {
   Reaction { packets, changes: (source, changes) }
 }
 
-// Whether the broker knows all that's wanted on its own side of a link.
-fn knows_all_behind(links: [Link], at: Size) -> Bool {
-  links[..at].all(link => link.table.is_complete)
-    and links[at + 1..].all(link => link.table.is_complete)
-}
+fn count_incomplete(links: [Link]) -> Int { links.count(link => not link.table.is_complete) }
 
-fn announce(edit links: [Link], at: Size) -> List<Packet> {
-  message = links[at].announce(knows_all_behind(links, at)) else return []
+// A broker knows all that's wanted on its own side of a link once its other tables are complete.
+fn announce(edit links: [Link], at: Size, incomplete: Int) -> List<Packet> {
+  others_incomplete = incomplete - if links[at].table.is_complete { 0 } else { 1 }
+  message = links[at].announce(knows_all: others_incomplete == 0) else return []
   [Packet { link: at, message }]
 }
 
 fn announce_all(edit links: [Link]) -> List<Packet> {
+  incomplete = count_incomplete(links)
   var packets = List<Packet>()
-  for at in 0..links.size { packets.append(announce(edit links, at)) }
+  for at in 0..links.size { packets.append(announce(edit links, at, incomplete)) }
   packets
 }

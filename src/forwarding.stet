@@ -2,7 +2,7 @@
 // the neighbor keeps that in a Table. Only one update is on its way at a time, and it's repeated
 // until it's acknowledged, so the table goes through the announcer's versions in order.
 import ./conditions { Condition, Event }
-import ./interest { Interest }
+import ./interest { Interest, discard }
 
 // A withdrawal travels in the same update as the conditions that it brings to light, so no loss or
 // delay can part them. An update that `is_whole` withdraws all that it doesn't install.
@@ -56,7 +56,7 @@ pub fn Table.apply(edit self, update: Update) -> Changes {
   }
 
   @entries.add_all(installed)
-  for entry in withdrawn { @entries.swap_remove(entry) }
+  discard(edit @entries, withdrawn)
   @version = update.version
   if update.is_whole { @is_complete = true }
   Changes { installed, withdrawn }
@@ -65,34 +65,64 @@ pub fn Table.apply(edit self, update: Update) -> Changes {
 // `told` is what the table has once it's at `version`. After a crash at either end, the table may
 // have more than that until a whole update is sent, and `is_exact` is false.
 pub type Announcer {
+  pub readonly interest: Interest = Interest.new(),
   pub readonly told: Set<Condition> = Set(),
-  pub readonly is_exact: Bool,
+  pub readonly is_exact: Bool = true,
   pub readonly version: Int = 0,
   pub readonly unacknowledged: Update? = none,
 }
+  // So an ordinary update only has to look at what was touched.
+  claim if @is_exact {
+    every entry: Condition {
+      @interest.touched.has(entry) or @told.has(entry) == @interest.broadest.has(entry)
+    }
+  }
 
-pub fn Announcer.new() -> Announcer { Announcer { is_exact: true } }
+pub fn Announcer.new() -> Announcer { Announcer {} }
 
-pub fn Announcer.after_crash() -> Announcer { Announcer { is_exact: false } }
+// After a crash at either end, nobody knows what the table has.
+pub fn Announcer.start_over(edit self) {
+  @is_exact = false
+  @told = Set()
+  @version = 0
+  @unacknowledged = none
+}
 
-// Returns the next update to send, if one is due. `is_complete` says whether the interest has all
-// that this side wants. If it may not, nothing is withdrawn, since an entry may be someone else's.
-pub fn Announcer.announce(edit self, interest: Interest, is_complete: Bool) -> Update? {
+pub fn Announcer.add(edit self, condition: Condition) { @interest.add(condition) }
+
+pub fn Announcer.remove(edit self, condition: Condition) {
+  require @interest.wanted.has(condition)
+
+  @interest.remove(condition)
+}
+
+// Returns the next update to send, if one is due. After a crash, `knows_all` says whether the
+// interest has all that this side wants. Until it does, nothing is withdrawn, since an entry may be
+// someone else's.
+pub fn Announcer.announce(edit self, knows_all: Bool) -> Update? {
   // Only the broadest conditions are ever sent.
-  claim if result is some(update) { interest.broadest.has_all(update.install) }
+  claim if result is some(update) { @interest.broadest.has_all(update.install) }
 
   // The neighbor has been told all of them, unless this has to wait for an acknowledgment.
   claim if old @unacknowledged is none {
     every entry: Condition {
       @told.has(entry)
-        == (interest.broadest.has(entry) or (not is_complete and (old @told).has(entry)))
+        == (@interest.broadest.has(entry) or (not @is_exact and (old @told).has(entry)))
     }
   }
 
   if @unacknowledged is not none { return none }
-  is_whole = is_complete and not @is_exact
-  install = if is_whole { copy interest.broadest } else { interest.broadest.difference(@told) }
-  withdraw = if is_complete { @told.difference(interest.broadest) } else { Set() }
+  touched = @interest.take_touched()
+  is_whole = knows_all and not @is_exact
+  if is_whole { @told = Set() }
+
+  var install = Set<Condition>(), withdraw = Set<Condition>()
+  if @is_exact {
+    install = touched.filter(entry => @interest.broadest.has(entry) and not @told.has(entry))
+    withdraw = touched.filter(entry => @told.has(entry) and not @interest.broadest.has(entry))
+  } else {
+    install = @interest.broadest.difference(@told)
+  }
 
   // The first update after a crash goes even if it's empty, so that the neighbor hears of the
   // crash.
@@ -100,7 +130,7 @@ pub fn Announcer.announce(edit self, interest: Interest, is_complete: Bool) -> U
   if install.is_empty() and withdraw.is_empty() and not is_whole and not is_greeting { return none }
 
   @told.add_all(install)
-  for entry in withdraw { @told.swap_remove(entry) }
+  discard(edit @told, withdraw)
   @version += 1
   if is_whole { @is_exact = true }
   update = Update { version: @version, is_whole, install, withdraw }

@@ -1,18 +1,18 @@
 import ./samples { prices }
 
-fn interest_in(conditions: [Condition]) -> Interest {
-  var interest = Interest.new()
-  for condition in conditions { interest.add(condition) }
-  interest
+fn Announcer.want_only(edit self, conditions: [Condition]) {
+  for condition in @interest.wanted.keys() { @remove(condition) }
+  for condition in conditions { @add(condition) }
 }
 
 fn Announcer.tell(
   edit self,
   edit table: Table,
   conditions: [Condition],
-  is_complete: Bool,
+  knows_all: Bool,
 ) -> Update {
-  update = @announce(interest_in(conditions), is_complete) else panic("an update is due")
+  @want_only(conditions)
+  update = @announce(knows_all) else panic("an update is due")
   _ = table.apply(update)
   @acknowledge(update.version)
   update
@@ -32,7 +32,8 @@ test "the update that withdraws a broad condition installs the ones it hid" {
 test "a covered condition isn't announced" {
   var announcer = Announcer.new(), table = Table.new()
   _ = announcer.tell(edit table, [prices(0, 9)], true)
-  expect announcer.announce(interest_in([prices(0, 9), prices(1, 2)]), true) is none
+  announcer.add(prices(1, 2))
+  expect announcer.announce(true) is none
 }
 
 test "a late repeat of an old update changes nothing" {
@@ -45,17 +46,19 @@ test "a late repeat of an old update changes nothing" {
 
 test "the next update waits until the last one is acknowledged" {
   var announcer = Announcer.new()
-  expect announcer.announce(interest_in([prices(1, 2)]), true) is not none
+  announcer.add(prices(1, 2))
+  expect announcer.announce(true) is not none
+  announcer.remove(prices(1, 2))
   announcer.acknowledge(0)
-  expect announcer.announce(interest_in([]), true) is none
+  expect announcer.announce(true) is none
   announcer.acknowledge(1)
-  expect announcer.announce(interest_in([]), true) is some(Update { version: 2, .. })
+  expect announcer.announce(true) is some(Update { version: 2, .. })
 }
 
 test "after a crash, nothing is withdrawn until all that's wanted is known" {
   var announcer = Announcer.new(), table = Table.new()
   _ = announcer.tell(edit table, [prices(1, 2), prices(4, 5)], true)
-  announcer = Announcer.after_crash()
+  announcer.start_over()
   table.start_over()
 
   _ = announcer.tell(edit table, [prices(7, 8)], false)
@@ -65,7 +68,8 @@ test "after a crash, nothing is withdrawn until all that's wanted is known" {
 }
 
 test "a lost table is complete again only after a whole update" {
-  var announcer = Announcer.after_crash(), table = Table.lost()
+  var announcer = Announcer.new(), table = Table.lost()
+  announcer.start_over()
   _ = announcer.tell(edit table, [], false)
   expect not table.is_complete
   _ = announcer.tell(edit table, [], true)

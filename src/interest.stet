@@ -1,10 +1,12 @@
 // The conditions that are wanted on one side of a link, and the broadest of them.
 import ./conditions { Condition, covering_is_transitive, covers_itself }
 
-// `wanted` counts the consumers and neighbors that ask for each condition.
+// `wanted` counts the consumers and neighbors that ask for each condition. `touched` has every
+// condition that has joined or left the broadest since it was last taken.
 pub type Interest {
   pub readonly wanted: Map<Condition, Int>,
   pub readonly broadest: Set<Condition>,
+  pub readonly touched: Set<Condition>,
 }
   claim every _, count in @wanted { count >= 1 }
   claim every condition, _ in @wanted { is_covered(condition, @broadest) }
@@ -22,7 +24,20 @@ pub spec fn is_reduced(set: Set<Condition>) -> Bool {
   }
 }
 
-pub fn Interest.new() -> Interest { Interest { wanted: Map(), broadest: Set() } }
+// Whatever isn't touched now wasn't touched before, and has neither joined nor left the set.
+pub spec fn notes_changes(
+  set_before: Set<Condition>,
+  touched_before: Set<Condition>,
+  set: Set<Condition>,
+  touched: Set<Condition>,
+) -> Bool {
+  every condition: Condition {
+    touched.has(condition)
+      or (not touched_before.has(condition) and set.has(condition) == set_before.has(condition))
+  }
+}
+
+pub fn Interest.new() -> Interest { Interest { wanted: Map(), broadest: Set(), touched: Set() } }
 
 pub spec fn Interest.count(self, condition: Condition) -> Int { @wanted.get(condition) else 0 }
 
@@ -31,8 +46,10 @@ pub fn Interest.add(edit self, condition: Condition) {
     @count(other) == (old self).count(other) + if other == condition { 1 } else { 0 }
   }
 
+  claim notes_changes(old @broadest, old @touched, @broadest, @touched)
+
   @wanted.get_or_insert(condition, 0) += 1
-  include(edit @broadest, condition)
+  include(edit @broadest, edit @touched, condition)
 }
 
 pub fn Interest.remove(edit self, condition: Condition) {
@@ -41,6 +58,8 @@ pub fn Interest.remove(edit self, condition: Condition) {
     @count(other) == (old self).count(other) - if other == condition { 1 } else { 0 }
   }
 
+  claim notes_changes(old @broadest, old @touched, @broadest, @touched)
+
   if @wanted[condition] > 1 {
     @wanted[condition] -= 1
     return
@@ -48,24 +67,29 @@ pub fn Interest.remove(edit self, condition: Condition) {
 
   @wanted.swap_remove(condition)
   if not @broadest.swap_remove(condition) { return }
+  @touched.add(condition)
 
   // What it hid comes to light, unless something else hides that too.
   for narrow, _ in @wanted {
     invariant is_reduced(@broadest)
+    invariant notes_changes(old @broadest, old @touched, @broadest, @touched)
     invariant every broad in @broadest { @wanted.has(broad) }
     invariant every other, _ in @wanted {
       is_covered(other, @broadest) or (_rest.has(other) and condition.covers(other))
     }
 
-    if condition.covers(narrow) { include(edit @broadest, narrow) }
+    if condition.covers(narrow) { include(edit @broadest, edit @touched, narrow) }
   }
 }
 
+pub fn Interest.take_touched(edit self) -> Set<Condition> { replace(edit @touched, Set()) }
+
 // Makes a reduced set cover one more condition.
-fn include(edit broadest: Set<Condition>, condition: Condition) {
+fn include(edit broadest: Set<Condition>, edit touched: Set<Condition>, condition: Condition) {
   proved require is_reduced(broadest)
   claim is_reduced(broadest)
   claim is_covered(condition, broadest)
+  claim notes_changes(old broadest, old touched, broadest, touched)
   claim every other: Condition {
     if is_covered(other, old broadest) { is_covered(other, broadest) }
   } by {
@@ -82,6 +106,18 @@ fn include(edit broadest: Set<Condition>, condition: Condition) {
 
   proof covers_itself(condition)
   if broadest.any(broad => broad.covers(condition)) { return }
-  broadest.retain(narrow => not condition.covers(narrow))
+  hidden = broadest.filter(narrow => condition.covers(narrow))
+  discard(edit broadest, hidden)
   broadest.add(condition)
+  touched.add_all(hidden)
+  touched.add(condition)
+}
+
+// Like `remove_all`, but it only visits the conditions that go, which are usually few.
+pub fn discard(edit set: Set<Condition>, unwanted: Set<Condition>) {
+  claim every condition: Condition {
+    set.has(condition) == ((old set).has(condition) and not unwanted.has(condition))
+  }
+
+  for condition in unwanted { set.swap_remove(condition) }
 }

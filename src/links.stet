@@ -1,7 +1,6 @@
 // One broker's end of one link, and the messages that cross it.
 import ./conditions { Event }
 import ./forwarding { Announcer, Table, Update }
-import ./interest { Interest }
 import ./queues { Inbox, Outbox }
 
 pub data Parcel { number: Int, floor: Int, event: Frozen<Event> }
@@ -29,18 +28,19 @@ pub data Saved { outbox: Outbox, inbox: Inbox }
 
 pub data Link {
   session: Session = Session { sender_boot: 0, receiver_boot: 0 },
-  interest: Interest = Interest.new(),  // What's wanted on this side.
-  announcer: Announcer = Announcer.new(),
-  table: Table = Table.new(),  // What's wanted on the far side.
+  announcer: Announcer = Announcer.new(),  // What's wanted on this side.
+  table: Table = Table.new(),              // What's wanted on the far side.
   outbox: Outbox = Outbox.new(),
   inbox: Inbox = Inbox.new(),
   held: List<Int> = [],  // The events in the outbox that wait for the table to ask for them.
 }
 
 pub fn Link.restored(take saved: Saved, boot: Int) -> Link {
+  var announcer = Announcer.new()
+  announcer.start_over()
   Link {
     session: Session { sender_boot: boot, receiver_boot: 0 },
-    announcer: Announcer.after_crash(),
+    announcer,
     table: Table.lost(),
     held: saved.outbox.events.keys().sorted(),
     outbox: saved.outbox,
@@ -53,15 +53,15 @@ pub fn Link.restored(take saved: Saved, boot: Int) -> Link {
 pub fn Link.hear(edit self, theirs: Session) -> Bool {
   if theirs.sender_boot > @session.receiver_boot {
     @session.receiver_boot = theirs.sender_boot
-    @announcer = Announcer.after_crash()
+    @announcer.start_over()
     @table.start_over()
   }
 
   theirs.sender_boot == @session.receiver_boot and theirs.receiver_boot == @session.sender_boot
 }
 
-pub fn Link.announce(edit self, is_complete: Bool) -> Message? {
-  :update(@session, try @announcer.announce(@interest, is_complete))
+pub fn Link.announce(edit self, knows_all: Bool) -> Message? {
+  :update(@session, try @announcer.announce(knows_all))
 }
 
 // Takes on an event for the far side, and returns it if it's to be sent.

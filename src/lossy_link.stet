@@ -40,20 +40,31 @@ spec fn agrees(announcer: Announcer, entry: Condition, is_in_table: Bool) -> Boo
 
 pub fn LossyLink.new() -> LossyLink { LossyLink { announcer: Announcer.new(), table: Table.new() } }
 
-pub fn LossyLink.after_crash(take table: Table) -> LossyLink {
+pub fn LossyLink.after_crash(take announcer: Announcer, take table: Table) -> LossyLink {
+  announcer.start_over()
   table.start_over()
-  LossyLink { announcer: Announcer.after_crash(), table }
+  LossyLink { announcer, table }
 }
 
-pub fn LossyLink.announce(edit self, interest: Interest, is_complete: Bool) {
+pub fn LossyLink.add(edit self, condition: Condition) { @announcer.add(condition) }
+
+pub fn LossyLink.remove(edit self, condition: Condition) {
+  require @announcer.interest.wanted.has(condition)
+
+  @announcer.remove(condition)
+}
+
+pub fn LossyLink.announce(edit self, knows_all: Bool) {
   // Once there's nothing more to say, the table holds the broadest conditions and no others.
-  claim if is_complete and @announcer.unacknowledged is none {
-    every entry: Condition { @table.entries.has(entry) == interest.broadest.has(entry) }
+  claim if knows_all and @announcer.unacknowledged is none {
+    every entry: Condition {
+      @table.entries.has(entry) == @announcer.interest.broadest.has(entry)
+    }
   }
 
-  update = @announcer.announce(interest, is_complete) else return
+  update = @announcer.announce(knows_all) else return
   @updates.push(update)
-  @announced = interest
+  @announced = @announcer.interest
 }
 
 pub fn LossyLink.deliver_update(edit self, which: Size) {
