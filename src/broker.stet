@@ -34,6 +34,7 @@ pub fn Broker.disk(self) -> Disk {
 // The consumers reconnect before anything is announced, or their subscriptions would be withdrawn.
 pub fn restart(disk: Disk, take consumers: Map<Text, Condition>) -> (Broker, Reaction) {
   claim result.1.deliveries.is_empty()
+  claim sends_rightly(result.0.links, result.1.packets)
 
   boot = disk.boot + 1
   var links = disk.links.map(saved => Link.restored(saved, boot))
@@ -52,9 +53,19 @@ pub spec fn Broker.delivers_rightly(self, deliveries: [Delivery]) -> Bool {
   }
 }
 
+// An event is only sent on a link whose table asks for it.
+pub spec fn sends_rightly(links: [Link], packets: [Packet]) -> Bool {
+  every packet in packets {
+    if packet.message is :event(parcel) {
+      packet.link < links.size and links[packet.link].table.asks_for(parcel.event)
+    }
+  }
+}
+
 pub fn Broker.subscribe(edit self, consumer: Str, condition: Condition) -> Reaction {
   require not @consumers.has(consumer)
   claim result.deliveries.is_empty() and @consumers.get(consumer) == condition
+  claim sends_rightly(@links, result.packets)
 
   @consumers[consumer] = condition
   for edit link in @links { link.announcer.add(condition) }
@@ -64,6 +75,7 @@ pub fn Broker.subscribe(edit self, consumer: Str, condition: Condition) -> React
 pub fn Broker.cancel(edit self, consumer: Str) -> Reaction {
   require @consumers.has(consumer)
   claim result.deliveries.is_empty() and not @consumers.has(consumer)
+  claim sends_rightly(@links, result.packets)
 
   condition = @consumers.swap_remove(consumer) else panic("the consumer has subscribed")
   for edit link in @links { link.announcer.remove(condition) }
@@ -71,14 +83,16 @@ pub fn Broker.cancel(edit self, consumer: Str) -> Reaction {
 }
 
 pub fn Broker.publish(edit self, event: Frozen<Event>) -> Reaction {
-  claim @delivers_rightly(result.deliveries)
+  claim @delivers_rightly(result.deliveries) and identical(@consumers, old @consumers)
+  claim sends_rightly(@links, result.packets)
 
   @route(event, source: none)
 }
 
 pub fn Broker.receive(edit self, source: Size, message: Message) -> Reaction {
   require source < @links.size
-  claim @delivers_rightly(result.deliveries)
+  claim @delivers_rightly(result.deliveries) and identical(@consumers, old @consumers)
+  claim sends_rightly(@links, result.packets)
 
   match message {
     :update(session, update) => {
@@ -105,6 +119,7 @@ pub fn Broker.receive(edit self, source: Size, message: Message) -> Reaction {
 pub fn Broker.retry(edit self, packet: Packet) -> Reaction {
   require packet.link < @links.size
   claim result.deliveries.is_empty()
+  claim sends_rightly(@links, result.packets)
 
   message = @links[packet.link].retry(packet.message) else return Reaction {}
   Reaction { packets: [Packet { link: packet.link, message }] }
@@ -115,7 +130,17 @@ pub fn Broker.is_settled(self) -> Bool {
 }
 
 fn Broker.route(edit self, event: Frozen<Event>, source: Size?) -> Reaction {
-  claim @delivers_rightly(result.deliveries)
+  claim @delivers_rightly(result.deliveries) and identical(@consumers, old @consumers)
+  claim sends_rightly(@links, result.packets)
+
+  // No consumer here who asked for it is passed over.
+  claim every consumer, condition in @consumers {
+    if condition.matches(event) {
+      any delivery in result.deliveries {
+        delivery.consumer == consumer and identical(delivery.event, event)
+      }
+    }
+  }
 
   var reaction = Reaction {}
   for consumer, condition in @consumers {
@@ -133,6 +158,8 @@ fn Broker.route(edit self, event: Frozen<Event>, source: Size?) -> Reaction {
 
 // What one neighbor wants is wanted on this side of every other link.
 fn take_update(edit links: [Link], source: Size, update: Update) -> Reaction {
+  claim result.deliveries.is_empty() and sends_rightly(links, result.packets)
+
   changes = links[source].table.apply(update)
   for at, edit link in links {
     if at == source { continue }
@@ -163,6 +190,8 @@ fn announce(edit links: [Link], at: Size, incomplete: Int) -> List<Packet> {
 }
 
 fn announce_all(edit links: [Link]) -> List<Packet> {
+  claim every packet in result { packet.message is :update(_, _) }
+
   incomplete = count_incomplete(links)
   var packets = List<Packet>()
   for at in 0..links.size { packets.append(announce(edit links, at, incomplete)) }
