@@ -1,0 +1,92 @@
+#!/usr/bin/env python3
+"""Plays a large script through the built program, with faults and crashes, and compares its
+deliveries and tables with ones that are worked out here without any routing."""
+import os
+import random
+import subprocess
+from collections import namedtuple
+
+BROKERS, CONSUMERS, EVENTS = 60, 2000, 3000
+REGIONS = ["", "eu", "eu-west", "eu-east", "us", "us-east"]
+
+Wish = namedtuple("Wish", "low high prefix")
+rng = random.Random(1)
+parent = {node: rng.randrange(node) for node in range(1, BROKERS)}
+
+
+def written(wish):
+    return f'price >= {wish.low} and price < {wish.high} and region starts_with "{wish.prefix}"'
+
+
+def includes(a, b):
+    return a.low <= b.low and b.high <= a.high and b.prefix.startswith(a.prefix)
+
+
+def is_under(node, top):
+    return node == top or (node != 0 and is_under(parent[node], top))
+
+
+def broadest(wishes):
+    kept = []
+    for wish in sorted(set(wishes), key=lambda wish: (wish.low - wish.high, len(wish.prefix))):
+        if not any(includes(broad, wish) for broad in kept):
+            kept.append(wish)
+    return kept
+
+
+script = ["broker b0"] + [f"broker b{node} under b{above}" for node, above in parent.items()]
+consumers = {}
+for number in range(CONSUMERS):
+    low = rng.randrange(5000)
+    node, wish = rng.randrange(BROKERS), Wish(low, low + rng.randint(1, 300), rng.choice(REGIONS))
+    consumers[f"c{number}"] = node, wish
+    script.append(f"subscribe c{number} at b{node} where {written(wish)}")
+script.append("settle")
+
+# Half of the consumers cancel while the events flow. The others must get all of theirs.
+leavers = rng.sample(sorted(consumers), CONSUMERS // 2)
+down, allowed = set(), set()
+for number in range(EVENTS):
+    price, region = rng.randrange(5300), rng.choice(REGIONS)
+    fields = f'price = {price}, region = "{region}"'
+    script.append(f"publish e{number} at b{rng.randrange(BROKERS)} with {fields}")
+    for name, (_, wish) in consumers.items():
+        if wish.low <= price < wish.high and region.startswith(wish.prefix):
+            allowed.add((name, f"e{number}"))
+    if leavers and number % 2 == 0:
+        name = leavers.pop()
+        del consumers[name]
+        script.append(f"cancel {name}")
+    if number % 25 == 0:
+        node = rng.choice(sorted(down)) if len(down) > 3 else rng.randrange(BROKERS)
+        script += [f"{'restart' if node in down else 'crash'} b{node}", "wait 20"]
+        down ^= {node}
+script += [f"restart b{node}" for node in sorted(down)]
+owed = {(name, event) for name, event in allowed if name in consumers}
+
+expected_rows = [(f"b{node}", f"for {name}: {written(wish)}") for name, (node, wish) in consumers.items()]
+for child, above in parent.items():
+    for here, there, is_downward in [(above, child, True), (child, above, False)]:
+        beyond = [wish for node, wish in consumers.values() if is_under(node, child) == is_downward]
+        entries = [written(wish) for wish in broadest(beyond)] or ["nothing"]
+        expected_rows += [(f"b{here}", f"to b{there}: {entry}") for entry in entries]
+
+command = [os.environ["PROGRAM"], "--loss", "25", "--repeat", "25", "--delay", "6"]
+output = subprocess.run(command, input="\n".join(script), stdout=subprocess.PIPE, text=True, check=True)
+
+deliveries, rows = [], []
+for line in output.stdout.splitlines():
+    words = line.split()
+    if line.startswith("    "):
+        rows.append((broker, line.strip()))
+    elif line.startswith("  "):
+        broker = line.strip()
+    elif words[1:] != ["tables"]:
+        assert words[2] == "receives", line
+        deliveries.append((words[1], words[3]))
+
+assert len(owed) > 10_000, "the script is too quiet to show much"
+assert len(deliveries) == len(set(deliveries)), "an event was delivered twice"
+assert set(deliveries) <= allowed, "an event was delivered to someone who didn't want it"
+assert owed <= set(deliveries), "an event was lost"
+assert sorted(rows) == sorted(expected_rows), "the tables aren't the broadest conditions"
