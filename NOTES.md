@@ -9,9 +9,12 @@ SPEC.md is silent on these, so each has a choice that the owner may want to chan
 - **Can several conditions cover one between them?** No. Prices 0 to 10 and 10 to 20 don't hide
   prices 5 to 15. Only one condition that includes it does.
 - **Do events have to arrive in order?** No, a later event may overtake an earlier one.
-- **Have subscriptions settled while a broker is down?** Only if no change is waiting for it, and no
-  restarted broker is waiting to hear from it. Until then an unwanted event may cross a link, since
-  the alternative is to lose a wanted one.
+- **Have subscriptions settled while a broker is down?** No. A cancellation can't get past it, and a
+  neighbor that restarts meanwhile can't tell which entries were for it, so withdraws none. An
+  unwanted event may then cross a link, since the alternative is to lose a wanted one. New
+  subscriptions still work among the brokers that can reach each other.
+- **May a narrow subscription be installed in the same step that withdraws the broad one?** Yes. They
+  travel in one message, and no event is routed between the two.
 
 ## Rules that must always hold
 1. A consumer never receives an event that fails its conditions, or any event after it cancels.
@@ -22,3 +25,17 @@ SPEC.md is silent on these, so each has a choice that the owner may want to chan
 5. A consumer whose subscription has settled misses no later event that meets it, whatever is lost
    and whoever crashes, as long as the brokers between come back.
 6. No consumer receives an event twice.
+
+## Other rules
+- A consumer has one subscription at a time, and may subscribe again, anywhere, after it cancels.
+- An event fails a test on a field that it lacks, or that has the other kind of value.
+- Text is compared byte by byte, so case matters. It can't have control characters.
+- Names are made of ASCII letters, digits, `_`, `-` and `.`. Two events may have the same name.
+- A condition that no event could meet is a mistake in the script. So is canceling twice, crashing a
+  broker that's down, or restarting one that's up. A script with a mistake isn't run at all.
+- Every declared broker is running from tick 0, wherever in the script it's declared.
+- An event that's published before a subscription has settled, or is still on its way when the
+  subscription is made, may or may not be delivered to it.
+- Clients wait for a broker that's down. When it restarts, it first takes its consumers'
+  subscriptions as they are by then, and then the events that were published to it meanwhile.
+- The same script, options and seed always give the same output.
