@@ -31,7 +31,11 @@ pub fn Table.lost() -> Table { Table { entries: Set(), is_complete: false, versi
 // The announcer has restarted. Its entries stay in force until it knows enough to replace them.
 pub fn Table.start_over(edit self) { @version = 0 }
 
-pub fn Table.asks_for(self, event: Event) -> Bool { @entries.any(entry => entry.matches(event)) }
+pub fn Table.asks_for(self, event: Event) -> Bool {
+  claim result == any entry in @entries { entry.matches(event) }
+
+  @entries.any(entry => entry.matches(event))
+}
 
 // Applies an update, unless it's a repeat, and returns what changed.
 pub fn Table.apply(edit self, update: Update) -> Changes {
