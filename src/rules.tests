@@ -116,8 +116,7 @@ fn Audit.settle(edit self) {
   }
 
   for _, event in @events {
-    // Rule 5
-    expect event.owed_to.all(name => event.received_by.has(name) or not @consumers.has(name))
+    expect event.owed_to.all(name => event.received_by.has(name))  // Rule 5
   }
 }
 
@@ -148,24 +147,23 @@ fn draw_wish(edit rng: random.Rng) -> Wish {
   Wish { prices: if rng.chance(0.8) { (rng.below(5), rng.below(5)) } else { none }, region }
 }
 
+fn Audit.subscribe(edit self, node: Size, name: Str, wish: Wish) {
+  @consumers[name] = Consumer { node, wish, condition: wish.condition(), reached: Set.of([node]) }
+  @network.subscribe(node, name, wish.condition())
+}
+
+// What a consumer is owed ends with its subscription, but what it has received still counts.
+fn Audit.cancel(edit self, name: Str) {
+  @network.cancel(@consumers[name].node, name)
+  @consumers.swap_remove(name)
+  for _, edit event in @events { event.owed_to.retain(other => other != name) }
+}
+
 fn Audit.take_random_step(edit self, edit rng: random.Rng, name: Str, crash_rate: F64) {
   node = rng.below(@network.nodes.size)
-  match rng.below(20) {
-    0..=3 => {
-      wish = draw_wish(edit rng)
-      @consumers[name] = Consumer {
-        node,
-        wish,
-        condition: wish.condition(),
-        reached: Set.of([node]),
-      }
-
-      @network.subscribe(node, name, wish.condition())
-    }
-    4..=6 => if rng.choice(@consumers.keys()) is some(leaver) {
-      @network.cancel(@consumers[leaver].node, leaver)
-      @consumers.swap_remove(leaver)
-    }
+  match rng.below(24) {
+    0..=3 => @subscribe(node, name, draw_wish(edit rng))
+    4..=6 => if rng.choice(@consumers.keys()) is some(leaver) { @cancel(leaver) }
     7..=12 => {
       offer = Offer { price: rng.below(5), region: draw_region(edit rng) }
       owed = @consumers.filter(
@@ -182,6 +180,12 @@ fn Audit.take_random_step(edit self, edit rng: random.Rng, name: Str, crash_rate
       if rng.chance(0.6) { @network.restart(node) }
     }
     17 => @settle()
+    18..=21 => if rng.choice(@consumers.keys()) is some(mover) {
+      wish = if rng.chance(0.5) { @consumers[mover].wish } else { draw_wish(edit rng) }
+      @cancel(mover)
+      @run_until(@network.now + rng.below(2))
+      @subscribe(node, mover, wish)
+    }
     else => @run_until(@network.now + rng.below(30))
   }
 
@@ -193,7 +197,7 @@ fn play(seed: Int, faults: Faults, crash_rate: F64) {
   for at in 0..1 + rng.below(5) { parents.push(rng.below(at + 1)) }
 
   var audit = Audit { parents, network: Network.new(parents, faults) }
-  for step in 0..100 { audit.take_random_step(edit rng, "n{step}", crash_rate) }
+  for step in 0..120 { audit.take_random_step(edit rng, "n{step}", crash_rate) }
   for node in 0..=parents.size {
     if not audit.is_up(node) { audit.network.restart(node) }
   }

@@ -1,0 +1,76 @@
+// Checks all that's printed when a few consumers keep moving, and many events look alike. The model
+// is the same script with a label on each subscription and event, as in `ann_3_` and `lamp_7_`, so
+// that no name comes up twice. Its output is right once each consumer's repeats are left out.
+import random
+import ./script { parse }
+
+const consumers: List<Text> = ["ann", "bo", "cy"]
+
+fn draw_labeled_script(seed: Int) -> List<Text> {
+  var rng = random.new(seed), lines: List<Text> = ["broker b0"]
+  broker_count = 2 + rng.below(4)
+  for node in 1..broker_count { lines.push("broker b{node} under b{rng.below(node)}") }
+
+  var labeled_names = Map<Text, Text>(), crashed = Set<Int>()
+  for step in 0..200 {
+    node = rng.below(broker_count)
+    consumer = consumers[rng.below(consumers.size)]
+    match rng.below(20) {
+      0..=5 => {
+        if labeled_names.swap_remove(consumer) is some(name) { lines.push("cancel {name}") }
+        if rng.chance(0.2) { continue }
+        labeled_names[consumer] = "{consumer}_{step}_"
+        lines.push("subscribe {consumer}_{step}_ at b{node} where price <= {rng.below(4)}")
+      }
+      6..=13 => lines.push("publish lamp_{step}_ at b{node} with price = {rng.below(3)}")
+      14 | 15 => if crashed.swap_remove(node) {
+        lines.push("restart b{node}")
+      } else if rng.chance(0.4) {
+        crashed.add(node)
+        lines.push("crash b{node}")
+      }
+      16 => lines.push(if rng.chance(0.5) { "settle" } else { "wait {rng.below(1000)}" })
+      else => lines.push("wait {rng.below(4)}")
+    }
+  }
+
+  for node in crashed { lines.push("restart b{node}") }
+  lines
+}
+
+fn without_labels(line: Str) -> Text {
+  var text = ""
+  for at, piece in line.split('_').list() {
+    if at % 2 == 0 { text.add(piece) }
+  }
+
+  text
+}
+
+fn without_repeats(labeled_output: [Text]) -> List<Text> {
+  var received = Set<(Text, Text)>(), kept = List<Text>()
+  for line in labeled_output {
+    if line.words().list() is [_, consumer, "receives", event, ..] {
+      if not received.add((without_labels(consumer), Text(event))) { continue }
+    }
+
+    kept.push(line)
+  }
+
+  kept
+}
+
+fn trace_of(lines: [Text], faults: Faults) -> List<Text> {
+  var output = List<Text>()
+  play(parse(lines.join("\n")), faults, is_tracing: true, line => output.push(line))
+  output
+}
+
+test "a consumer receives each event the first time that it reaches any of its subscriptions" (
+  seed: Int,
+) {
+  faults = each(Faults {}, Faults { loss: 30, repeat: 30, delay: 8, seed })
+  labeled = draw_labeled_script(seed)
+  expected = without_repeats(trace_of(labeled, faults)).map(line => without_labels(line))
+  expect trace_of(labeled.map(line => without_labels(line)), faults) == expected
+}
