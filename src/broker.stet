@@ -1,10 +1,10 @@
 // The rules that each broker follows. A broker knows its neighbors only by the numbers of its
 // links, and has no clock. Each call is one step, and returns what the broker does in that step.
-import ./conditions { Condition, Event }
+import ./conditions { Condition, Publication }
 import ./forwarding { Changes, Update }
 import ./links { Link, Message, Saved }
 
-pub data Delivery { consumer: Text, event: Frozen<Event> }
+pub data Delivery { consumer: Text, publication: Publication }
 pub data Packet { link: Size, message: Message }
 
 // For each packet that needs an answer, the caller has to call `retry` after a while.
@@ -49,7 +49,8 @@ pub fn restart(disk: Disk, take consumers: Map<Text, Condition>) -> (Broker, Rea
 // Every delivery is to a present consumer, and meets that consumer's conditions.
 pub spec fn Broker.delivers_rightly(self, deliveries: [Delivery]) -> Bool {
   every delivery in deliveries {
-    @consumers.get(delivery.consumer) is some(condition) and condition.matches(delivery.event)
+    @consumers.get(delivery.consumer) is some(condition)
+      and condition.matches(delivery.publication.event)
   }
 }
 
@@ -57,7 +58,7 @@ pub spec fn Broker.delivers_rightly(self, deliveries: [Delivery]) -> Bool {
 pub spec fn sends_rightly(links: [Link], packets: [Packet]) -> Bool {
   every packet in packets {
     if packet.message is :event(parcel) {
-      packet.link < links.size and links[packet.link].table.asks_for(parcel.event)
+      packet.link < links.size and links[packet.link].table.asks_for(parcel.publication.event)
     }
   }
 }
@@ -82,11 +83,11 @@ pub fn Broker.cancel(edit self, consumer: Str) -> Reaction {
   Reaction { packets: announce_all(edit @links) }
 }
 
-pub fn Broker.publish(edit self, event: Frozen<Event>) -> Reaction {
+pub fn Broker.publish(edit self, publication: Publication) -> Reaction {
   claim @delivers_rightly(result.deliveries) and identical(@consumers, old @consumers)
   claim sends_rightly(@links, result.packets)
 
-  @route(event, source: none)
+  @route(publication, source: none)
 }
 
 pub fn Broker.receive(edit self, source: Size, message: Message) -> Reaction {
@@ -105,7 +106,7 @@ pub fn Broker.receive(edit self, source: Size, message: Message) -> Reaction {
     }
     :event(parcel) => {
       is_new = @links[source].inbox.accept(parcel.number, parcel.floor)
-      var reaction = if is_new { @route(parcel.event, source) } else { Reaction {} }
+      var reaction = if is_new { @route(parcel.publication, source) } else { Reaction {} }
       reaction.packets.push(Packet { link: source, message: :event_received(parcel.number) })
       reaction
     }
@@ -129,26 +130,28 @@ pub fn Broker.is_settled(self) -> Bool {
   @links.all(link => link.table.is_complete and link.announcer.unacknowledged is none)
 }
 
-fn Broker.route(edit self, event: Frozen<Event>, source: Size?) -> Reaction {
+fn Broker.route(edit self, publication: Publication, source: Size?) -> Reaction {
   claim @delivers_rightly(result.deliveries) and identical(@consumers, old @consumers)
   claim sends_rightly(@links, result.packets)
 
   // No consumer here who asked for it is passed over.
   claim every consumer, condition in @consumers {
-    if condition.matches(event) {
+    if condition.matches(publication.event) {
       any delivery in result.deliveries {
-        delivery.consumer == consumer and identical(delivery.event, event)
+        delivery.consumer == consumer and identical(delivery.publication, publication)
       }
     }
   }
 
   var reaction = Reaction {}
   for consumer, condition in @consumers {
-    if condition.matches(event) { reaction.deliveries.push(Delivery { consumer, event }) }
+    if condition.matches(publication.event) {
+      reaction.deliveries.push(Delivery { consumer, publication })
+    }
   }
 
   for at, edit link in @links {
-    if at != source and link.forward(event) is some(parcel) {
+    if at != source and link.forward(publication) is some(parcel) {
       reaction.packets.push(Packet { link: at, message: :event(parcel) })
     }
   }

@@ -1,7 +1,10 @@
 import ./links { Parcel, Session }
 import ./samples { Offer, Price, prices }
 
-fn priced(price: Price) -> Frozen<Event> { Frozen.of(Offer { price, region: none }.event("e")) }
+// A broker passes ids on without looking at them.
+fn priced(price: Price) -> Publication {
+  Publication { id: 0, event: Frozen.of(Offer { price, region: none }.event("e")) }
+}
 
 const first_session = Session { sender_boot: 0, receiver_boot: 0 }
 
@@ -53,7 +56,7 @@ test "an event goes to the neighbors that asked for it, once, and never back" {
   expect broker.publish(priced(1)).links_with_events() == [0, 1]
   expect broker.publish(priced(3)).links_with_events() == [0]
 
-  message = Message.event(Parcel { number: 0, floor: 0, event: priced(1) })
+  message = Message.event(Parcel { number: 0, floor: 0, publication: priced(1) })
   expect broker.receive(0, message).links_with_events() == [1]
   expect broker.receive(0, message).packets == [Packet { link: 0, message: :event_received(0) }]
 }
@@ -95,7 +98,7 @@ test "a restarted broker holds events until it knows who wants them" {
 test "a restarted broker remembers the events it has seen" {
   var before = Broker.new(1)
   _ = before.subscribe("ann", prices(0, 4))
-  message = Message.event(Parcel { number: 0, floor: 0, event: priced(1) })
+  message = Message.event(Parcel { number: 0, floor: 0, publication: priced(1) })
   expect before.receive(0, message).deliveries.size == 1
 
   var broker = restart(before.disk(), before.consumers).0

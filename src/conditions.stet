@@ -4,6 +4,10 @@ pub type Number = Decimal(6)
 pub type Value = number(Number) | text(Text)
 pub data Event { name: Text, fields: Map<Text, Value> }
 
+// One publishing of an event. Only its id, which is the same at every broker, tells it from another
+// that looks alike.
+pub data Publication { id: Size, event: Frozen<Event> }
+
 // Both ends are included. Numbers are exact, so "below 10" ends at 9.999999.
 pub data Range { low: Number, high: Number } where low <= high
 

@@ -1,9 +1,9 @@
 // One broker's end of one link, and the messages that cross it.
-import ./conditions { Event }
+import ./conditions { Publication }
 import ./forwarding { Announcer, Table, Update }
 import ./queues { Inbox, Outbox }
 
-pub data Parcel { number: Int, floor: Int, event: Frozen<Event> }
+pub data Parcel { number: Int, floor: Int, publication: Publication }
 
 // How often each end has restarted, as far as the sender knows. Versions start again after a crash,
 // so a version means nothing outside its session.
@@ -65,32 +65,35 @@ pub fn Link.announce(edit self, knows_all: Bool) -> Message? {
 }
 
 // Takes on an event for the far side, and returns it if it's to be sent.
-pub fn Link.forward(edit self, event: Frozen<Event>) -> Parcel? {
-  claim (result is not none) == @table.asks_for(event)
-  claim if result is some(parcel) { identical(parcel.event, event) }
+pub fn Link.forward(edit self, publication: Publication) -> Parcel? {
+  claim (result is not none) == @table.asks_for(publication.event)
+  claim if result is some(parcel) { identical(parcel.publication, publication) }
 
-  @offer(@outbox.add(event))
+  @offer(@outbox.add(publication))
 }
 
 // Every event leaves by way of this function. It asks the table again for each repeat, so an event
 // stops crossing when its last consumer cancels.
 fn Link.offer(edit self, number: Int) -> Parcel? {
-  claim if result is some(parcel) { @table.asks_for(parcel.event) }
+  claim if result is some(parcel) { @table.asks_for(parcel.publication.event) }
 
   // An event is only given up if a complete table doesn't ask for it.
-  claim every other, event in old @outbox.events {
-    @outbox.events.has(other) or (@table.is_complete and not @table.asks_for(event))
+  claim every other, publication in old @outbox.events {
+    @outbox.events.has(other) or (@table.is_complete and not @table.asks_for(publication.event))
   }
 
-  event = copy (try @outbox.events.get(number))
-  if @table.asks_for(event) { return Parcel { number, floor: @outbox.floor, event } }
+  publication = copy (try @outbox.events.get(number))
+  if @table.asks_for(publication.event) {
+    return Parcel { number, floor: @outbox.floor, publication }
+  }
+
   if @table.is_complete { @outbox.remove(number) } else { @held.push(number) }
   none
 }
 
 // Returns the held events that the table now asks for.
 pub fn Link.release(edit self) -> List<Parcel> {
-  claim every parcel in result { @table.asks_for(parcel.event) }
+  claim every parcel in result { @table.asks_for(parcel.publication.event) }
 
   var parcels = List<Parcel>()
   for number in replace(edit @held, []) {
@@ -102,7 +105,7 @@ pub fn Link.release(edit self) -> List<Parcel> {
 
 // Returns what to send in place of a message whose answer is overdue, if it still matters.
 pub fn Link.retry(edit self, message: Message) -> Message? {
-  claim if result is some(:event(parcel)) { @table.asks_for(parcel.event) }
+  claim if result is some(:event(parcel)) { @table.asks_for(parcel.publication.event) }
 
   match message {
     :update(session, update) => {

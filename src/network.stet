@@ -1,7 +1,7 @@
 // A simulated tree of brokers. Its links lose, repeat and reorder messages, as a seed decides.
 import random
 import ./broker { Broker, Delivery, Disk, Packet, Reaction, restart }
-import ./conditions { Condition, Event }
+import ./conditions { Condition, Event, Publication }
 import ./forwarding { Changes }
 import ./links { Message }
 
@@ -37,7 +37,7 @@ pub type State = up(Broker) | down(Outage)
 pub data Outage {
   disk: Disk,
   consumers: Map<Text, Condition>,
-  events: List<Frozen<Event>> = [],
+  events: List<Publication> = [],
 
   // Neighbors would go on retrying in vain. Their timers wait here instead, so that a run can
   // settle.
@@ -57,6 +57,7 @@ pub type Network {
   rng: random.Rng,
   agenda: Heap<Appointment> = Heap(),
   appointments_made: Int = 0,
+  publications_made: Size = 0,
   log: List<Entry> = [],
 }
 
@@ -89,9 +90,15 @@ pub fn Network.cancel(edit self, node: Size, consumer: Str) {
 }
 
 pub fn Network.publish(edit self, node: Size, event: Frozen<Event>) {
+  publication = Publication { id: @publications_made, event }
+  @publications_made += 1
+  @submit(node, publication)
+}
+
+fn Network.submit(edit self, node: Size, publication: Publication) {
   match edit @nodes[node].state {
-    :up(broker) => @carry_out(node, broker.publish(event))
-    :down(outage) => outage.events.push(event)
+    :up(broker) => @carry_out(node, broker.publish(publication))
+    :down(outage) => outage.events.push(publication)
   }
 }
 
@@ -107,7 +114,7 @@ pub fn Network.restart(edit self, node: Size) {
   @nodes[node].state = :up(broker)
   @record(node, :restarted)
   @carry_out(node, reaction)
-  for event in outage.events { @publish(node, event) }
+  for publication in outage.events { @submit(node, publication) }
   for (neighbor, timer) in outage.timers { @schedule(@timeout(), neighbor, timer) }
 }
 

@@ -18,7 +18,7 @@ fn Network.entries(self, node: Size, link: Size) -> List<Condition> {
 fn deliveries(log: [Entry]) -> List<Text> {
   log.filter_map(entry => {
     :delivered(delivery) = entry.happening else return none
-    "{delivery.event.name} to {delivery.consumer}"
+    "{delivery.publication.event.name} to {delivery.consumer}"
   })
 }
 
@@ -108,4 +108,24 @@ test "a broker that stays down doesn't stop the others from serving new subscrip
   log = network.settle()
   expect deliveries(log) == ["e1 to ann"]
   expect crossings(log) == [(3, 2), (2, 1)]
+}
+
+test "each publish has its own id, which it keeps across links and crashes" {
+  var network = Network.new([0], Faults {})
+  network.subscribe(0, "ann", prices(0, 2))
+  network.subscribe(1, "bo", prices(0, 2))
+  _ = network.settle()
+
+  event = priced(1)
+  network.publish(0, event)
+  network.crash(0)
+  network.publish(0, event)
+  network.publish(1, event)
+  network.restart(0)
+  received = network.settle().filter_map(entry => {
+    :delivered(delivery) = entry.happening else return none
+    "{delivery.publication.id} to {delivery.consumer}"
+  })
+
+  expect received.sorted() == ["0 to ann", "0 to bo", "1 to ann", "1 to bo", "2 to ann", "2 to bo"]
 }

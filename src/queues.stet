@@ -1,10 +1,10 @@
 // The two ends of a link's events. The sender numbers each event and keeps it until it's
 // acknowledged or no longer wanted. The receiver takes each number once. Both ends are on disk.
-import ./conditions { Event }
+import ./conditions { Publication }
 
 // `floor` tells the receiver that it will never need a lower number, so that it can forget those.
 pub type Outbox {
-  pub readonly events: Map<Int, Frozen<Event>> = Map(),
+  pub readonly events: Map<Int, Publication> = Map(),
   pub readonly floor: Int = 0,
   next: Int = 0,
 }
@@ -14,12 +14,12 @@ pub type Outbox {
 pub fn Outbox.new() -> Outbox { Outbox {} }
 
 // Returns the event's number, which no other event has had.
-pub fn Outbox.add(edit self, take event: Frozen<Event>) -> Int {
+pub fn Outbox.add(edit self, take publication: Publication) -> Int {
   claim result == old @next and @next > result and @events.has(result)
 
   number = @next
   @next += 1
-  @events[number] = event
+  @events[number] = publication
   number
 }
 

@@ -1,4 +1,8 @@
-fn event() -> Frozen<Event> { Frozen.of(Event { name: "e", fields: Map() }) }
+import ./conditions { Event }
+
+fn event() -> Publication {
+  Publication { id: 0, event: Frozen.of(Event { name: "e", fields: Map() }) }
+}
 
 test "the floor stays at the oldest event that's still waiting" {
   var outbox = Outbox.new()

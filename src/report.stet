@@ -9,7 +9,7 @@ pub fn entry_lines(entry: Entry, names: [Text]) -> List<Text> {
   start = "[{entry.time}] {names[entry.node]}"
   match entry.happening {
     :delivered(delivery) => [
-      "[{entry.time}] {delivery.consumer} receives {write_event(delivery.event)}",
+      "[{entry.time}] {delivery.consumer} receives {write_event(delivery.publication.event)}",
     ]
     :sent(to, message, fate) => [
       "{start} -> {names[to]}: {write_message(message)}{write_fate(fate)}",
@@ -31,7 +31,7 @@ fn write_message(message: Message) -> Text {
       "update {update.version}, a whole table of {update.install.size}"
     :update(_, update) => "update {update.version}, +{update.install.size} -{update.withdraw.size}"
     :update_received(_, version) => "ack of update {version}"
-    :event(parcel) => "event {parcel.number}, {parcel.event.name}"
+    :event(parcel) => "event {parcel.number}, {parcel.publication.event.name}"
     :event_received(number) => "ack of event {number}"
   }
 }

@@ -57,12 +57,12 @@ fn Audit.check_log(edit self) {
       :delivered(delivery) => {
         expect @consumers.has(delivery.consumer)  // Rule 1
         consumer = @consumers[delivery.consumer]
-        edit event = @events[delivery.event.name]
+        edit event = @events[delivery.publication.event.name]
         expect consumer.node == entry.node and consumer.wish.wants(event.offer)  // Rule 1
         expect event.received_by.add(delivery.consumer)                          // Rule 6
       }
       :sent(to, :event(parcel), _) => if @is_settled() {
-        offer = @events[parcel.event.name].offer
+        offer = @events[parcel.publication.event.name].offer
         expect @wishes_beyond(entry.node, to).any(wish => wish.wants(offer))  // Rule 3
       }
       :sent(_, _, _) | :table_changed(_, _) | :crashed | :restarted => {}
