@@ -17,20 +17,28 @@ SPEC.md is silent on these, so each has a choice that the owner may want to chan
   travel in one message, and no event is routed between the two.
 
 ## Rules that must always hold
-1. A consumer never receives an event that fails its conditions, or any event after it cancels.
+1. A consumer never receives an event that fails its conditions, or any event while it has no
+   subscription.
 2. Before a broad subscription is withdrawn from a link, the narrower ones it hid are installed
    there.
 3. Once subscriptions have settled, no event crosses a link with nobody interested beyond it.
 4. Once subscriptions have settled, a link holds only the broadest of those beyond it.
 5. A consumer whose subscription has settled misses no later event that meets it, whatever is lost
    and whoever crashes, as long as the brokers between come back.
-6. No consumer receives an event twice.
+6. No consumer receives an event twice, even across its subscriptions, however long the event is on
+   its way and whichever brokers crash. The first delivery is the one that stands.
+7. A consumer is never denied an event because it received a different one, earlier or later, or
+   because another consumer received this one.
 
 ## Other rules
-- A consumer has one subscription at a time, and may subscribe again, anywhere, after it cancels.
+- A consumer is known by its name. It has one subscription at a time, and may subscribe again,
+  anywhere, after it cancels.
+- Each `publish` is an event of its own, even if another has the same name, fields and broker.
+- A consumer ignores an event that it has already received. That prints nothing, even under
+  `--trace`, and changes no message between brokers.
 - An event fails a test on a field that it lacks, or that has the other kind of value.
 - Text is compared byte by byte, so case matters. It can't have control characters.
-- Names are made of ASCII letters, digits, `_`, `-` and `.`. Two events may have the same name.
+- Names are made of ASCII letters, digits, `_`, `-` and `.`.
 - A condition that no event could meet is a mistake in the script. So is canceling twice, crashing a
   broker that's down, or restarting one that's up. A script with a mistake isn't run at all.
 - Every declared broker is running from tick 0, wherever in the script it's declared.

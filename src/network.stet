@@ -4,6 +4,7 @@ import ./broker { Broker, Delivery, Disk, Packet, Reaction, restart }
 import ./conditions { Condition, Event, Publication }
 import ./forwarding { Changes }
 import ./links { Message }
+import ./receipts { Receipts }
 
 pub type Loss = Int where 0 <= it <= 99  // At 100 percent, nothing would ever settle.
 pub type Percent = Int where 0 <= it <= 100
@@ -58,7 +59,23 @@ pub type Network {
   agenda: Heap<Appointment> = Heap(),
   appointments_made: Int = 0,
   publications_made: Size = 0,
+  receipts: Receipts = Receipts.new(),
   log: List<Entry> = [],
+  taken: ProofOnly<List<Entry>> = proof_only([]),  // All that has left the log.
+}
+  // In a whole run, no consumer receives an event twice, and it has a receipt for just those that
+  // it has received.
+  claim every consumer: Text, id: Size {
+    times_received(@taken, consumer, id) + times_received(@log, consumer, id)
+      == if @receipts.has(consumer, id) { 1 } else { 0 }
+  }
+
+spec fn times_received(entries: [Entry], consumer: Str, id: Size) -> Int {
+  entries.count(
+    entry => entry.happening is :delivered(delivery)
+      and delivery.consumer == consumer
+      and delivery.publication.id == id
+  )
 }
 
 // Node 0 is the root, and `parents` has the parent of each node after it.
@@ -138,7 +155,12 @@ pub fn Network.is_settled(self) -> Bool {
 }
 
 // Returns what has happened since the last call.
-pub fn Network.take_log(edit self) -> List<Entry> { replace(edit @log, []) }
+pub fn Network.take_log(edit self) -> List<Entry> {
+  claim identical(@taken, old @taken + result)
+
+  @taken = proof_only(@taken + @log)
+  replace(edit @log, [])
+}
 
 // A crashed broker hears nothing, and its timers are gone for good.
 fn Network.run(edit self, node: Size, task: Task) -> Reaction? {
@@ -197,6 +219,24 @@ fn Network.schedule(edit self, delay: Int, node: Size, take task: Task) {
   @appointments_made += 1
 }
 
+// A consumer who moves can meet an event again at another broker, which can't know that it's had
+// it. The consumer ignores such a repeat, so it isn't logged.
 fn Network.record(edit self, node: Size, take happening: Happening) {
+  // Only a repeat is left out.
+  claim identical(
+    @log,
+    if happening is :delivered(delivery)
+        and times_received(old @taken + old @log, delivery.consumer, delivery.publication.id) > 0 {
+      old @log
+    } else {
+      old @log + [Entry { time: @now, node, happening }]
+    },
+  )
+
+  if happening is :delivered(delivery)
+      and not @receipts.accept(delivery.consumer, delivery.publication.id) {
+    return
+  }
+
   @log.push(Entry { time: @now, node, happening })
 }
