@@ -1,12 +1,12 @@
 #!/usr/bin/env python3
-"""Plays a large script through the built program, with faults and crashes, and compares its
-deliveries and tables with ones that are worked out here without any routing."""
+"""Plays a large script through the built program, with faults, crashes and moves, and compares
+its deliveries and tables with ones that are worked out here without any routing."""
 import os
 import random
 import subprocess
 from collections import namedtuple
 
-BROKERS, CONSUMERS, EVENTS = 60, 2000, 3000
+BROKERS, CONSUMERS, MOVERS, EVENTS = 60, 2000, 200, 3000
 REGIONS = ["", "eu", "eu-west", "eu-east", "us", "us-east"]
 
 Wish = namedtuple("Wish", "low high prefix")
@@ -36,15 +36,18 @@ def broadest(wishes):
 
 script = ["broker b0"] + [f"broker b{node} under b{above}" for node, above in parent.items()]
 consumers = {}
-for number in range(CONSUMERS):
+for number in range(CONSUMERS + MOVERS):
     low = rng.randrange(5000)
     node, wish = rng.randrange(BROKERS), Wish(low, low + rng.randint(1, 300), rng.choice(REGIONS))
     consumers[f"c{number}"] = node, wish
     script.append(f"subscribe c{number} at b{node} where {written(wish)}")
 script.append("settle")
 
-# Half of the consumers cancel while the events flow. The others must get all of theirs.
-leavers = rng.sample(sorted(consumers), CONSUMERS // 2)
+# While the events flow, the movers keep changing brokers, and half of the other consumers cancel.
+# The rest must get all of theirs.
+movers = rng.sample(sorted(consumers), MOVERS)
+stayers = set(consumers) - set(movers)
+leavers = rng.sample(sorted(stayers), CONSUMERS // 2)
 down, allowed = set(), set()
 for number in range(EVENTS):
     price, region = rng.randrange(5300), rng.choice(REGIONS)
@@ -56,13 +59,18 @@ for number in range(EVENTS):
     if leavers and number % 2 == 0:
         name = leavers.pop()
         del consumers[name]
+        stayers.remove(name)
         script.append(f"cancel {name}")
+    name, node = rng.choice(movers), rng.randrange(BROKERS)
+    _, wish = consumers[name]
+    consumers[name] = node, wish
+    script += [f"cancel {name}", f"subscribe {name} at b{node} where {written(wish)}"]
     if number % 25 == 0:
         node = rng.choice(sorted(down)) if len(down) > 3 else rng.randrange(BROKERS)
         script += [f"{'restart' if node in down else 'crash'} b{node}", "wait 20"]
         down ^= {node}
 script += [f"restart b{node}" for node in sorted(down)]
-owed = {(name, event) for name, event in allowed if name in consumers}
+owed = {(name, event) for name, event in allowed if name in stayers}
 
 expected_rows = [(f"b{node}", f"for {name}: {written(wish)}") for name, (node, wish) in consumers.items()]
 for child, above in parent.items():
