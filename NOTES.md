@@ -1,20 +1,7 @@
 # Notes
 
 ## Open questions
-SPEC.md is silent on these, so each has a choice that the owner may want to change.
-
-- **What does a crash destroy?** A broker loses its forwarding tables, and all that it has told its
-  neighbors. Its disk keeps the events that it has yet to pass on, which ones it has seen, and how
-  often it has restarted.
-- **Can several conditions cover one between them?** No. Prices 0 to 10 and 10 to 20 don't hide
-  prices 5 to 15. Only one condition that includes it does.
-- **Do events have to arrive in order?** No, a later event may overtake an earlier one.
-- **Have subscriptions settled while a broker is down?** No. A cancellation can't get past it, and a
-  neighbor that restarts meanwhile can't tell which entries were for it, so withdraws none. An
-  unwanted event may then cross a link, since the alternative is to lose a wanted one. New
-  subscriptions still work among the brokers that can reach each other.
-- **May a narrow subscription be installed in the same step that withdraws the broad one?** Yes. They
-  travel in one message, and no event is routed between the two.
+None.
 
 ## Rules that must always hold
 1. A consumer never receives an event that fails its conditions, or any event while it has no
@@ -31,6 +18,16 @@ SPEC.md is silent on these, so each has a choice that the owner may want to chan
    because another consumer received this one.
 
 ## Other rules
+- A crash destroys a broker's forwarding tables, and all that it has told its neighbors. Its disk
+  keeps the events that it has yet to pass on, which ones it has seen, and how often it has restarted.
+- Only a single condition covers another. Prices 0 to 10 and 10 to 20 don't hide prices 5 to 15.
+- Events may arrive out of order: a later one may overtake an earlier one.
+- Subscriptions haven't settled while a broker is down. A cancellation can't get past it, and a
+  neighbor that restarts meanwhile can't tell which entries were for it, so withdraws none. An
+  unwanted event may then cross a link, since the alternative is to lose a wanted one. New
+  subscriptions still work among the brokers that can reach each other.
+- A narrow subscription may be installed in the same step that withdraws the broad one. They travel
+  in one message, and no event is routed between the two.
 - A consumer is known by its name. It has one subscription at a time, and may subscribe again,
   anywhere, after it cancels.
 - Each `publish` is an event of its own, even if another has the same name, fields and broker.
