@@ -43,10 +43,14 @@ exact, with up to 12 digits before the point and 6 after. In text, write `\"` an
 - `queues` repeats an event until it's acknowledged or no longer wanted, and takes each one once.
 - `links` and `broker` are the rules that each node follows. A restarted broker withdraws nothing
   from one neighbor until it has heard from all the others, and holds the events that it can't route.
+- `receipts` is each consumer's own memory of what it has received. One that moves can meet an event
+  again at another broker, and knows it by the id that it was given when it was published.
 - `network` is the simulation, and `script`, `notation`, `playback` and `report` are the command.
 
 Work grows with the number of brokers times the square of the number of subscriptions that don't
 cover each other. 100 brokers with 10,000 subscriptions and 10,000 events take 15 to 35 seconds.
+Receipts are kept for the whole run. They take under a byte for each delivery to a consumer who
+receives every event, and about 50 bytes for one who receives few.
 
 ## What's proved
 The rules are numbered as in [NOTES.md](NOTES.md).
@@ -60,13 +64,19 @@ The rules are numbered as in [NOTES.md](NOTES.md).
 - A broker sends an event only on a link whose table matches it. Once a sender that isn't recovering
   has nothing more to say, that table holds just conditions that it wants, and none of them covers
   another (rules 3 and 4, for one link).
-- A link's receiver accepts each event's number at most once (part of rule 6).
+- A link's receiver accepts each event's number at most once.
+- In a whole run, no consumer receives the same event id twice, whoever moves or crashes (rule 6). A
+  delivery that reaches the simulation's log is left out only if that consumer has already received
+  that id (rule 7).
 
 ## What's only tested
-- That the links add up to rules 2 to 6 for a whole tree: that a broker wants just what its consumers
+- That the links add up to rules 2 to 5 for a whole tree: that a broker wants just what its consumers
   and other neighbors do, that messages from before a crash are ignored, and that a run settles.
-  `src/rules.tests` checks all six rules as it plays random histories with faults and crashes, message
-  by message, and `test/large.py` checks a large run of the built program.
+  `src/rules.tests` checks rules 1 to 6 as it plays random histories with faults, crashes and moves,
+  message by message, and `test/large.py` checks a large run of the built program.
+- That each `publish` has its own id and keeps it on its way, and that every delivery that a broker
+  makes reaches the log, which rules 6 and 7 rest on. `src/playback.tests` compares the whole trace of
+  random scripts, where consumers move and events look alike, with a model's.
 - That matching means what this page says, and that every condition which includes another is seen
   to cover it. Both are compared with a plain model.
 - Reading scripts, the simulation, and what's printed.
