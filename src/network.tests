@@ -4,9 +4,14 @@ fn priced(price: Price) -> Frozen<Event> {
   Frozen.of(Offer { price, region: none }.event("e{price}"))
 }
 
-// Returns all that happened, once nothing more can.
+// Returns all that happened, once nothing more can. No test here comes near the limit.
 fn Network.settle(edit self) -> List<Entry> {
-  while @step(deadline: none) {}
+  var steps = 0
+  while @step(deadline: none) {
+    steps += 1
+    expect steps <= 100_000
+  }
+
   @take_log()
 }
 

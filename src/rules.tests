@@ -5,6 +5,10 @@ import ./links { Link }
 import ./network { Faults, Network }
 import ./samples { Offer, Region, RegionWish, Wish }
 
+// Brokers that never fall silent have to fail a test, and not just use up its time. The longest
+// stretch in a correct run is under a tenth of this.
+const max_steps = 10_000
+
 // `reached` has the nodes at which the subscription has taken effect.
 data Consumer { node: Size, wish: Wish, condition: Condition, reached: Set<Size> }
 data Published { offer: Offer, owed_to: List<Text>, received_by: Set<Text> = Set() }
@@ -93,10 +97,13 @@ fn Audit.check_tables(edit self) {
 }
 
 fn Audit.run_until(edit self, deadline: Int?) {
+  var steps = 0
   loop {
     @check_log()
     @check_tables()
     if not @network.step(deadline) { return }
+    steps += 1
+    expect steps <= max_steps  // A run always settles.
   }
 }
 

@@ -80,7 +80,9 @@ for child, above in parent.items():
         expected_rows += [(f"b{here}", f"to b{there}: {entry}") for entry in entries]
 
 command = [os.environ["PROGRAM"], "--loss", "25", "--repeat", "25", "--delay", "6"]
-output = subprocess.run(command, input="\n".join(script), stdout=subprocess.PIPE, text=True, check=True)
+output = subprocess.run(
+    command, input="\n".join(script), stdout=subprocess.PIPE, text=True, check=True, timeout=300
+)
 
 deliveries, rows = [], []
 for line in output.stdout.splitlines():
