@@ -16,6 +16,8 @@ None.
    its way and whichever brokers crash. The first delivery is the one that stands.
 7. A consumer is never denied an event because it received a different one, earlier or later, or
    because another consumer received this one.
+8. A broker routes each event once, whatever is repeated and whoever crashes, and never sends it back
+   the way that it came. It sends an event again only to retry one that wasn't acknowledged.
 
 ## Other rules
 - A crash destroys a broker's forwarding tables, and all that it has told its neighbors. Its disk

@@ -105,6 +105,29 @@ test "a restarted broker remembers the events it has seen" {
   expect broker.receive(0, message).deliveries.is_empty()
 }
 
+type Step = arrival(number: Recent, lag: Recent) | crash
+type Recent = Int where 0 <= it <= 9
+
+// This looks at the broker's own deliveries, before a consumer can ignore a repeat. A sender that
+// has raised its floor past a number has given that event up.
+test "a broker routes each event once, in any order and across crashes" (steps: List<Step>) {
+  var broker = Broker.new(1), arrived = Set<Int>(), highest_floor = 0
+  _ = broker.subscribe("ann", prices(0, 4))
+  for step in steps {
+    match step {
+      :arrival(number, lag) => {
+        parcel = Parcel { number, floor: max(number - lag, 0), publication: priced(1) }
+        is_new = arrived.add(number) and number >= highest_floor
+        highest_floor = max(highest_floor, parcel.floor)
+        reaction = broker.receive(0, :event(parcel))
+        expect reaction.deliveries.size == if is_new { 1 } else { 0 }
+        expect reaction.packets == [Packet { link: 0, message: :event_received(number) }]
+      }
+      :crash => broker = restart(broker.disk(), broker.consumers).0
+    }
+  }
+}
+
 test "an update from before a crash, at either end, is ignored" {
   var broker = restart(Broker.new(1).disk(), Map()).0
   expect broker.receive(0, install(1, prices(0, 4))).changes is none

@@ -62,6 +62,17 @@ test "links lose and repeat about as often as they're asked to, and each event a
   expect 7 <= fates.count(fate => fate == :repeated) * 100 / fates.size <= 13
 }
 
+test "an event crosses each link once, even if every message arrives twice" {
+  var network = Network.new([0, 1, 2, 3, 4, 5], Faults { repeat: 100, delay: each(1, 9) })
+  network.subscribe(6, "ann", prices(0, 2))
+  _ = network.settle()
+
+  for _ in 0..20 { network.publish(0, priced(1)) }
+  log = network.settle()
+  expect crossings(log).size == 20 * 6
+  expect deliveries(log).size == 20
+}
+
 test "a step stops at its deadline" {
   var network = Network.new([0, 1, 2], Faults {})
   network.subscribe(3, "ann", prices(0, 2))

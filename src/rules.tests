@@ -1,7 +1,7 @@
 // Plays random histories on random trees, and checks the rules in NOTES.md after every message.
 import random
 import ./conditions { Condition }
-import ./links { Link }
+import ./links { Link, Parcel }
 import ./network { Faults, Network }
 import ./samples { Offer, Region, RegionWish, Wish }
 
@@ -11,7 +11,15 @@ const max_steps = 10_000
 
 // `reached` has the nodes at which the subscription has taken effect.
 data Consumer { node: Size, wish: Wish, condition: Condition, reached: Set<Size> }
-data Published { offer: Offer, owed_to: List<Text>, received_by: Set<Text> = Set() }
+
+// `numbers` has the event's number on each link that it has been sent on, by the link's two ends.
+data Published {
+  offer: Offer,
+  origin: Size,
+  owed_to: List<Text>,
+  received_by: Set<Text> = Set(),
+  numbers: Map<(Size, Size), Int> = Map(),
+}
 
 data Audit {
   parents: List<Size>,
@@ -65,12 +73,20 @@ fn Audit.check_log(edit self) {
         expect consumer.node == entry.node and consumer.wish.wants(event.offer)  // Rule 1
         expect event.received_by.add(delivery.consumer)                          // Rule 6
       }
-      :sent(to, :event(parcel), _) => if @is_settled() {
-        offer = @events[parcel.publication.event.name].offer
-        expect @wishes_beyond(entry.node, to).any(wish => wish.wants(offer))  // Rule 3
-      }
+      :sent(to, :event(parcel), _) => @check_crossing(entry.node, to, parcel)
       :sent(_, _, _) | :table_changed(_, _) | :crashed | :restarted => {}
     }
+  }
+}
+
+// Consumers ignore repeats, so only the links show a broker that routes an event twice. A retry
+// keeps the event's number, but routing it again would give it a new one.
+fn Audit.check_crossing(edit self, from: Size, to: Size, parcel: Parcel) {
+  name = parcel.publication.event.name
+  expect to != @events[name].origin and @next_hop(to, @events[name].origin) == from       // Rule 8
+  expect @events[name].numbers.get_or_insert((from, to), parcel.number) == parcel.number  // Rule 8
+  if @is_settled() {
+    expect @wishes_beyond(from, to).any(wish => wish.wants(@events[name].offer))  // Rule 3
   }
 }
 
@@ -176,7 +192,7 @@ fn Audit.take_random_step(edit self, edit rng: random.Rng, name: Str, crash_rate
       owed = @consumers.filter(
         (_, consumer) => consumer.reached.has(node) and consumer.wish.wants(offer)
       )
-      @events[name] = Published { offer, owed_to: owed.keys() }
+      @events[name] = Published { offer, origin: node, owed_to: owed.keys() }
       @network.publish(node, Frozen.of(offer.event(name)))
     }
     13..=16 => if not @is_up(node) {
