@@ -1,0 +1,165 @@
+// Compares conditions, as a script would write them, with a plain model of what README.md says they
+// mean. They have several fields, several tests on a field, and values of both kinds in any field.
+import random
+import scan
+import ./conditions { Condition, Event }
+import ./notation { read_condition, read_fields, write_condition }
+
+type Datum = millionths(Int) | text(Text)
+data Term { field: Text, operator: Text, datum: Datum }
+
+// Some names differ only in case, or begin with another.
+const fields: List<Text> = ["a", "ab", "A", "b"]
+const largest = 999_999_999_999_999_999
+const numbers: List<Int> = [-largest, -2_500_000, -1, 0, 1, 9_999_999, 10_000_000, largest]
+const texts: List<Text> = ["", "eu", "EU", "eu-west", "west", "é", "è", "éa", "0", `"\`]
+
+fn Datum.written(self) -> Text {
+  match self {
+    :millionths(n) => {
+      sign = if n < 0 { "-" } else { "" }
+      "{sign}{n.abs() / 1_000_000}.{(n.abs() % 1_000_000).zero_pad(6)}"
+    }
+    :text(text) => `"` + text.replace(`\`, `\\`).replace(`"`, `\"`) + `"`
+  }
+}
+
+fn Term.allows(self, datum: Datum?) -> Bool {
+  match (datum, @operator[..], @datum) {
+    (some(:millionths(n)), "<", :millionths(limit)) => n < limit
+    (some(:millionths(n)), "<=", :millionths(limit)) => n <= limit
+    (some(:millionths(n)), "=", :millionths(limit)) => n == limit
+    (some(:millionths(n)), ">=", :millionths(limit)) => n >= limit
+    (some(:millionths(n)), ">", :millionths(limit)) => n > limit
+    (some(:text(text)), "=", :text(wanted)) => text == wanted
+    (some(:text(text)), "starts_with", :text(start)) => text.find_bytes(start) == 0
+    else => false
+  }
+}
+
+fn allows(terms: [Term], field: Str, datum: Datum?) -> Bool {
+  terms.all(term => term.field != field or term.allows(datum))
+}
+
+// Every value that could tell two of the conditions apart, and none for a missing field.
+fn list_witnesses() -> List<Datum?> {
+  var all: List<Datum?> = [none]
+  for n in numbers {
+    for gap in -1..=1 { all.push(Datum.millionths(n + gap)) }
+  }
+
+  for text in texts {
+    for ending in ["", "!"] { all.push(Datum.text("{text}{ending}")) }
+  }
+
+  all
+}
+
+const witnesses = list_witnesses()
+
+fn can_be_met(terms: [Term]) -> Bool {
+  fields.all(field => witnesses.any(datum => allows(terms, field, datum)))
+}
+
+fn includes(broad: [Term], narrow: [Term]) -> Bool {
+  fields.all(
+    field => witnesses.all(datum => allows(broad, field, datum) or not allows(narrow, field, datum))
+  )
+}
+
+fn pick(edit rng: random.Rng, choices: [Text]) -> Text { choices[rng.below(choices.size)] }
+
+fn draw_term(edit rng: random.Rng, field: Str, is_number: Bool) -> Term {
+  if is_number {
+    operator = pick(edit rng, ["<", "<=", "=", ">=", ">"])
+    Term { field, operator, datum: :millionths(numbers[rng.below(numbers.size)]) }
+  } else {
+    operator = pick(edit rng, ["=", "starts_with", "starts_with"])
+    Term { field, operator, datum: :text(pick(edit rng, texts)) }
+  }
+}
+
+// A field is usually tested for the same kind of value each time, or few conditions could be met.
+fn draw_terms(edit rng: random.Rng, most: Size) -> List<Term> {
+  var terms = List<Term>()
+  for _ in 0..rng.below(most + 1) {
+    at = rng.below(fields.size)
+    is_number = (at % 2 == 0) == rng.chance(0.85)
+    terms.push(draw_term(edit rng, fields[at], is_number))
+  }
+
+  terms
+}
+
+fn condition_in(text: Str) -> Condition? {
+  if text == "" or text == "everything" { return Condition.everything() }
+  var scanner = scan.new(text)
+  condition = read_condition(edit scanner) catch e {
+    expect e.message.starts_with("no event could meet")
+    return none
+  }
+
+  scanner.expect_end()
+  condition
+}
+
+fn condition_of(terms: [Term]) -> Condition? {
+  condition_in(
+    terms.map(term => "{term.field} {term.operator} {term.datum.written()}").join(" and ")
+  )
+}
+
+// Most fields get a value that the terms allow, so that an event often passes, or only just fails.
+fn draw_data(edit rng: random.Rng, terms: [Term]) -> Map<Text, Datum> {
+  var data = Map<Text, Datum>()
+  for field in fields {
+    is_fitting = rng.chance(0.8)
+    choices = witnesses.filter(datum => not is_fitting or allows(terms, field, datum))
+    if choices[rng.below(choices.size)] is some(datum) { data[field] = datum }
+  }
+
+  data
+}
+
+fn event_of(data: Map<Text, Datum>) -> Event {
+  if data.is_empty() { return Event { name: "e", fields: Map() } }
+  text = data.map((field, datum) => "{field} = {datum.written()}").join(", ")
+  var scanner = scan.new(text)
+  Event { name: "e", fields: read_fields(edit scanner) }
+}
+
+test "a condition is refused just when no event could meet it, or else reads back" (seed: Int) {
+  var rng = random.new(seed)
+  for _ in 0..20 {
+    terms = draw_terms(edit rng, most: 6)
+    expect (condition_of(terms) is not none) == can_be_met(terms)
+    if condition_of(terms) is some(condition) {
+      expect condition_in(write_condition(condition)) == condition
+    }
+  }
+}
+
+test "an event matches just when it passes every test" (seed: Int) {
+  var rng = random.new(seed)
+  for _ in 0..20 {
+    terms = draw_terms(edit rng, most: 6)
+    condition = condition_of(terms) else continue
+    data = draw_data(edit rng, terms)
+    expect condition.matches(event_of(data)) == terms.all(term => term.allows(data.get(term.field)))
+  }
+}
+
+test "a condition covers another just when no event tells against it" (seed: Int) {
+  var rng = random.new(seed)
+  for _ in 0..20 {
+    // They share some terms, in different orders, so that one often covers the other.
+    common = draw_terms(edit rng, most: 3)
+    first = common + draw_terms(edit rng, most: 1)
+    second = draw_terms(edit rng, most: 3) + common.reversed()
+    a = condition_of(first) else continue
+    b = condition_of(second) else continue
+    expect a.covers(b) == includes(first, second)
+    expect b.covers(a) == includes(second, first)
+    expect (a == b) == (includes(first, second) and includes(second, first))
+  }
+}
