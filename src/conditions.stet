@@ -14,7 +14,18 @@ pub data Range { low: Number, high: Number } where low <= high
 // What a condition asks of one field. Some value passes every test.
 pub type Test = between(Range) | exactly(Text) | prefix(Text)
 
+// What README.md and NOTES.md say that a test means. It shares no code with `accepts`.
+pub spec fn passes(value: Value, test: Test) -> Bool {
+  match test {
+    :between(range) => value is :number(n) and range.low.units <= n.units <= range.high.units
+    :exactly(wanted) => value is :text(text) and text.bytes == wanted.bytes
+    :prefix(start) => value is :text(text) and start.bytes.is_prefix_of(text.bytes)
+  }
+}
+
 pub fn Test.accepts(self, value: Value) -> Bool {
+  claim result == passes(value, self)
+
   match (self, value) {
     (:between(range), :number(number)) => range.low <= number <= range.high
     (:exactly(wanted), :text(text)) => text == wanted
@@ -53,9 +64,43 @@ fn Test.intersection(self, other: Test) -> Test? {
   if @includes(other) { other } else if other.includes(self) { self } else { none }
 }
 
+pub type Comparison = below | at_most | equal_to | at_least | above
+
+pub const lowest = Number.units(Int.min_value())
+pub const highest = Number.units(Int.max_value())
+pub const smallest_step = Number.units(1)
+
+spec fn Comparison.holds(self, number: Number, limit: Number) -> Bool {
+  match self {
+    :below => number < limit
+    :at_most => number <= limit
+    :equal_to => number == limit
+    :at_least => number >= limit
+    :above => number > limit
+  }
+}
+
+// Returns the test that compares a number with the limit, or none if no number would pass.
+pub fn Comparison.test(self, limit: Number) -> Test? {
+  claim every value: Value {
+    (result is some(test) and passes(value, test))
+      == (value is :number(number) and @holds(number, limit))
+  }
+
+  :between(match self {
+    :below => Range { low: lowest, high: try limit.checked_sub(smallest_step) }
+    :at_most => Range { low: lowest, high: limit }
+    :equal_to => Range { low: limit, high: limit }
+    :at_least => Range { low: limit, high: highest }
+    :above => Range { low: try limit.checked_add(smallest_step), high: highest }
+  })
+}
+
 pub data Clause { field: Text, test: Test }
 
 pub fn Clause.holds_for(self, event: Event) -> Bool {
+  claim result == (event.fields.has(@field) and passes(event.fields[@field], @test))
+
   event.fields.get(@field) is some(value) and @test.accepts(value)
 }
 
@@ -67,9 +112,18 @@ fn Clause.includes(self, other: Clause) -> Bool {
 // names, so two conditions that mean the same are equal.
 pub type Condition { pub readonly clauses: List<Clause> }
 
-pub fn Condition.everything() -> Condition { Condition { clauses: [] } }
+pub fn Condition.everything() -> Condition {
+  claim every event: Event { result.matches(event) }
+
+  Condition { clauses: [] }
+}
 
 pub fn Condition.matches(self, event: Event) -> Bool {
+  // The event has each field that's tested, and its value passes.
+  claim result == every clause in @clauses {
+    event.fields.has(clause.field) and passes(event.fields[clause.field], clause.test)
+  }
+
   @clauses.all(clause => clause.holds_for(event))
 }
 

@@ -1,7 +1,9 @@
 // Reads and writes conditions, such as `price < 20 and region starts_with "eu-"`, and events'
 // fields.
 import scan { Scanner }
-import ./conditions { Clause, Condition, Number, Range, Test, Value }
+import ./conditions {
+  Clause, Comparison, Condition, Number, Range, Test, Value, highest, lowest, smallest_step,
+}
 
 pub const name_bytes = ascii_set_where(c => c.is_letter() or c.is_digit() or c is '_' | '-' | '.')
 
@@ -9,10 +11,6 @@ const number_bytes =
   ascii_set_where(c => c.is_letter() or c.is_digit() or c is '_' | '-' | '.' | '+')
 
 const quote_or_escape = ascii_set("\"\\")
-
-const lowest = Number.units(Int.min_value())
-const highest = Number.units(Int.max_value())
-const smallest_step = Number.units(1)
 
 // `what` is for the error, as in "a field's name".
 pub fn read_name(edit scanner: Scanner, what: Str) -> Text {
@@ -60,27 +58,19 @@ fn read_value(edit scanner: Scanner) -> Value {
   }
 }
 
-fn between(low: Number, high: Number) -> Test { :between(Range { low, high }) }
-
 // Returns none for a test that no number passes.
 fn read_test(edit scanner: Scanner) -> Test? {
   if scanner.eat_keyword("starts_with", name_bytes) { return :prefix(read_text(edit scanner)) }
-  if scanner.eat_token("<=") { return between(lowest, read_number(edit scanner)) }
-  if scanner.eat_token(">=") { return between(read_number(edit scanner), highest) }
-  if scanner.eat_token("<") {
-    return between(lowest, try read_number(edit scanner).checked_sub(smallest_step))
-  }
-
-  if scanner.eat_token(">") {
-    return between(try read_number(edit scanner).checked_add(smallest_step), highest)
-  }
-
+  if scanner.eat_token("<=") { return Comparison.at_most.test(read_number(edit scanner)) }
+  if scanner.eat_token(">=") { return Comparison.at_least.test(read_number(edit scanner)) }
+  if scanner.eat_token("<") { return Comparison.below.test(read_number(edit scanner)) }
+  if scanner.eat_token(">") { return Comparison.above.test(read_number(edit scanner)) }
   if not scanner.eat_token("=") {
     fail scanner.error("expected =, <, <=, >, >= or starts_with")
   }
 
   match read_value(edit scanner) {
-    :number(number) => between(number, number)
+    :number(number) => Comparison.equal_to.test(number)
     :text(text) => :exactly(text)
   }
 }

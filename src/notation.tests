@@ -48,7 +48,7 @@ test "each comparison means what it says, right at its boundary" {
 }
 
 test "a range reads back as it was written" (a: Int, b: Int) {
-  test = between(Number.units(min(a, b)), Number.units(max(a, b)))
+  test = Test.between(Range { low: Number.units(min(a, b)), high: Number.units(max(a, b)) })
   condition =
     Condition.everything().narrowed(Clause { field: "a", test }) else panic("it can be met")
   expect condition_of(write_condition(condition)) == condition
