@@ -10,6 +10,8 @@ data Term { field: Text, operator: Text, datum: Datum }
 
 // Some names differ only in case, or begin with another.
 const fields: List<Text> = ["a", "ab", "A", "b"]
+const number_operators: List<Text> = ["<", "<=", "=", ">=", ">"]
+const text_operators: List<Text> = ["=", "starts_with"]
 const largest = 999_999_999_999_999_999
 const numbers: List<Int> = [-largest, -2_500_000, -1, 0, 1, 9_999_999, 10_000_000, largest]
 const texts: List<Text> = ["", "eu", "EU", "eu-west", "west", "é", "è", "éa", "0", `"\`]
@@ -71,10 +73,10 @@ fn pick(edit rng: random.Rng, choices: [Text]) -> Text { choices[rng.below(choic
 
 fn draw_term(edit rng: random.Rng, field: Str, is_number: Bool) -> Term {
   if is_number {
-    operator = pick(edit rng, ["<", "<=", "=", ">=", ">"])
+    operator = pick(edit rng, number_operators)
     Term { field, operator, datum: :millionths(numbers[rng.below(numbers.size)]) }
   } else {
-    operator = pick(edit rng, ["=", "starts_with", "starts_with"])
+    operator = pick(edit rng, text_operators)
     Term { field, operator, datum: :text(pick(edit rng, texts)) }
   }
 }
@@ -126,6 +128,37 @@ fn event_of(data: Map<Text, Datum>) -> Event {
   text = data.map((field, datum) => "{field} = {datum.written()}").join(", ")
   var scanner = scan.new(text)
   Event { name: "e", fields: read_fields(edit scanner) }
+}
+
+fn every_term() -> List<Term> {
+  var terms = List<Term>()
+  for n in numbers {
+    for operator in number_operators {
+      terms.push(Term { field: "a", operator, datum: :millionths(n) })
+    }
+  }
+
+  for text in texts {
+    for operator in text_operators {
+      terms.push(Term { field: "a", operator, datum: :text(text) })
+    }
+  }
+
+  terms
+}
+
+test "each single test accepts, and covers, just what the model says" {
+  terms = every_term()
+  conditions = terms.map(term => condition_of([term]) else panic("one test can be met"))
+  for at, term in terms {
+    for datum in witnesses.filter_map(witness => witness) {
+      expect conditions[at].matches(event_of(Map.of_pairs([("a", datum)]))) == term.allows(datum)
+    }
+
+    for other in 0..terms.size {
+      expect conditions[at].covers(conditions[other]) == includes([term], [terms[other]])
+    }
+  }
 }
 
 test "a condition is refused just when no event could meet it, or else reads back" (seed: Int) {
