@@ -1,7 +1,7 @@
 // The rules that each broker follows. A broker knows its neighbors only by the numbers of its
 // links, and has no clock. Each call is one step, and returns what the broker does in that step.
 import ./conditions { Condition, Publication }
-import ./forwarding { Changes, Update }
+import ./forwarding { Changes }
 import ./links { Link, Message, Saved }
 
 pub data Delivery { consumer: Text, publication: Publication }
@@ -39,7 +39,7 @@ pub fn restart(disk: Disk, take consumers: Map<Text, Condition>) -> (Broker, Rea
   boot = disk.boot + 1
   var links = disk.links.map(saved => Link.restored(saved, boot))
   for edit link in links {
-    for _, condition in consumers { link.announcer.add(condition) }
+    for _, condition in consumers { link.endpoint.add(condition) }
   }
 
   packets = announce_all(edit links)
@@ -58,7 +58,8 @@ pub spec fn Broker.delivers_rightly(self, deliveries: [Delivery]) -> Bool {
 pub spec fn sends_rightly(links: [Link], packets: [Packet]) -> Bool {
   every packet in packets {
     if packet.message is :event(parcel) {
-      packet.link < links.size and links[packet.link].table.asks_for(parcel.publication.event)
+      packet.link < links.size
+        and links[packet.link].endpoint.table.asks_for(parcel.publication.event)
     }
   }
 }
@@ -69,7 +70,7 @@ pub fn Broker.subscribe(edit self, consumer: Str, condition: Condition) -> React
   claim sends_rightly(@links, result.packets)
 
   @consumers[consumer] = condition
-  for edit link in @links { link.announcer.add(condition) }
+  for edit link in @links { link.endpoint.add(condition) }
   Reaction { packets: announce_all(edit @links) }
 }
 
@@ -79,7 +80,7 @@ pub fn Broker.cancel(edit self, consumer: Str) -> Reaction {
   claim sends_rightly(@links, result.packets)
 
   condition = @consumers.swap_remove(consumer) else panic("the consumer has subscribed")
-  for edit link in @links { link.announcer.remove(condition) }
+  for edit link in @links { link.endpoint.remove(condition) }
   Reaction { packets: announce_all(edit @links) }
 }
 
@@ -97,11 +98,14 @@ pub fn Broker.receive(edit self, source: Size, message: Message) -> Reaction {
 
   match message {
     :update(session, update) => {
-      if @links[source].hear(session) { return take_update(edit @links, source, update) }
+      if @links[source].endpoint.take_update(session, update) is some(changes) {
+        return pass_on(edit @links, source, update.version, changes)
+      }
+
       Reaction { packets: announce(edit @links, source, count_incomplete(@links)) }
     }
     :update_received(session, version) => {
-      if @links[source].hear(session) { @links[source].announcer.acknowledge(version) }
+      @links[source].endpoint.take_acknowledgment(session, version)
       Reaction { packets: announce(edit @links, source, count_incomplete(@links)) }
     }
     :event(parcel) => {
@@ -127,7 +131,9 @@ pub fn Broker.retry(edit self, packet: Packet) -> Reaction {
 }
 
 pub fn Broker.is_settled(self) -> Bool {
-  @links.all(link => link.table.is_complete and link.announcer.unacknowledged is none)
+  @links.all(
+    link => link.endpoint.table.is_complete and link.endpoint.announcer.unacknowledged is none
+  )
 }
 
 fn Broker.route(edit self, publication: Publication, source: Size?) -> Reaction {
@@ -160,20 +166,19 @@ fn Broker.route(edit self, publication: Publication, source: Size?) -> Reaction 
 }
 
 // What one neighbor wants is wanted on this side of every other link.
-fn take_update(edit links: [Link], source: Size, update: Update) -> Reaction {
+fn pass_on(edit links: [Link], source: Size, version: Int, take changes: Changes) -> Reaction {
   claim result.deliveries.is_empty() and sends_rightly(links, result.packets)
 
-  changes = links[source].table.apply(update)
   for at, edit link in links {
     if at == source { continue }
-    for condition in changes.installed { link.announcer.add(condition) }
-    for condition in changes.withdrawn { link.announcer.remove(condition) }
+    for condition in changes.installed { link.endpoint.add(condition) }
+    for condition in changes.withdrawn { link.endpoint.remove(condition) }
   }
 
   var packets = announce_all(edit links)
   packets.push(Packet {
     link: source,
-    message: :update_received(links[source].session, update.version),
+    message: :update_received(links[source].endpoint.session, version),
   })
 
   for parcel in links[source].release() {
@@ -183,11 +188,13 @@ fn take_update(edit links: [Link], source: Size, update: Update) -> Reaction {
   Reaction { packets, changes: (source, changes) }
 }
 
-fn count_incomplete(links: [Link]) -> Int { links.count(link => not link.table.is_complete) }
+fn count_incomplete(links: [Link]) -> Int {
+  links.count(link => not link.endpoint.table.is_complete)
+}
 
 // A broker knows all that's wanted on its own side of a link once its other tables are complete.
 fn announce(edit links: [Link], at: Size, incomplete: Int) -> List<Packet> {
-  others_incomplete = incomplete - if links[at].table.is_complete { 0 } else { 1 }
+  others_incomplete = incomplete - if links[at].endpoint.table.is_complete { 0 } else { 1 }
   message = links[at].announce(knows_all: others_incomplete == 0) else return []
   [Packet { link: at, message }]
 }

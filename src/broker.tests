@@ -1,5 +1,7 @@
-import ./links { Parcel, Session }
+import ./forwarding { Update }
+import ./links { Parcel }
 import ./samples { Offer, Price, prices }
+import ./sessions { Session }
 
 // A broker passes ids on without looking at them.
 fn priced(price: Price) -> Publication {

@@ -1,13 +1,10 @@
 // One broker's end of one link, and the messages that cross it.
 import ./conditions { Publication }
-import ./forwarding { Announcer, Table, Update }
+import ./forwarding { Update }
 import ./queues { Inbox, Outbox }
+import ./sessions { Endpoint, Session }
 
 pub data Parcel { number: Int, floor: Int, publication: Publication }
-
-// How often each end has restarted, as far as the sender knows. Versions start again after a crash,
-// so a version means nothing outside its session.
-pub data Session { sender_boot: Int, receiver_boot: Int }
 
 pub type Message =
   | update(Session, Update)
@@ -27,46 +24,29 @@ pub fn Message.needs_answer(self) -> Bool {
 pub data Saved { outbox: Outbox, inbox: Inbox }
 
 pub data Link {
-  session: Session = Session { sender_boot: 0, receiver_boot: 0 },
-  announcer: Announcer = Announcer.new(),  // What's wanted on this side.
-  table: Table = Table.new(),              // What's wanted on the far side.
+  endpoint: Endpoint = Endpoint.new(),
   outbox: Outbox = Outbox.new(),
   inbox: Inbox = Inbox.new(),
   held: List<Int> = [],  // The events in the outbox that wait for the table to ask for them.
 }
 
 pub fn Link.restored(take saved: Saved, boot: Int) -> Link {
-  var announcer = Announcer.new()
-  announcer.start_over()
   Link {
-    session: Session { sender_boot: boot, receiver_boot: 0 },
-    announcer,
-    table: Table.lost(),
+    endpoint: Endpoint.restarted(boot),
     held: saved.outbox.events.keys().sorted(),
     outbox: saved.outbox,
     inbox: saved.inbox,
   }
 }
 
-// Notes whether the neighbor has restarted, and returns whether its message is of the present
-// session. If it has yet to hear of a restart here, the first update of the session will tell it.
-pub fn Link.hear(edit self, theirs: Session) -> Bool {
-  if theirs.sender_boot > @session.receiver_boot {
-    @session.receiver_boot = theirs.sender_boot
-    @announcer.start_over()
-    @table.start_over()
-  }
-
-  theirs.sender_boot == @session.receiver_boot and theirs.receiver_boot == @session.sender_boot
-}
-
 pub fn Link.announce(edit self, knows_all: Bool) -> Message? {
-  :update(@session, try @announcer.announce(knows_all))
+  update = try @endpoint.announce(knows_all)
+  :update(@endpoint.session, update)
 }
 
 // Takes on an event for the far side, and returns it if it's to be sent.
 pub fn Link.forward(edit self, publication: Publication) -> Parcel? {
-  claim (result is not none) == @table.asks_for(publication.event)
+  claim (result is not none) == @endpoint.table.asks_for(publication.event)
   claim if result is some(parcel) { identical(parcel.publication, publication) }
 
   @offer(@outbox.add(publication))
@@ -75,25 +55,26 @@ pub fn Link.forward(edit self, publication: Publication) -> Parcel? {
 // Every event leaves by way of this function. It asks the table again for each repeat, so an event
 // stops crossing when its last consumer cancels.
 fn Link.offer(edit self, number: Int) -> Parcel? {
-  claim if result is some(parcel) { @table.asks_for(parcel.publication.event) }
+  claim if result is some(parcel) { @endpoint.table.asks_for(parcel.publication.event) }
 
   // An event is only given up if a complete table doesn't ask for it.
   claim every other, publication in old @outbox.events {
-    @outbox.events.has(other) or (@table.is_complete and not @table.asks_for(publication.event))
+    @outbox.events.has(other)
+      or (@endpoint.table.is_complete and not @endpoint.table.asks_for(publication.event))
   }
 
   publication = copy (try @outbox.events.get(number))
-  if @table.asks_for(publication.event) {
+  if @endpoint.table.asks_for(publication.event) {
     return Parcel { number, floor: @outbox.floor, publication }
   }
 
-  if @table.is_complete { @outbox.remove(number) } else { @held.push(number) }
+  if @endpoint.table.is_complete { @outbox.remove(number) } else { @held.push(number) }
   none
 }
 
 // Returns the held events that the table now asks for.
 pub fn Link.release(edit self) -> List<Parcel> {
-  claim every parcel in result { @table.asks_for(parcel.publication.event) }
+  claim every parcel in result { @endpoint.table.asks_for(parcel.publication.event) }
 
   var parcels = List<Parcel>()
   for number in replace(edit @held, []) {
@@ -105,11 +86,11 @@ pub fn Link.release(edit self) -> List<Parcel> {
 
 // Returns what to send in place of a message whose answer is overdue, if it still matters.
 pub fn Link.retry(edit self, message: Message) -> Message? {
-  claim if result is some(:event(parcel)) { @table.asks_for(parcel.publication.event) }
+  claim if result is some(:event(parcel)) { @endpoint.table.asks_for(parcel.publication.event) }
 
   match message {
     :update(session, update) => {
-      if session == @session and @announcer.is_waiting_for(update.version) { message } else { none }
+      if @endpoint.is_waiting_for(session, update.version) { message } else { none }
     }
     :event(parcel) => :event(try @offer(parcel.number))
     :update_received(_, _) | :event_received(_) => none

@@ -17,7 +17,7 @@ fn Network.settle(edit self) -> List<Entry> {
 
 fn Network.entries(self, node: Size, link: Size) -> List<Condition> {
   :up(broker) = @nodes[node].state else panic("the broker is down")
-  broker.links[link].table.entries.keys()
+  broker.links[link].endpoint.table.entries.keys()
 }
 
 fn deliveries(log: [Entry]) -> List<Text> {

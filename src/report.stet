@@ -79,10 +79,10 @@ fn broker_lines(broker: Broker, peers: [Peer], names: [Text]) -> List<Text> {
     .sorted()
   for at, link in broker.links {
     start = "    to {names[peers[at].node]}:"
-    for entry in write_sorted(link.table.entries) { lines.push("{start} {entry}") }
-    if not link.table.is_complete {
+    for entry in write_sorted(link.endpoint.table.entries) { lines.push("{start} {entry}") }
+    if not link.endpoint.table.is_complete {
       lines.push("{start} (still recovering)")
-    } else if link.table.entries.is_empty() {
+    } else if link.endpoint.table.entries.is_empty() {
       lines.push("{start} nothing")
     }
 

@@ -59,7 +59,9 @@ fn Audit.link(self, from: Size, to: Size) -> read Link? {
 fn Audit.is_settled(self) -> Bool {
   @network.nodes.all(
     node => node.state is :up(broker)
-      and broker.links.all(link => link.table.is_complete and link.announcer.unacknowledged is none)
+      and broker.links.all(
+        link => link.endpoint.table.is_complete and link.endpoint.announcer.unacknowledged is none
+      )
   )
 }
 
@@ -99,13 +101,13 @@ fn Audit.check_tables(edit self) {
       if node == consumer.node { continue }
       neighbor = @next_hop(node, consumer.node)
       link = @link(node, neighbor) else continue
-      is_covered = link.table.entries.any(entry => entry.covers(consumer.condition))
+      is_covered = link.endpoint.table.entries.any(entry => entry.covers(consumer.condition))
       if consumer.reached.has(node) {
-        expect is_covered or not link.table.is_complete  // Rule 2
+        expect is_covered or not link.endpoint.table.is_complete  // Rule 2
       } else if is_covered
           and consumer.reached.has(neighbor)
           and @link(neighbor, node) is some(back)
-          and back.announcer.unacknowledged is none {
+          and back.endpoint.announcer.unacknowledged is none {
         @consumers[name].reached.add(node)
       }
     }
@@ -147,14 +149,14 @@ fn Audit.settle(edit self) {
 fn Audit.check_reach(self, consumer: Consumer, node: Size) {
   if node == consumer.node { return }
   link = @link(node, @next_hop(node, consumer.node)) else panic("the node is up")
-  expect link.table.entries.any(entry => entry.covers(consumer.condition))
+  expect link.endpoint.table.entries.any(entry => entry.covers(consumer.condition))
 }
 
 fn Audit.check_settled_link(self, from: Size, to: Size) {
   link = @link(from, to) else panic("every broker is up")
   wishes = @wishes_beyond(from, to)
   broadest = wishes.filter(a => not wishes.any(b => b.includes(a) and not a.includes(b)))
-  expect link.table.entries == Set.of(broadest.map(wish => wish.condition()))  // Rule 4
+  expect link.endpoint.table.entries == Set.of(broadest.map(wish => wish.condition()))  // Rule 4
   expect link.outbox.events.is_empty() and link.held.is_empty()
 }
 
