@@ -64,6 +64,35 @@ pub spec fn sends_rightly(links: [Link], packets: [Packet]) -> Bool {
   }
 }
 
+// Each consumer whose condition matches gets the event once, and nobody gets anything else.
+pub spec fn Broker.delivers_once(self, publication: Publication, deliveries: [Delivery]) -> Bool {
+  (every delivery in deliveries { identical(delivery.publication, publication) })
+    and every consumer: Text {
+      is_owed = @consumers.get(consumer) is some(condition) and condition.matches(publication.event)
+      deliveries.count(delivery => delivery.consumer == consumer) == if is_owed { 1 } else { 0 }
+    }
+}
+
+pub spec fn events_on(link: Int, packets: [Packet]) -> Int {
+  packets.count(packet => packet.link == link and packet.message is :event(_))
+}
+
+// The event goes once on each link that asks for it, but never back. No other event is sent.
+pub spec fn forwards_once(
+  links: [Link],
+  source: Size?,
+  publication: Publication,
+  packets: [Packet],
+) -> Bool {
+  (every packet in packets {
+    if packet.message is :event(parcel) { identical(parcel.publication, publication) }
+  })
+    and every at, link in links {
+      is_owed = source != at and link.endpoint.table.asks_for(publication.event)
+      events_on(at, packets) == if is_owed { 1 } else { 0 }
+    }
+}
+
 pub fn Broker.subscribe(edit self, consumer: Str, condition: Condition) -> Reaction {
   require not @consumers.has(consumer)
   claim result.deliveries.is_empty() and @consumers.get(consumer) == condition
@@ -87,6 +116,8 @@ pub fn Broker.cancel(edit self, consumer: Str) -> Reaction {
 pub fn Broker.publish(edit self, publication: Publication) -> Reaction {
   claim @delivers_rightly(result.deliveries) and identical(@consumers, old @consumers)
   claim sends_rightly(@links, result.packets)
+  claim @delivers_once(publication, result.deliveries)
+  claim forwards_once(old @links, none, publication, result.packets)
 
   @route(publication, source: none)
 }
@@ -95,6 +126,23 @@ pub fn Broker.receive(edit self, source: Size, message: Message) -> Reaction {
   require source < @links.size
   claim @delivers_rightly(result.deliveries) and identical(@consumers, old @consumers)
   claim sends_rightly(@links, result.packets)
+
+  // An event is routed if its number is new on that link, and otherwise only acknowledged.
+  claim if message is :event(parcel) {
+    if (old @links)[source].inbox.is_done_with(parcel.number) {
+      result.deliveries.is_empty() and result.packets.size == 1
+    } else {
+      @delivers_once(parcel.publication, result.deliveries)
+        and forwards_once(old @links, source, parcel.publication, result.packets)
+    }
+  } else {
+    result.deliveries.is_empty()
+  }
+
+  claim if message is :event(parcel) {
+    @links[source].inbox.is_done_with(parcel.number)
+      and result.packets.last() == Packet { link: source, message: :event_received(parcel.number) }
+  }
 
   match message {
     :update(session, update) => {
@@ -139,15 +187,8 @@ pub fn Broker.is_settled(self) -> Bool {
 fn Broker.route(edit self, publication: Publication, source: Size?) -> Reaction {
   claim @delivers_rightly(result.deliveries) and identical(@consumers, old @consumers)
   claim sends_rightly(@links, result.packets)
-
-  // No consumer here who asked for it is passed over.
-  claim every consumer, condition in @consumers {
-    if condition.matches(publication.event) {
-      any delivery in result.deliveries {
-        delivery.consumer == consumer and identical(delivery.publication, publication)
-      }
-    }
-  }
+  claim @delivers_once(publication, result.deliveries)
+  claim forwards_once(old @links, source, publication, result.packets)
 
   var reaction = Reaction {}
   for consumer, condition in @consumers {
@@ -157,6 +198,18 @@ fn Broker.route(edit self, publication: Publication, source: Size?) -> Reaction 
   }
 
   for at, edit link in @links {
+    invariant every packet in reaction.packets { packet.link < at }
+    invariant every other in at..@links.size { identical(@links[other], (old @links)[other]) }
+    invariant every other in at..@links.size { events_on(other, reaction.packets) == 0 }
+    invariant every other in 0..at {
+      events_on(other, reaction.packets)
+        == if source != other and (old @links)[other].endpoint.table.asks_for(publication.event) {
+          1
+        } else {
+          0
+        }
+    }
+
     if at != source and link.forward(publication) is some(parcel) {
       reaction.packets.push(Packet { link: at, message: :event(parcel) })
     }
