@@ -19,6 +19,14 @@ pub type Broker {
   pub readonly consumers: Map<Text, Condition>,
   pub readonly links: List<Link>,
 }
+  // A number that a link is done with never becomes new again.
+  claim every method {
+    @links.size == old @links.size and every at, link in @links {
+      every number: Int {
+        if (old @links)[at].inbox.is_done_with(number) { link.inbox.is_done_with(number) }
+      }
+    }
+  }
 
 pub fn Broker.new(link_count: Size) -> Broker {
   Broker { boot: 0, consumers: Map(), links: List.filled(link_count, Link {}) }
@@ -27,7 +35,15 @@ pub fn Broker.new(link_count: Size) -> Broker {
 // All that survives a crash. A step's changes to it are saved before its packets are sent.
 pub data Disk { boot: Int, links: List<Saved> }
 
+pub spec fn has_queues_of(links: [Link], disk: Disk) -> Bool {
+  links.size == disk.links.size and every at, link in links {
+    identical(link.outbox, disk.links[at].outbox) and identical(link.inbox, disk.links[at].inbox)
+  }
+}
+
 pub fn Broker.disk(self) -> Disk {
+  claim result.boot == @boot and has_queues_of(@links, result)
+
   Disk { boot: @boot, links: @links.map(link => Saved { outbox: link.outbox, inbox: link.inbox }) }
 }
 
@@ -35,6 +51,7 @@ pub fn Broker.disk(self) -> Disk {
 pub fn restart(disk: Disk, take consumers: Map<Text, Condition>) -> (Broker, Reaction) {
   claim result.1.deliveries.is_empty()
   claim sends_rightly(result.0.links, result.1.packets)
+  claim has_queues_of(result.0.links, disk)
 
   boot = disk.boot + 1
   var links = disk.links.map(saved => Link.restored(saved, boot))
@@ -54,13 +71,35 @@ pub spec fn Broker.delivers_rightly(self, deliveries: [Delivery]) -> Bool {
   }
 }
 
-// An event is only sent on a link whose table asks for it.
+// An event is only sent on a link whose table asks for it, and just as it waits in that outbox.
 pub spec fn sends_rightly(links: [Link], packets: [Packet]) -> Bool {
   every packet in packets {
     if packet.message is :event(parcel) {
-      packet.link < links.size
-        and links[packet.link].endpoint.table.asks_for(parcel.publication.event)
+      packet.link < links.size and links[packet.link].may_send(parcel)
     }
+  }
+}
+
+// No link takes on an event, or gives one up that may be wanted.
+pub spec fn keeps_events(before: [Link], links: [Link]) -> Bool {
+  links.size == before.size and every at, link in links {
+    link.keeps_events(before[at].outbox, added: none, acknowledged: none)
+  }
+}
+
+// The same, but every link except the source takes on this event.
+pub spec fn takes_on(
+  before: [Link],
+  links: [Link],
+  source: Size?,
+  publication: Publication,
+) -> Bool {
+  links.size == before.size and every at, link in links {
+    link.keeps_events(
+      before[at].outbox,
+      added: if source == at { none } else { publication },
+      acknowledged: none,
+    )
   }
 }
 
@@ -97,6 +136,7 @@ pub fn Broker.subscribe(edit self, consumer: Str, condition: Condition) -> React
   require not @consumers.has(consumer)
   claim result.deliveries.is_empty() and @consumers.get(consumer) == condition
   claim sends_rightly(@links, result.packets)
+  claim keeps_events(old @links, @links)
 
   @consumers[consumer] = condition
   for edit link in @links { link.endpoint.add(condition) }
@@ -107,6 +147,7 @@ pub fn Broker.cancel(edit self, consumer: Str) -> Reaction {
   require @consumers.has(consumer)
   claim result.deliveries.is_empty() and not @consumers.has(consumer)
   claim sends_rightly(@links, result.packets)
+  claim keeps_events(old @links, @links)
 
   condition = @consumers.swap_remove(consumer) else panic("the consumer has subscribed")
   for edit link in @links { link.endpoint.remove(condition) }
@@ -118,6 +159,7 @@ pub fn Broker.publish(edit self, publication: Publication) -> Reaction {
   claim sends_rightly(@links, result.packets)
   claim @delivers_once(publication, result.deliveries)
   claim forwards_once(old @links, none, publication, result.packets)
+  claim takes_on(old @links, @links, none, publication)
 
   @route(publication, source: none)
 }
@@ -128,15 +170,26 @@ pub fn Broker.receive(edit self, source: Size, message: Message) -> Reaction {
   claim sends_rightly(@links, result.packets)
 
   // An event is routed if its number is new on that link, and otherwise only acknowledged.
-  claim if message is :event(parcel) {
-    if (old @links)[source].inbox.is_done_with(parcel.number) {
-      result.deliveries.is_empty() and result.packets.size == 1
-    } else {
-      @delivers_once(parcel.publication, result.deliveries)
-        and forwards_once(old @links, source, parcel.publication, result.packets)
-    }
-  } else {
-    result.deliveries.is_empty()
+  claim match message {
+    :event(parcel) if not (old @links)[source].inbox.is_done_with(parcel.number) => @delivers_once(
+      parcel.publication, result.deliveries,
+    )
+      and forwards_once(old @links, source, parcel.publication, result.packets)
+      and takes_on(old @links, @links, source, parcel.publication)
+    :event(_) =>
+      result.deliveries.is_empty() and result.packets.size == 1 and keeps_events(old @links, @links)
+    :event_received(number) => result.deliveries.is_empty()
+      and result.packets.is_empty()
+      and not @links[source].outbox.events.has(number)
+      and every at, link in @links {
+        link.keeps_events(
+          (old @links)[at].outbox,
+          added: none,
+          acknowledged: if at == source { number } else { none },
+        )
+      }
+    :update(_, _) | :update_received(_, _) =>
+      result.deliveries.is_empty() and keeps_events(old @links, @links)
   }
 
   claim if message is :event(parcel) {
@@ -173,6 +226,7 @@ pub fn Broker.retry(edit self, packet: Packet) -> Reaction {
   require packet.link < @links.size
   claim result.deliveries.is_empty()
   claim sends_rightly(@links, result.packets)
+  claim keeps_events(old @links, @links)
 
   message = @links[packet.link].retry(packet.message) else return Reaction {}
   Reaction { packets: [Packet { link: packet.link, message }] }
@@ -189,6 +243,7 @@ fn Broker.route(edit self, publication: Publication, source: Size?) -> Reaction 
   claim sends_rightly(@links, result.packets)
   claim @delivers_once(publication, result.deliveries)
   claim forwards_once(old @links, source, publication, result.packets)
+  claim takes_on(old @links, @links, source, publication)
 
   var reaction = Reaction {}
   for consumer, condition in @consumers {
@@ -221,6 +276,7 @@ fn Broker.route(edit self, publication: Publication, source: Size?) -> Reaction 
 // What one neighbor wants is wanted on this side of every other link.
 fn pass_on(edit links: [Link], source: Size, version: Int, take changes: Changes) -> Reaction {
   claim result.deliveries.is_empty() and sends_rightly(links, result.packets)
+  claim keeps_events(old links, links)
 
   for at, edit link in links {
     if at == source { continue }

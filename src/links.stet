@@ -30,6 +30,39 @@ pub data Link {
   held: List<Int> = [],  // The events in the outbox that wait for the table to ask for them.
 }
 
+// A table that isn't complete may yet ask for anything.
+pub spec fn Link.may_want(self, publication: Publication) -> Bool {
+  @endpoint.table.asks_for(publication.event) or not @endpoint.table.is_complete
+}
+
+// The parcel has the event that waits under its number, and its floor passes over none that waits.
+pub spec fn Link.may_send(self, parcel: Parcel) -> Bool {
+  @endpoint.table.asks_for(parcel.publication.event)
+    and @outbox.holds(parcel.number, parcel.publication)
+    and parcel.floor <= @outbox.floor
+}
+
+// Each event that was waiting still is, under the same number, unless it's been acknowledged or a
+// complete table doesn't ask for it. Only `added` has joined them, under a number of its own.
+pub spec fn Link.keeps_events(
+  self,
+  before: Outbox,
+  added: Publication?,
+  acknowledged: Int?,
+) -> Bool {
+  @outbox.next == before.next + (if added is none { 0 } else { 1 })
+    and (every number, publication in before.events {
+      @outbox.events.has(number) or acknowledged == number or not @may_want(publication)
+    })
+    and (if added is some(publication) {
+      @outbox.events.has(before.next) or not @may_want(publication)
+    })
+    and every number, publication in @outbox.events {
+      before.holds(number, publication)
+        or (number == before.next and identical(added, some(publication)))
+    }
+}
+
 pub fn Link.restored(take saved: Saved, boot: Int) -> Link {
   Link {
     endpoint: Endpoint.restarted(boot),
@@ -47,7 +80,11 @@ pub fn Link.announce(edit self, knows_all: Bool) -> Message? {
 // Takes on an event for the far side, and returns it if it's to be sent.
 pub fn Link.forward(edit self, publication: Publication) -> Parcel? {
   claim (result is not none) == @endpoint.table.asks_for(publication.event)
-  claim if result is some(parcel) { identical(parcel.publication, publication) }
+  claim if result is some(parcel) {
+    identical(parcel.publication, publication) and @may_send(parcel)
+  }
+
+  claim @keeps_events(old @outbox, added: publication, acknowledged: none)
 
   @offer(@outbox.add(publication))
 }
@@ -55,13 +92,12 @@ pub fn Link.forward(edit self, publication: Publication) -> Parcel? {
 // Every event leaves by way of this function. It asks the table again for each repeat, so an event
 // stops crossing when its last consumer cancels.
 fn Link.offer(edit self, number: Int) -> Parcel? {
-  claim if result is some(parcel) { @endpoint.table.asks_for(parcel.publication.event) }
-
-  // An event is only given up if a complete table doesn't ask for it.
-  claim every other, publication in old @outbox.events {
-    @outbox.events.has(other)
-      or (@endpoint.table.is_complete and not @endpoint.table.asks_for(publication.event))
-  }
+  claim if result is some(parcel) { @may_send(parcel) and parcel.number == number }
+  claim (result is not none)
+    == ((old @outbox.events).get(number) is some(waiting)
+      and @endpoint.table.asks_for(waiting.event))
+  claim @keeps_events(old @outbox, added: none, acknowledged: none)
+  claim @outbox.floor >= old @outbox.floor
 
   publication = copy (try @outbox.events.get(number))
   if @endpoint.table.asks_for(publication.event) {
@@ -74,7 +110,8 @@ fn Link.offer(edit self, number: Int) -> Parcel? {
 
 // Returns the held events that the table now asks for.
 pub fn Link.release(edit self) -> List<Parcel> {
-  claim every parcel in result { @endpoint.table.asks_for(parcel.publication.event) }
+  claim every parcel in result { @may_send(parcel) }
+  claim @keeps_events(old @outbox, added: none, acknowledged: none)
 
   var parcels = List<Parcel>()
   for number in replace(edit @held, []) {
@@ -86,7 +123,8 @@ pub fn Link.release(edit self) -> List<Parcel> {
 
 // Returns what to send in place of a message whose answer is overdue, if it still matters.
 pub fn Link.retry(edit self, message: Message) -> Message? {
-  claim if result is some(:event(parcel)) { @endpoint.table.asks_for(parcel.publication.event) }
+  claim if result is some(:event(parcel)) { @may_send(parcel) }
+  claim @keeps_events(old @outbox, added: none, acknowledged: none)
 
   match message {
     :update(session, update) => {

@@ -6,10 +6,14 @@ import ./conditions { Publication }
 pub type Outbox {
   pub readonly events: Map<Int, Publication> = Map(),
   pub readonly floor: Int = 0,
-  next: Int = 0,
+  pub readonly next: Int = 0,
 }
   claim @floor <= @next
   claim every number, _ in @events { @floor <= number < @next }
+
+pub spec fn Outbox.holds(self, number: Int, publication: Publication) -> Bool {
+  @events.get(number) is some(held) and identical(held, publication)
+}
 
 pub fn Outbox.new() -> Outbox { Outbox {} }
 
@@ -28,7 +32,8 @@ pub fn Outbox.remove(edit self, number: Int) {
     @events.has(other) == (other != number and (old @events).has(other))
   }
 
-  claim @next == old @next
+  claim @next == old @next and @floor >= old @floor
+  claim every other, publication in @events { (old self).holds(other, publication) }
 
   @events.swap_remove(number)
   while @floor < @next and not @events.has(@floor) { @floor += 1 }
