@@ -19,6 +19,13 @@ pub type Broker {
   pub readonly consumers: Map<Text, Condition>,
   pub readonly links: List<Link>,
 }
+  // Each link speaks for just this broker's consumers and its other neighbors.
+  claim every link in @links {
+    every condition: Condition {
+      link.demand(condition) == subscribers(@consumers, condition) + tables_with(@links, condition)
+    }
+  }
+
   // A number that a link is done with never becomes new again.
   claim every method {
     @links.size == old @links.size and every at, link in @links {
@@ -27,6 +34,14 @@ pub type Broker {
       }
     }
   }
+
+pub spec fn subscribers(consumers: Map<Text, Condition>, condition: Condition) -> Int {
+  consumers.entry_list().count(entry => entry.value == condition)
+}
+
+pub spec fn tables_with(links: [Link], condition: Condition) -> Int {
+  links.count(link => link.endpoint.table.entries.has(condition))
+}
 
 pub fn Broker.new(link_count: Size) -> Broker {
   Broker { boot: 0, consumers: Map(), links: List.filled(link_count, Link {}) }
@@ -55,8 +70,17 @@ pub fn restart(disk: Disk, take consumers: Map<Text, Condition>) -> (Broker, Rea
 
   boot = disk.boot + 1
   var links = disk.links.map(saved => Link.restored(saved, boot))
-  for edit link in links {
-    for _, condition in consumers { link.endpoint.add(condition) }
+  for _, condition in consumers {
+    invariant every link in links {
+      every other: Condition {
+        link.demand(other) + _rest.entry_list().count(entry => entry.value == other)
+          == subscribers(consumers, other)
+      }
+    }
+
+    invariant every other: Condition { tables_with(links, other) == 0 }
+
+    add_to_all(edit links, condition)
   }
 
   packets = announce_all(edit links)
@@ -139,7 +163,7 @@ pub fn Broker.subscribe(edit self, consumer: Str, condition: Condition) -> React
   claim keeps_events(old @links, @links)
 
   @consumers[consumer] = condition
-  for edit link in @links { link.endpoint.add(condition) }
+  add_to_all(edit @links, condition)
   Reaction { packets: announce_all(edit @links) }
 }
 
@@ -150,7 +174,7 @@ pub fn Broker.cancel(edit self, consumer: Str) -> Reaction {
   claim keeps_events(old @links, @links)
 
   condition = @consumers.swap_remove(consumer) else panic("the consumer has subscribed")
-  for edit link in @links { link.endpoint.remove(condition) }
+  remove_from_all(edit @links, condition)
   Reaction { packets: announce_all(edit @links) }
 }
 
@@ -273,15 +297,53 @@ fn Broker.route(edit self, publication: Publication, source: Size?) -> Reaction 
   reaction
 }
 
+// Every link's demand for the condition has changed by this much, and no other demand or table has.
+spec fn shifts_demand(before: [Link], links: [Link], condition: Condition, by: Int) -> Bool {
+  links.size == before.size and every other: Condition {
+    tables_with(links, other) == tables_with(before, other) and every at, link in links {
+      link.demand(other) == before[at].demand(other) + if other == condition { by } else { 0 }
+    }
+  }
+}
+
+fn add_to_all(edit links: [Link], condition: Condition) {
+  claim shifts_demand(old links, links, condition, by: 1)
+
+  for edit link in links { link.endpoint.add(condition) }
+}
+
+fn remove_from_all(edit links: [Link], condition: Condition) {
+  claim shifts_demand(old links, links, condition, by: -1)
+
+  for edit link in links { link.endpoint.remove(condition) }
+}
+
 // What one neighbor wants is wanted on this side of every other link.
-fn pass_on(edit links: [Link], source: Size, version: Int, take changes: Changes) -> Reaction {
+fn pass_on(edit links: [Link], source: Size, version: Int, changes: Changes) -> Reaction {
   claim result.deliveries.is_empty() and sends_rightly(links, result.packets)
   claim keeps_events(old links, links)
+  claim every condition: Condition {
+    tables_with(links, condition) == tables_with(old links, condition)
+  }
+
+  claim every at, link in links {
+    every condition: Condition {
+      link.demand(condition)
+        == (old links)[at].demand(condition)
+          + if at == source { 0 } else { changes.gain(condition) }
+    }
+  }
 
   for at, edit link in links {
-    if at == source { continue }
-    for condition in changes.installed { link.endpoint.add(condition) }
-    for condition in changes.withdrawn { link.endpoint.remove(condition) }
+    invariant every other, each in links {
+      every condition: Condition {
+        each.demand(condition)
+          == (old links)[other].demand(condition)
+            + if other >= at or other == source { 0 } else { changes.gain(condition) }
+      }
+    }
+
+    if at != source { link.endpoint.follow(changes) }
   }
 
   var packets = announce_all(edit links)
@@ -310,6 +372,17 @@ fn announce(edit links: [Link], at: Size, incomplete: Int) -> List<Packet> {
 
 fn announce_all(edit links: [Link]) -> List<Packet> {
   claim every packet in result { packet.message is :update(_, _) }
+  claim every at, link in links {
+    identical(link.endpoint.table, (old links)[at].endpoint.table)
+      and identical(
+        link.endpoint.announcer.interest.wanted,
+        (old links)[at].endpoint.announcer.interest.wanted,
+      )
+  }
+
+  claim every condition: Condition {
+    tables_with(links, condition) == tables_with(old links, condition)
+  }
 
   incomplete = count_incomplete(links)
   var packets = List<Packet>()

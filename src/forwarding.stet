@@ -23,6 +23,10 @@ pub type Table {
 
 pub data Changes { installed: Set<Condition>, withdrawn: Set<Condition> }
 
+pub spec fn Changes.gain(self, condition: Condition) -> Int {
+  (if @installed.has(condition) { 1 } else { 0 }) - if @withdrawn.has(condition) { 1 } else { 0 }
+}
+
 // When the tree first starts, nobody wants anything.
 pub fn Table.new() -> Table { Table { entries: Set(), is_complete: true, version: 0 } }
 

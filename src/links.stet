@@ -1,5 +1,5 @@
 // One broker's end of one link, and the messages that cross it.
-import ./conditions { Publication }
+import ./conditions { Condition, Publication }
 import ./forwarding { Update }
 import ./queues { Inbox, Outbox }
 import ./sessions { Endpoint, Session }
@@ -28,6 +28,11 @@ pub data Link {
   outbox: Outbox = Outbox.new(),
   inbox: Inbox = Inbox.new(),
   held: List<Int> = [],  // The events in the outbox that wait for the table to ask for them.
+}
+
+// How many ask for this very condition: those on this side, and the neighbor.
+pub spec fn Link.demand(self, condition: Condition) -> Int {
+  @endpoint.count(condition) + if @endpoint.table.entries.has(condition) { 1 } else { 0 }
 }
 
 // A table that isn't complete may yet ask for anything.

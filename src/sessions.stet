@@ -30,12 +30,52 @@ pub fn Endpoint.restarted(boot: Int) -> Endpoint {
   }
 }
 
-pub fn Endpoint.add(edit self, condition: Condition) { @announcer.add(condition) }
+// How many on this side ask for this very condition.
+pub spec fn Endpoint.count(self, condition: Condition) -> Int {
+  @announcer.interest.count(condition)
+}
+
+pub fn Endpoint.add(edit self, condition: Condition) {
+  claim every other: Condition {
+    @count(other) == (old self).count(other) + if other == condition { 1 } else { 0 }
+  }
+
+  @announcer.add(condition)
+}
 
 pub fn Endpoint.remove(edit self, condition: Condition) {
   require @announcer.interest.wanted.has(condition)
+  claim every other: Condition {
+    @count(other) == (old self).count(other) - if other == condition { 1 } else { 0 }
+  }
 
   @announcer.remove(condition)
+}
+
+// Takes on what changed in another link's table.
+pub fn Endpoint.follow(edit self, changes: Changes) {
+  claim every condition: Condition {
+    @count(condition) == (old self).count(condition) + changes.gain(condition)
+  }
+
+  for condition in changes.installed {
+    invariant every other: Condition {
+      @count(other)
+        == (old self).count(other)
+          + if changes.installed.has(other) and not _rest.has(other) { 1 } else { 0 }
+    }
+
+    @add(condition)
+  }
+
+  for condition in changes.withdrawn {
+    invariant every other: Condition {
+      @count(other)
+        == (old self).count(other) + changes.gain(other) + if _rest.has(other) { 1 } else { 0 }
+    }
+
+    @remove(condition)
+  }
 }
 
 pub fn Endpoint.announce(edit self, knows_all: Bool) -> Update? { @announcer.announce(knows_all) }
