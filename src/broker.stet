@@ -26,6 +26,9 @@ pub type Broker {
     }
   }
 
+  // No update is ever left unsent, and none withdraws anything until all is known.
+  claim every at in 0..@links.size { is_up_to_date(@links, at) and waits_to_know_all(@links, at) }
+
   // A number that a link is done with never becomes new again.
   claim every method {
     @links.size == old @links.size and every at, link in @links {
@@ -41,6 +44,19 @@ pub spec fn subscribers(consumers: Map<Text, Condition>, condition: Condition) -
 
 pub spec fn tables_with(links: [Link], condition: Condition) -> Int {
   links.count(link => link.endpoint.table.entries.has(condition))
+}
+
+// A broker knows all that's wanted on its own side of a link once its other tables are complete.
+spec fn knows_all(links: [Link], at: Int) -> Bool {
+  every other, link in links { other == at or link.endpoint.table.is_complete }
+}
+
+spec fn is_up_to_date(links: [Link], at: Int) -> Bool {
+  links.get(at) is some(link) and link.endpoint.announcer.has_said_all(knows_all(links, at))
+}
+
+spec fn waits_to_know_all(links: [Link], at: Int) -> Bool {
+  links.get(at) is some(link) and (knows_all(links, at) or not link.endpoint.announcer.is_exact)
 }
 
 pub fn Broker.new(link_count: Size) -> Broker {
@@ -321,7 +337,7 @@ fn remove_from_all(edit links: [Link], condition: Condition) {
 // What one neighbor wants is wanted on this side of every other link.
 fn pass_on(edit links: [Link], source: Size, version: Int, changes: Changes) -> Reaction {
   claim result.deliveries.is_empty() and sends_rightly(links, result.packets)
-  claim keeps_events(old links, links)
+  claim keeps_events(old links, links) and catches_up(old links, links)
   claim every condition: Condition {
     tables_with(links, condition) == tables_with(old links, condition)
   }
@@ -359,12 +375,21 @@ fn pass_on(edit links: [Link], source: Size, version: Int, changes: Changes) -> 
   Reaction { packets, changes: (source, changes) }
 }
 
+spec fn catches_up(before: [Link], links: [Link]) -> Bool {
+  every at in 0..links.size {
+    is_up_to_date(links, at) and if waits_to_know_all(before, at) { waits_to_know_all(links, at) }
+  }
+}
+
 fn count_incomplete(links: [Link]) -> Int {
   links.count(link => not link.endpoint.table.is_complete)
 }
 
-// A broker knows all that's wanted on its own side of a link once its other tables are complete.
 fn announce(edit links: [Link], at: Size, incomplete: Int) -> List<Packet> {
+  proved require incomplete == links.count(link => not link.endpoint.table.is_complete)
+  claim is_up_to_date(links, at)
+  claim if waits_to_know_all(old links, at) { waits_to_know_all(links, at) }
+
   others_incomplete = incomplete - if links[at].endpoint.table.is_complete { 0 } else { 1 }
   message = links[at].announce(knows_all: others_incomplete == 0) else return []
   [Packet { link: at, message }]
@@ -372,6 +397,7 @@ fn announce(edit links: [Link], at: Size, incomplete: Int) -> List<Packet> {
 
 fn announce_all(edit links: [Link]) -> List<Packet> {
   claim every packet in result { packet.message is :update(_, _) }
+  claim catches_up(old links, links)
   claim every at, link in links {
     identical(link.endpoint.table, (old links)[at].endpoint.table)
       and identical(

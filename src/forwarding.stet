@@ -79,12 +79,26 @@ pub type Announcer {
   pub readonly version: Int = 0,
   pub readonly unacknowledged: Update? = none,
 }
+  claim @version >= 0
+
   // So an ordinary update only has to look at what was touched.
   claim if @is_exact {
     every entry: Condition {
       @interest.touched.has(entry) or @told.has(entry) == @interest.broadest.has(entry)
     }
   }
+
+// Nothing is due, unless it has to wait for an acknowledgment.
+pub spec fn Announcer.has_said_all(self, knows_all: Bool) -> Bool {
+  @unacknowledged is not none
+    or ((@is_exact or (not knows_all and @version != 0)) and every entry: Condition {
+      if @interest.broadest.has(entry) {
+        @told.has(entry)
+      } else {
+        not (@told.has(entry) and @is_exact)
+      }
+    })
+}
 
 pub fn Announcer.new() -> Announcer { Announcer {} }
 
@@ -118,6 +132,14 @@ pub fn Announcer.announce(edit self, knows_all: Bool) -> Update? {
         == (@interest.broadest.has(entry) or (not @is_exact and (old @told).has(entry)))
     }
   }
+
+  // Until all is known after a crash, nothing is withdrawn.
+  claim @is_exact == (old @is_exact or (knows_all and old @unacknowledged is none))
+  claim if result is some(update) {
+    @is_exact or (update.withdraw.is_empty() and not update.is_whole)
+  }
+
+  claim @has_said_all(knows_all)
 
   if @unacknowledged is not none { return none }
   touched = @interest.take_touched()
