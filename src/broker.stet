@@ -19,6 +19,8 @@ pub type Broker {
   pub readonly consumers: Map<Text, Condition>,
   pub readonly links: List<Link>,
 }
+  claim every link in @links { link.endpoint.session.sender_boot == @boot }
+
   // Each link speaks for just this broker's consumers and its other neighbors.
   claim every link in @links {
     every condition: Condition {
@@ -64,7 +66,8 @@ pub fn Broker.new(link_count: Size) -> Broker {
 }
 
 // All that survives a crash. A step's changes to it are saved before its packets are sent.
-pub data Disk { boot: Int, links: List<Saved> }
+pub type Disk { pub readonly boot: Int, pub readonly links: List<Saved> }
+  claim every saved in @links { saved.endpoint.session.sender_boot == @boot }
 
 pub spec fn has_queues_of(links: [Link], disk: Disk) -> Bool {
   links.size == disk.links.size and every at, link in links {
@@ -75,7 +78,7 @@ pub spec fn has_queues_of(links: [Link], disk: Disk) -> Bool {
 pub fn Broker.disk(self) -> Disk {
   claim result.boot == @boot and has_queues_of(@links, result)
 
-  Disk { boot: @boot, links: @links.map(link => Saved { outbox: link.outbox, inbox: link.inbox }) }
+  Disk { boot: @boot, links: @links.map(link => link.saved()) }
 }
 
 // The consumers reconnect before anything is announced, or their subscriptions would be withdrawn.

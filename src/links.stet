@@ -20,8 +20,8 @@ pub fn Message.needs_answer(self) -> Bool {
   }
 }
 
-// What's left of a link after a crash.
-pub data Saved { outbox: Outbox, inbox: Inbox }
+// What's left of a link after a crash. Only proofs remember what its endpoint was.
+pub data Saved { outbox: Outbox, inbox: Inbox, endpoint: ProofOnly<Endpoint> }
 
 pub data Link {
   endpoint: Endpoint = Endpoint.new(),
@@ -68,9 +68,15 @@ pub spec fn Link.keeps_events(
     }
 }
 
+pub fn Link.saved(self) -> Saved {
+  Saved { outbox: @outbox, inbox: @inbox, endpoint: proof_only(@endpoint) }
+}
+
 pub fn Link.restored(take saved: Saved, boot: Int) -> Link {
+  proved require boot == saved.endpoint.session.sender_boot + 1
+
   Link {
-    endpoint: Endpoint.restarted(boot),
+    endpoint: Endpoint.restarted(boot, saved.endpoint),
     held: saved.outbox.events.keys().sorted(),
     outbox: saved.outbox,
     inbox: saved.inbox,
