@@ -2,7 +2,8 @@
 // links, and has no clock. Each call is one step, and returns what the broker does in that step.
 import ./conditions { Condition, Publication }
 import ./forwarding { Changes }
-import ./links { Link, Message, Saved }
+import ./links { Link, Message, Saved, goes_on }
+import ./sessions { Endpoint }
 
 pub data Delivery { consumer: Text, publication: Publication }
 pub data Packet { link: Size, message: Message }
@@ -62,6 +63,11 @@ spec fn waits_to_know_all(links: [Link], at: Int) -> Bool {
 }
 
 pub fn Broker.new(link_count: Size) -> Broker {
+  claim result.links.size == link_count
+  claim every link in result.links {
+    identical(link.endpoint, Endpoint.new()) and link.outbox.events.is_empty()
+  }
+
   Broker { boot: 0, consumers: Map(), links: List.filled(link_count, Link {}) }
 }
 
@@ -77,6 +83,7 @@ pub spec fn has_queues_of(links: [Link], disk: Disk) -> Bool {
 
 pub fn Broker.disk(self) -> Disk {
   claim result.boot == @boot and has_queues_of(@links, result)
+  claim every at, link in @links { identical(result.links[at].endpoint, link.endpoint) }
 
   Disk { boot: @boot, links: @links.map(link => link.saved()) }
 }
@@ -86,6 +93,8 @@ pub fn restart(disk: Disk, take consumers: Map<Text, Condition>) -> (Broker, Rea
   claim result.1.deliveries.is_empty()
   claim sends_rightly(result.0.links, result.1.packets)
   claim has_queues_of(result.0.links, disk)
+  claim speaks_truly(result.0.links, result.1.packets)
+  claim every at, link in result.0.links { link.endpoint.keeps_step(disk.links[at].endpoint) }
 
   boot = disk.boot + 1
   var links = disk.links.map(saved => Link.restored(saved, boot))
@@ -120,6 +129,22 @@ pub spec fn sends_rightly(links: [Link], packets: [Packet]) -> Bool {
     if packet.message is :event(parcel) {
       packet.link < links.size and links[packet.link].may_send(parcel)
     }
+  }
+}
+
+// Each update and acknowledgment goes on the link whose endpoint made it.
+pub spec fn speaks_truly(links: [Link], packets: [Packet]) -> Bool {
+  every packet in packets {
+    links.get(packet.link) is some(link) and packet.message.may_be_from(link.endpoint)
+  }
+}
+
+// No table or session changes, and every endpoint stays in step with its neighbor.
+pub spec fn keeps_step(before: [Link], links: [Link]) -> Bool {
+  links.size == before.size and every at, link in links {
+    link.endpoint.keeps_step(before[at].endpoint)
+      and identical(link.endpoint.table, before[at].endpoint.table)
+      and link.endpoint.session == before[at].endpoint.session
   }
 }
 
@@ -180,6 +205,7 @@ pub fn Broker.subscribe(edit self, consumer: Str, condition: Condition) -> React
   claim result.deliveries.is_empty() and @consumers.get(consumer) == condition
   claim sends_rightly(@links, result.packets)
   claim keeps_events(old @links, @links)
+  claim keeps_step(old @links, @links) and speaks_truly(@links, result.packets)
 
   @consumers[consumer] = condition
   add_to_all(edit @links, condition)
@@ -191,6 +217,7 @@ pub fn Broker.cancel(edit self, consumer: Str) -> Reaction {
   claim result.deliveries.is_empty() and not @consumers.has(consumer)
   claim sends_rightly(@links, result.packets)
   claim keeps_events(old @links, @links)
+  claim keeps_step(old @links, @links) and speaks_truly(@links, result.packets)
 
   condition = @consumers.swap_remove(consumer) else panic("the consumer has subscribed")
   remove_from_all(edit @links, condition)
@@ -203,6 +230,7 @@ pub fn Broker.publish(edit self, publication: Publication) -> Reaction {
   claim @delivers_once(publication, result.deliveries)
   claim forwards_once(old @links, none, publication, result.packets)
   claim takes_on(old @links, @links, none, publication)
+  claim keeps_step(old @links, @links) and speaks_truly(@links, result.packets)
 
   @route(publication, source: none)
 }
@@ -211,6 +239,14 @@ pub fn Broker.receive(edit self, source: Size, message: Message) -> Reaction {
   require source < @links.size
   claim @delivers_rightly(result.deliveries) and identical(@consumers, old @consumers)
   claim sends_rightly(@links, result.packets)
+  claim speaks_truly(@links, result.packets)
+  claim every at, link in @links {
+    goes_on(
+      (old @links)[at].endpoint,
+      link.endpoint,
+      heard: if at == source { message } else { none },
+    )
+  }
 
   // An event is routed if its number is new on that link, and otherwise only acknowledged.
   claim match message {
@@ -270,6 +306,8 @@ pub fn Broker.retry(edit self, packet: Packet) -> Reaction {
   claim result.deliveries.is_empty()
   claim sends_rightly(@links, result.packets)
   claim keeps_events(old @links, @links)
+  claim keeps_step(old @links, @links)
+  claim if speaks_truly(old @links, [packet]) { speaks_truly(@links, result.packets) }
 
   message = @links[packet.link].retry(packet.message) else return Reaction {}
   Reaction { packets: [Packet { link: packet.link, message }] }
@@ -287,6 +325,7 @@ fn Broker.route(edit self, publication: Publication, source: Size?) -> Reaction 
   claim @delivers_once(publication, result.deliveries)
   claim forwards_once(old @links, source, publication, result.packets)
   claim takes_on(old @links, @links, source, publication)
+  claim keeps_step(old @links, @links) and speaks_truly(@links, result.packets)
 
   var reaction = Reaction {}
   for consumer, condition in @consumers {
@@ -327,18 +366,23 @@ spec fn shifts_demand(before: [Link], links: [Link], condition: Condition, by: I
 
 fn add_to_all(edit links: [Link], condition: Condition) {
   claim shifts_demand(old links, links, condition, by: 1)
+  claim keeps_step(old links, links)
 
   for edit link in links { link.endpoint.add(condition) }
 }
 
 fn remove_from_all(edit links: [Link], condition: Condition) {
   claim shifts_demand(old links, links, condition, by: -1)
+  claim keeps_step(old links, links)
 
   for edit link in links { link.endpoint.remove(condition) }
 }
 
 // What one neighbor wants is wanted on this side of every other link.
 fn pass_on(edit links: [Link], source: Size, version: Int, changes: Changes) -> Reaction {
+  proved require source < links.size
+    and links[source].endpoint.may_have_acknowledged(links[source].endpoint.session, version)
+  claim keeps_step(old links, links) and speaks_truly(links, result.packets)
   claim result.deliveries.is_empty() and sends_rightly(links, result.packets)
   claim keeps_events(old links, links) and catches_up(old links, links)
   claim every condition: Condition {
@@ -392,6 +436,7 @@ fn announce(edit links: [Link], at: Size, incomplete: Int) -> List<Packet> {
   proved require incomplete == links.count(link => not link.endpoint.table.is_complete)
   claim is_up_to_date(links, at)
   claim if waits_to_know_all(old links, at) { waits_to_know_all(links, at) }
+  claim keeps_step(old links, links) and speaks_truly(links, result)
 
   others_incomplete = incomplete - if links[at].endpoint.table.is_complete { 0 } else { 1 }
   message = links[at].announce(knows_all: others_incomplete == 0) else return []
@@ -408,6 +453,8 @@ fn announce_all(edit links: [Link]) -> List<Packet> {
         (old links)[at].endpoint.announcer.interest.wanted,
       )
   }
+
+  claim keeps_step(old links, links) and speaks_truly(links, result)
 
   claim every condition: Condition {
     tables_with(links, condition) == tables_with(old links, condition)

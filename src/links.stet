@@ -2,7 +2,7 @@
 import ./conditions { Condition, Publication }
 import ./forwarding { Update }
 import ./queues { Inbox, Outbox }
-import ./sessions { Endpoint, Session }
+import ./sessions { Endpoint, Session, are_in_step }
 
 pub data Parcel { number: Int, floor: Int, publication: Publication }
 
@@ -17,6 +17,25 @@ pub fn Message.needs_answer(self) -> Bool {
   match self {
     :update(_, _) | :event(_) => true
     :update_received(_, _) | :event_received(_) => false
+  }
+}
+
+pub spec fn Message.may_be_from(self, sender: Endpoint) -> Bool {
+  match self {
+    :update(session, update) => sender.may_have_announced(session, update)
+    :update_received(session, version) => sender.may_have_acknowledged(session, version)
+    :event(_) | :event_received(_) => true
+  }
+}
+
+// The endpoint is still in step with the far end, if that's who sent what it heard. And if its
+// table has changed, it covers all that the far end wanted (rule 2).
+pub spec fn goes_on(before: Endpoint, after: Endpoint, heard: Message?) -> Bool {
+  after.stands_by(before) and every far: Endpoint {
+    if are_in_step(before, far) and (if heard is some(message) { message.may_be_from(far) }) {
+      are_in_step(after, far)
+        and (identical(after.table.entries, before.table.entries) or after.covers_announced(far))
+    }
   }
 }
 
