@@ -230,6 +230,7 @@ pub fn Broker.publish(edit self, publication: Publication) -> Reaction {
   claim @delivers_once(publication, result.deliveries)
   claim forwards_once(old @links, none, publication, result.packets)
   claim takes_on(old @links, @links, none, publication)
+  claim every at, link in @links { identical(link.endpoint, (old @links)[at].endpoint) }
   claim keeps_step(old @links, @links) and speaks_truly(@links, result.packets)
 
   @route(publication, source: none)
@@ -325,6 +326,7 @@ fn Broker.route(edit self, publication: Publication, source: Size?) -> Reaction 
   claim @delivers_once(publication, result.deliveries)
   claim forwards_once(old @links, source, publication, result.packets)
   claim takes_on(old @links, @links, source, publication)
+  claim every at, link in @links { identical(link.endpoint, (old @links)[at].endpoint) }
   claim keeps_step(old @links, @links) and speaks_truly(@links, result.packets)
 
   var reaction = Reaction {}

@@ -5,6 +5,9 @@ import ./conditions { Condition, Event, Publication }
 import ./forwarding { Changes }
 import ./links { Message }
 import ./receipts { Receipts }
+import ./sessions { Endpoint, are_in_step, start_in_step }
+
+part whole_tree
 
 pub type Loss = Int where 0 <= it <= 99  // At 100 percent, nothing would ever settle.
 pub type Percent = Int where 0 <= it <= 100
@@ -63,6 +66,14 @@ pub type Network {
   log: List<Entry> = [],
   taken: ProofOnly<List<Entry>> = proof_only([]),  // All that has left the log.
 }
+  claim is_tree(@nodes)
+  claim all_in_step(@nodes)
+  claim every due in @agenda.items() { is_genuine(@nodes, due.node, due.task) }
+  claim has_genuine_timers(@nodes)
+
+  // Rule 2
+  claim every method { uncovers_nothing(old @nodes, @nodes) }
+
   // In a whole run, no consumer receives an event twice, and it has a receipt for just those that
   // it has received.
   claim every consumer: Text, id: Size {
@@ -83,7 +94,20 @@ pub fn Network.new(parents: [Size], faults: Faults) -> Network {
   require every at, parent in parents { parent <= at }
 
   var peers = List.filled(parents.size + 1, List<Peer>())
+  proof start_in_step()
   for at, parent in parents {
+    invariant peers.size == parents.size + 1
+    invariant every node in at + 1..peers.size { peers[node].is_empty() }
+    invariant every node in 1..at + 1 { not peers[node].is_empty() }
+    invariant every node, ends in peers {
+      every link, peer in ends {
+        peer.node <= at
+          and peers[peer.node].get(peer.link) == Peer { node, link }
+          and peer.node != node
+          and (peer.node < node) == (node > 0 and link == 0)
+      }
+    }
+
     peers[at + 1].push(Peer { node: parent, link: peers[parent].size })
     peers[parent].push(Peer { node: at + 1, link: 0 })
   }
@@ -113,6 +137,10 @@ pub fn Network.publish(edit self, node: Size, event: Frozen<Event>) {
 }
 
 fn Network.submit(edit self, node: Size, publication: Publication) {
+  claim every at: Size, link: Size {
+    identical(endpoint_at(@nodes, at, link), endpoint_at(old @nodes, at, link))
+  }
+
   match edit @nodes[node].state {
     :up(broker) => @carry_out(node, broker.publish(publication))
     :down(outage) => outage.events.push(publication)
@@ -127,11 +155,18 @@ pub fn Network.crash(edit self, node: Size) {
 
 pub fn Network.restart(edit self, node: Size) {
   :down(outage) = copy @nodes[node].state else panic("only a crashed broker can restart")
+  spec timers = outage.timers
   (broker, reaction) = restart(outage.disk, outage.consumers)
   @nodes[node].state = :up(broker)
   @record(node, :restarted)
   @carry_out(node, reaction)
-  for publication in outage.events { @submit(node, publication) }
+  for publication in outage.events {
+    invariant every timer in timers { is_genuine(@nodes, timer.0, timer.1) }
+    invariant uncovers_nothing(old @nodes, @nodes)
+
+    @submit(node, publication)
+  }
+
   for (neighbor, timer) in outage.timers { @schedule(@timeout(), neighbor, timer) }
 }
 
@@ -164,6 +199,11 @@ pub fn Network.take_log(edit self) -> List<Entry> {
 
 // A crashed broker hears nothing, and its timers are gone for good.
 fn Network.run(edit self, node: Size, task: Task) -> Reaction? {
+  proved require is_genuine(@nodes, node, task)
+  claim if result is some(reaction) {
+    every packet in reaction.packets { is_from(@nodes, node, packet) }
+  }
+
   if task is :timer(_, packet) {
     neighbor = @nodes[node].peers[packet.link].node
     if edit @nodes[neighbor].state is :down(outage) {
@@ -182,6 +222,8 @@ fn Network.run(edit self, node: Size, task: Task) -> Reaction? {
 }
 
 fn Network.carry_out(edit self, node: Size, take reaction: Reaction) {
+  proved require every packet in reaction.packets { is_from(@nodes, node, packet) }
+
   if reaction.changes is some((link, changes)) {
     @record(node, :table_changed(@nodes[node].peers[link].node, changes))
   }
@@ -191,6 +233,8 @@ fn Network.carry_out(edit self, node: Size, take reaction: Reaction) {
 }
 
 fn Network.send(edit self, node: Size, packet: Packet) {
+  proved require is_from(@nodes, node, packet)
+
   peer = @nodes[node].peers[packet.link]
   fate = @draw_fate()
   @record(node, :sent(peer.node, packet.message, fate))
@@ -212,6 +256,8 @@ fn Network.draw_fate(edit self) -> Fate {
 }
 
 fn Network.schedule(edit self, delay: Int, node: Size, take task: Task) {
+  proved require is_genuine(@nodes, node, task)
+
   @agenda.push(
     Appointment { time: @now + delay, order: @appointments_made, node, task },
     is_earlier,
