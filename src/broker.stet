@@ -467,3 +467,19 @@ fn announce_all(edit links: [Link]) -> List<Packet> {
   for at in 0..links.size { packets.append(announce(edit links, at, incomplete)) }
   packets
 }
+
+pub proof fn Broker.is_quiet_once_settled(self, at: Size) {
+  require at < @links.size and @links[at].endpoint.announcer.unacknowledged is none
+  require every link in @links { link.endpoint.table.is_complete }
+  claim @links[at].endpoint.is_quiet()
+}
+
+// The claim about demand, without the counting.
+pub proof fn Broker.speaks_for_its_side(self, at: Size) {
+  require at < @links.size
+  claim every condition: Condition {
+    @links[at].endpoint.announcer.interest.wanted.has(condition)
+      == ((any _, theirs in @consumers { theirs == condition })
+        or any other, link in @links { other != at and link.endpoint.table.entries.has(condition) })
+  }
+}

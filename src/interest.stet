@@ -121,3 +121,10 @@ pub fn discard(edit set: Set<Condition>, unwanted: Set<Condition>) {
 
   for condition in unwanted { set.swap_remove(condition) }
 }
+
+pub proof fn covering_carries_over(inner: Set<Condition>, outer: Set<Condition>) {
+  require every entry in inner { is_covered(entry, outer) }
+  claim every condition: Condition {
+    if is_covered(condition, inner) { is_covered(condition, outer) }
+  }
+}

@@ -3,9 +3,12 @@ import random
 import ./broker { Broker, Delivery, Disk, Packet, Reaction, restart }
 import ./conditions { Condition, Event, Publication }
 import ./forwarding { Changes }
+import ./interest { covering_carries_over, is_covered, is_reduced }
 import ./links { Message }
 import ./receipts { Receipts }
-import ./sessions { Endpoint, are_in_step, start_in_step }
+import ./sessions {
+  Endpoint, are_in_step, quiet_ends_agree, settles_to_the_broadest, start_in_step,
+}
 
 part whole_tree
 
@@ -186,6 +189,8 @@ pub fn Network.step(edit self, deadline: Int?) -> Bool {
 
 // Whether every broker is up, and every table is as it will stay. Events may still be on their way.
 pub fn Network.is_settled(self) -> Bool {
+  claim result == have_settled(@nodes)
+
   @nodes.all(node => node.state is :up(broker) and broker.is_settled())
 }
 
@@ -201,7 +206,7 @@ pub fn Network.take_log(edit self) -> List<Entry> {
 fn Network.run(edit self, node: Size, task: Task) -> Reaction? {
   proved require is_genuine(@nodes, node, task)
   claim if result is some(reaction) {
-    every packet in reaction.packets { is_from(@nodes, node, packet) }
+    every packet in reaction.packets { may_send(@nodes, node, packet) }
   }
 
   if task is :timer(_, packet) {
@@ -222,7 +227,7 @@ fn Network.run(edit self, node: Size, task: Task) -> Reaction? {
 }
 
 fn Network.carry_out(edit self, node: Size, take reaction: Reaction) {
-  proved require every packet in reaction.packets { is_from(@nodes, node, packet) }
+  proved require every packet in reaction.packets { may_send(@nodes, node, packet) }
 
   if reaction.changes is some((link, changes)) {
     @record(node, :table_changed(@nodes[node].peers[link].node, changes))
@@ -233,7 +238,16 @@ fn Network.carry_out(edit self, node: Size, take reaction: Reaction) {
 }
 
 fn Network.send(edit self, node: Size, packet: Packet) {
-  proved require is_from(@nodes, node, packet)
+  proved require may_send(@nodes, node, packet)
+
+  // Rule 3
+  claim if have_settled(@nodes) and packet.message is :event(parcel) {
+    is_awaited_beyond(@nodes, node, packet.link, parcel.publication.event)
+  } by {
+    if packet.message is :event(parcel) {
+      settled_tables_route_rightly(self, node, packet.link, parcel.publication.event)
+    }
+  }
 
   peer = @nodes[node].peers[packet.link]
   fate = @draw_fate()

@@ -78,3 +78,117 @@ spec fn uncovers_nothing(before: [Node], nodes: [Node]) -> Bool {
     }
   }
 }
+
+pub spec fn have_settled(nodes: [Node]) -> Bool {
+  every node in nodes {
+    node.state is :up(broker) and every link in broker.links {
+      link.endpoint.table.is_complete and link.endpoint.announcer.unacknowledged is none
+    }
+  }
+}
+
+spec fn Node.has_subscriber(self, condition: Condition) -> Bool {
+  match @state {
+    :up(broker) => any _, theirs in broker.consumers { theirs == condition }
+    :down(outage) => any _, theirs in outage.consumers { theirs == condition }
+  }
+}
+
+// A walk that never turns back climbs toward the root and then descends, so this shrinks.
+spec fn steps_left(nodes: [Node], node: Size, link: Size) -> Int {
+  if node > 0 and link == 0 { nodes.size + node } else { max(nodes.size - node, 0) }
+}
+
+// Whether a consumer anywhere beyond the link has this very condition. It looks at no table.
+pub spec fn is_wanted_beyond(nodes: [Node], node: Size, link: Size, condition: Condition) -> Bool {
+  decreases steps_left(nodes, node, link)
+
+  if not is_tree(nodes) { return false }
+  peer = peer_of(nodes, node, link) else return false
+  nodes[peer.node].has_subscriber(condition) or any onward: Size {
+    onward != peer.link and is_wanted_beyond(nodes, peer.node, onward, condition)
+  }
+}
+
+// The table has only conditions that consumers beyond the link have, it covers all of those, and
+// none of its entries covers another.
+pub spec fn has_just_the_broadest(nodes: [Node], node: Size, link: Size) -> Bool {
+  endpoint_at(nodes, node, link) is some(near)
+    and (every entry in near.table.entries { is_wanted_beyond(nodes, node, link, entry) })
+    and (every condition: Condition {
+      if is_wanted_beyond(nodes, node, link, condition) {
+        is_covered(condition, near.table.entries)
+      }
+    })
+    and is_reduced(near.table.entries)
+}
+
+// Rule 4
+pub proof fn settled_tables_are_right(network: Network, node: Size, link: Size) {
+  require have_settled(network.nodes), peer_of(network.nodes, node, link) is not none
+  decreases steps_left(network.nodes, node, link)
+  claim has_just_the_broadest(network.nodes, node, link)
+
+  nodes = network.nodes
+  if peer_of(nodes, node, link) is some(peer)
+      and nodes[node].state is :up(here)
+      and nodes[peer.node].state is :up(there) {
+    near = here.links[link].endpoint
+    far = there.links[peer.link].endpoint
+    prove are_in_step(near, far)
+    prove near.is_quiet() by { here.is_quiet_once_settled(link) }
+    prove far.is_quiet() by { there.is_quiet_once_settled(peer.link) }
+    quiet_ends_agree(near, far)
+    settles_to_the_broadest(near, far)
+    prove every onward in 0..there.links.size {
+      if onward != peer.link { has_just_the_broadest(nodes, peer.node, onward) }
+    } by {
+      settled_tables_are_right(network, peer.node, onward)
+    }
+
+    there.speaks_for_its_side(peer.link)
+    prove every entry in near.table.entries { is_wanted_beyond(nodes, node, link, entry) }
+    prove is_reduced(near.table.entries)
+    prove every condition, _ in far.announcer.interest.wanted {
+      is_covered(condition, near.table.entries)
+    }
+
+    prove every onward in 0..there.links.size {
+      if onward != peer.link {
+        every condition: Condition {
+          if is_wanted_beyond(nodes, peer.node, onward, condition) {
+            is_covered(condition, near.table.entries)
+          }
+        }
+      }
+    } by {
+      covering_carries_over(there.links[onward].endpoint.table.entries, near.table.entries)
+    }
+  }
+}
+
+pub spec fn is_awaited_beyond(nodes: [Node], node: Size, link: Size, event: Event) -> Bool {
+  any condition: Condition {
+    is_wanted_beyond(nodes, node, link, condition) and condition.matches(event)
+  }
+}
+
+// Rule 3, and its converse, which rule 5 needs.
+pub proof fn settled_tables_route_rightly(network: Network, node: Size, link: Size, event: Event) {
+  require have_settled(network.nodes), peer_of(network.nodes, node, link) is not none
+  claim asks_for(network.nodes, node, link, event)
+    == is_awaited_beyond(network.nodes, node, link, event)
+
+  settled_tables_are_right(network, node, link)
+}
+
+spec fn asks_for(nodes: [Node], node: Size, link: Size, event: Event) -> Bool {
+  endpoint_at(nodes, node, link) is some(near) and near.table.asks_for(event)
+}
+
+spec fn may_send(nodes: [Node], node: Size, packet: Packet) -> Bool {
+  is_from(nodes, node, packet)
+    and if packet.message is :event(parcel) {
+      asks_for(nodes, node, packet.link, parcel.publication.event)
+    }
+}
