@@ -5,12 +5,13 @@ import ./conditions { Condition, Event, Publication }
 import ./forwarding { Changes }
 import ./interest { covering_carries_over, is_covered, is_reduced }
 import ./links { Message }
+import ./queues { Outbox }
 import ./receipts { Receipts }
 import ./sessions {
   Endpoint, are_in_step, quiet_ends_agree, settles_to_the_broadest, start_in_step,
 }
 
-part whole_tree
+part publications, whole_tree
 
 pub type Loss = Int where 0 <= it <= 99  // At 100 percent, nothing would ever settle.
 pub type Percent = Int where 0 <= it <= 100
@@ -65,6 +66,7 @@ pub type Network {
   agenda: Heap<Appointment> = Heap(),
   appointments_made: Int = 0,
   publications_made: Size = 0,
+  published: ProofOnly<List<Frozen<Event>>> = proof_only([]),
   receipts: Receipts = Receipts.new(),
   log: List<Entry> = [],
   taken: ProofOnly<List<Entry>> = proof_only([]),  // All that has left the log.
@@ -76,6 +78,16 @@ pub type Network {
 
   // Rule 2
   claim every method { uncovers_nothing(old @nodes, @nodes) }
+
+  // Only `publish` gives out an id. Wherever an event waits, travels or is delivered, it has the id
+  // of the `publish` that it came from.
+  claim @publications_made == @published.size
+  claim every method except [publish] { identical(@published, old @published) }
+  claim every node in @nodes { node.holds_only(@published) }
+  claim every due in @agenda.items() {
+    if due.task is :arrival(packet) { carries_only(packet, @published) }
+  }
+  claim delivers_only(@taken, @published) and delivers_only(@log, @published)
 
   // In a whole run, no consumer receives an event twice, and it has a receipt for just those that
   // it has received.
@@ -134,12 +146,20 @@ pub fn Network.cancel(edit self, node: Size, consumer: Str) {
 }
 
 pub fn Network.publish(edit self, node: Size, event: Frozen<Event>) {
+  claim identical(@published, old @published + [event])
+
+  // Its id is its own, so nobody can take it for a repeat.
+  claim before Network.submit(_, _, publication) { publication.id == old @published.size }
+  claim every consumer: Text { not (old @receipts).has(consumer, old @publications_made) }
+
   publication = Publication { id: @publications_made, event }
   @publications_made += 1
+  @published = proof_only(@published + [event])
   @submit(node, publication)
 }
 
 fn Network.submit(edit self, node: Size, publication: Publication) {
+  proved require was_published(publication, @published)
   claim every at: Size, link: Size {
     identical(endpoint_at(@nodes, at, link), endpoint_at(old @nodes, at, link))
   }
@@ -205,6 +225,8 @@ pub fn Network.take_log(edit self) -> List<Entry> {
 // A crashed broker hears nothing, and its timers are gone for good.
 fn Network.run(edit self, node: Size, task: Task) -> Reaction? {
   proved require is_genuine(@nodes, node, task)
+  proved require if task is :arrival(packet) { carries_only(packet, @published) }
+  claim if result is some(reaction) { passes_on_only(reaction, @published) }
   claim if result is some(reaction) {
     every packet in reaction.packets { may_send(@nodes, node, packet) }
   }
@@ -227,6 +249,7 @@ fn Network.run(edit self, node: Size, task: Task) -> Reaction? {
 }
 
 fn Network.carry_out(edit self, node: Size, take reaction: Reaction) {
+  proved require passes_on_only(reaction, @published)
   proved require every packet in reaction.packets { may_send(@nodes, node, packet) }
 
   if reaction.changes is some((link, changes)) {
@@ -238,7 +261,7 @@ fn Network.carry_out(edit self, node: Size, take reaction: Reaction) {
 }
 
 fn Network.send(edit self, node: Size, packet: Packet) {
-  proved require may_send(@nodes, node, packet)
+  proved require may_send(@nodes, node, packet) and carries_only(packet, @published)
 
   // Rule 3
   claim if have_settled(@nodes) and packet.message is :event(parcel) {
@@ -271,6 +294,7 @@ fn Network.draw_fate(edit self) -> Fate {
 
 fn Network.schedule(edit self, delay: Int, node: Size, take task: Task) {
   proved require is_genuine(@nodes, node, task)
+  proved require if task is :arrival(packet) { carries_only(packet, @published) }
 
   @agenda.push(
     Appointment { time: @now + delay, order: @appointments_made, node, task },
@@ -282,6 +306,10 @@ fn Network.schedule(edit self, delay: Int, node: Size, take task: Task) {
 // A consumer who moves can meet an event again at another broker, which can't know that it's had
 // it. The consumer ignores such a repeat, so it isn't logged.
 fn Network.record(edit self, node: Size, take happening: Happening) {
+  proved require if happening is :delivered(delivery) {
+    was_published(delivery.publication, @published)
+  }
+
   // Only a repeat is left out.
   claim identical(
     @log,

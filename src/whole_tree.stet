@@ -62,7 +62,9 @@ spec fn is_from(nodes: [Node], node: Int, packet: Packet) -> Bool {
 spec fn has_genuine_timers(nodes: [Node]) -> Bool {
   every node in nodes {
     if node.state is :down(outage) {
-      every timer in outage.timers { is_genuine(nodes, timer.0, timer.1) }
+      every timer in outage.timers {
+        timer.1 is :timer(_, _) and is_genuine(nodes, timer.0, timer.1)
+      }
     }
   }
 }
