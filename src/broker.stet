@@ -90,7 +90,7 @@ pub fn Broker.disk(self) -> Disk {
 
 // The consumers reconnect before anything is announced, or their subscriptions would be withdrawn.
 pub fn restart(disk: Disk, take consumers: Map<Text, Condition>) -> (Broker, Reaction) {
-  claim result.1.deliveries.is_empty()
+  claim result.1.deliveries.is_empty() and identical(result.0.consumers, old consumers)
   claim sends_rightly(result.0.links, result.1.packets)
   claim has_queues_of(result.0.links, disk)
   claim speaks_truly(result.0.links, result.1.packets)
@@ -203,6 +203,10 @@ pub spec fn forwards_once(
 pub fn Broker.subscribe(edit self, consumer: Str, condition: Condition) -> Reaction {
   require not @consumers.has(consumer)
   claim result.deliveries.is_empty() and @consumers.get(consumer) == condition
+  claim every other: Text {
+    other == consumer or @consumers.get(other) == (old @consumers).get(other)
+  }
+
   claim sends_rightly(@links, result.packets)
   claim keeps_events(old @links, @links)
   claim keeps_step(old @links, @links) and speaks_truly(@links, result.packets)
@@ -215,6 +219,10 @@ pub fn Broker.subscribe(edit self, consumer: Str, condition: Condition) -> React
 pub fn Broker.cancel(edit self, consumer: Str) -> Reaction {
   require @consumers.has(consumer)
   claim result.deliveries.is_empty() and not @consumers.has(consumer)
+  claim every other: Text {
+    other == consumer or @consumers.get(other) == (old @consumers).get(other)
+  }
+
   claim sends_rightly(@links, result.packets)
   claim keeps_events(old @links, @links)
   claim keeps_step(old @links, @links) and speaks_truly(@links, result.packets)

@@ -11,7 +11,7 @@ import ./sessions {
   Endpoint, are_in_step, quiet_ends_agree, settles_to_the_broadest, start_in_step,
 }
 
-part publications, whole_tree
+part deliveries, whole_tree
 
 pub type Loss = Int where 0 <= it <= 99  // At 100 percent, nothing would ever settle.
 pub type Percent = Int where 0 <= it <= 100
@@ -76,6 +76,9 @@ pub type Network {
   claim every due in @agenda.items() { is_genuine(@nodes, due.node, due.task) }
   claim has_genuine_timers(@nodes)
 
+  // Nothing else changes a subscription, not even a crash.
+  claim every method except [subscribe, cancel] { keeps_consumers(old @nodes, @nodes) }
+
   // Rule 2
   claim every method { uncovers_nothing(old @nodes, @nodes) }
 
@@ -88,6 +91,12 @@ pub type Network {
     if due.task is :arrival(packet) { carries_only(packet, @published) }
   }
   claim delivers_only(@taken, @published) and delivers_only(@log, @published)
+
+  claim every method {
+    every consumer: Text, id: Size {
+      if (old @receipts).has(consumer, id) { @receipts.has(consumer, id) }
+    }
+  }
 
   // In a whole run, no consumer receives an event twice, and it has a receipt for just those that
   // it has received.
@@ -132,6 +141,8 @@ pub fn Network.new(parents: [Size], faults: Faults) -> Network {
 }
 
 pub fn Network.subscribe(edit self, node: Size, consumer: Str, condition: Condition) {
+  claim resubscribes(old @nodes, @nodes, node, consumer, condition)
+
   match edit @nodes[node].state {
     :up(broker) => @carry_out(node, broker.subscribe(consumer, condition))
     :down(outage) => outage.consumers[consumer] = condition
@@ -139,6 +150,8 @@ pub fn Network.subscribe(edit self, node: Size, consumer: Str, condition: Condit
 }
 
 pub fn Network.cancel(edit self, node: Size, consumer: Str) {
+  claim resubscribes(old @nodes, @nodes, node, consumer, none)
+
   match edit @nodes[node].state {
     :up(broker) => @carry_out(node, broker.cancel(consumer))
     :down(outage) => _ = outage.consumers.swap_remove(consumer)
@@ -151,6 +164,7 @@ pub fn Network.publish(edit self, node: Size, event: Frozen<Event>) {
   // Its id is its own, so nobody can take it for a repeat.
   claim before Network.submit(_, _, publication) { publication.id == old @published.size }
   claim every consumer: Text { not (old @receipts).has(consumer, old @publications_made) }
+  claim @nodes[node].has_taken(Publication { id: old @publications_made, event }, @receipts)
 
   publication = Publication { id: @publications_made, event }
   @publications_made += 1
@@ -160,6 +174,8 @@ pub fn Network.publish(edit self, node: Size, event: Frozen<Event>) {
 
 fn Network.submit(edit self, node: Size, publication: Publication) {
   proved require was_published(publication, @published)
+  claim @nodes[node].has_taken(publication, @receipts)
+  claim (@nodes[node].state is :up(_)) == ((old @nodes)[node].state is :up(_))
   claim every at: Size, link: Size {
     identical(endpoint_at(@nodes, at, link), endpoint_at(old @nodes, at, link))
   }
@@ -177,13 +193,20 @@ pub fn Network.crash(edit self, node: Size) {
 }
 
 pub fn Network.restart(edit self, node: Size) {
+  claim if (old @nodes)[node].state is :down(was) {
+    every publication in was.events { @nodes[node].has_served(publication, @receipts) }
+  }
+
   :down(outage) = copy @nodes[node].state else panic("only a crashed broker can restart")
   spec timers = outage.timers
+  spec events = outage.events
   (broker, reaction) = restart(outage.disk, outage.consumers)
   @nodes[node].state = :up(broker)
   @record(node, :restarted)
   @carry_out(node, reaction)
-  for publication in outage.events {
+  for at, publication in outage.events {
+    invariant @nodes[node].state is :up(_) and keeps_consumers(old @nodes, @nodes)
+    invariant every earlier in events[..at] { @nodes[node].has_served(earlier, @receipts) }
     invariant every timer in timers { is_genuine(@nodes, timer.0, timer.1) }
     invariant uncovers_nothing(old @nodes, @nodes)
 
@@ -203,7 +226,7 @@ pub fn Network.step(edit self, deadline: Int?) -> Bool {
 
   due = @agenda.pop(is_earlier) else panic("something is due")
   @now = due.time
-  if @run(due.node, due.task) is some(reaction) { @carry_out(due.node, reaction) }
+  @run(due.node, due.task)
   true
 }
 
@@ -223,34 +246,41 @@ pub fn Network.take_log(edit self) -> List<Entry> {
 }
 
 // A crashed broker hears nothing, and its timers are gone for good.
-fn Network.run(edit self, node: Size, task: Task) -> Reaction? {
+fn Network.run(edit self, node: Size, task: Task) {
   proved require is_genuine(@nodes, node, task)
   proved require if task is :arrival(packet) { carries_only(packet, @published) }
-  claim if result is some(reaction) { passes_on_only(reaction, @published) }
-  claim if result is some(reaction) {
-    every packet in reaction.packets { may_send(@nodes, node, packet) }
+
+  // An event that's new to a running broker reaches all of its consumers who asked for it.
+  claim if task is :arrival(Packet { link, message: :event(parcel) })
+      and (old @nodes)[node].state is :up(was)
+      and not was.links[link].inbox.is_done_with(parcel.number) {
+    @nodes[node].has_served(parcel.publication, @receipts)
   }
 
   if task is :timer(_, packet) {
     neighbor = @nodes[node].peers[packet.link].node
     if edit @nodes[neighbor].state is :down(outage) {
       outage.timers.push((node, task))
-      return none
+      return
     }
   }
 
   match edit @nodes[node].state {
     :up(broker) => match task {
-      :arrival(packet) => broker.receive(packet.link, packet.message)
-      :timer(boot, packet) => if boot == broker.boot { broker.retry(packet) } else { none }
+      :arrival(packet) => @carry_out(node, broker.receive(packet.link, packet.message))
+      :timer(boot, packet) => if boot == broker.boot { @carry_out(node, broker.retry(packet)) }
     }
-    :down(_) => none
+    :down(_) => {}
   }
 }
 
 fn Network.carry_out(edit self, node: Size, take reaction: Reaction) {
   proved require passes_on_only(reaction, @published)
+  proved require every delivery in reaction.deliveries { is_asked_for(delivery, @nodes, node) }
   proved require every packet in reaction.packets { may_send(@nodes, node, packet) }
+  claim every delivery in old reaction.deliveries {
+    @receipts.has(delivery.consumer, delivery.publication.id)
+  }
 
   if reaction.changes is some((link, changes)) {
     @record(node, :table_changed(@nodes[node].peers[link].node, changes))
@@ -306,6 +336,8 @@ fn Network.schedule(edit self, delay: Int, node: Size, take task: Task) {
 // A consumer who moves can meet an event again at another broker, which can't know that it's had
 // it. The consumer ignores such a repeat, so it isn't logged.
 fn Network.record(edit self, node: Size, take happening: Happening) {
+  // Rule 1
+  proved require if happening is :delivered(delivery) { is_asked_for(delivery, @nodes, node) }
   proved require if happening is :delivered(delivery) {
     was_published(delivery.publication, @published)
   }

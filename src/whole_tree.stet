@@ -89,11 +89,15 @@ pub spec fn have_settled(nodes: [Node]) -> Bool {
   }
 }
 
-spec fn Node.has_subscriber(self, condition: Condition) -> Bool {
+spec fn Node.consumers(self) -> Map<Text, Condition> {
   match @state {
-    :up(broker) => any _, theirs in broker.consumers { theirs == condition }
-    :down(outage) => any _, theirs in outage.consumers { theirs == condition }
+    :up(broker) => broker.consumers
+    :down(outage) => outage.consumers
   }
+}
+
+spec fn Node.has_subscriber(self, condition: Condition) -> Bool {
+  any _, theirs in @consumers() { theirs == condition }
 }
 
 // A walk that never turns back climbs toward the root and then descends, so this shrinks.

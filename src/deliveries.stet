@@ -1,0 +1,80 @@
+// Follows each event from `publish` to its consumers. Only proofs use this.
+part of network
+
+// `published` has the event of each `publish` so far, in order, so an id is a position in it.
+spec fn was_published(publication: Publication, published: [Frozen<Event>]) -> Bool {
+  published.get(publication.id) is some(event) and identical(event, publication.event)
+}
+
+spec fn are_published(outbox: Outbox, published: [Frozen<Event>]) -> Bool {
+  every _, publication in outbox.events { was_published(publication, published) }
+}
+
+spec fn Node.holds_only(self, published: [Frozen<Event>]) -> Bool {
+  match @state {
+    :up(broker) => every link in broker.links { are_published(link.outbox, published) }
+    :down(outage) => (every saved in outage.disk.links { are_published(saved.outbox, published) })
+      and every publication in outage.events { was_published(publication, published) }
+  }
+}
+
+spec fn carries_only(packet: Packet, published: [Frozen<Event>]) -> Bool {
+  if packet.message is :event(parcel) { was_published(parcel.publication, published) }
+}
+
+spec fn passes_on_only(reaction: Reaction, published: [Frozen<Event>]) -> Bool {
+  (every delivery in reaction.deliveries { was_published(delivery.publication, published) })
+    and every packet in reaction.packets { carries_only(packet, published) }
+}
+
+spec fn delivers_only(entries: [Entry], published: [Frozen<Event>]) -> Bool {
+  every entry in entries {
+    if entry.happening is :delivered(delivery) { was_published(delivery.publication, published) }
+  }
+}
+
+// The consumer's subscription at this node is now `condition`, and no other has changed.
+spec fn resubscribes(
+  before: [Node],
+  nodes: [Node],
+  node: Size,
+  consumer: Str,
+  condition: Condition?,
+) -> Bool {
+  nodes.size == before.size and every at, each in nodes {
+    every name: Text {
+      each.consumers().get(name)
+        == if at == node and name == consumer {
+          condition
+        } else {
+          before[at].consumers().get(name)
+        }
+    }
+  }
+}
+
+spec fn keeps_consumers(before: [Node], nodes: [Node]) -> Bool {
+  nodes.size == before.size
+    and every at, node in nodes { identical(node.consumers(), before[at].consumers()) }
+}
+
+spec fn is_asked_for(delivery: Delivery, nodes: [Node], node: Size) -> Bool {
+  nodes.get(node) is some(home)
+    and home.consumers().get(delivery.consumer) is some(condition)
+    and condition.matches(delivery.publication.event)
+}
+
+// Each of the node's consumers whose condition matches has received the event, now or before.
+spec fn Node.has_served(self, publication: Publication, receipts: Receipts) -> Bool {
+  every consumer, condition in @consumers() {
+    if condition.matches(publication.event) { receipts.has(consumer, publication.id) }
+  }
+}
+
+// A crashed broker's clients wait for it.
+spec fn Node.has_taken(self, publication: Publication, receipts: Receipts) -> Bool {
+  match @state {
+    :up(_) => @has_served(publication, receipts)
+    :down(outage) => outage.events.last() is some(last) and identical(last, publication)
+  }
+}
