@@ -312,6 +312,14 @@ pub fn Broker.receive(edit self, source: Size, message: Message) -> Reaction {
 
 pub fn Broker.retry(edit self, packet: Packet) -> Reaction {
   require packet.link < @links.size
+  claim if (old @links)[packet.link].has_to_repeat(packet.message) {
+    result.packets is [again]
+      and again.link == packet.link
+      and again.message.repeats(packet.message)
+  } else {
+    result.packets.is_empty()
+  }
+
   claim result.deliveries.is_empty()
   claim sends_rightly(@links, result.packets)
   claim keeps_events(old @links, @links)

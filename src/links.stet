@@ -20,6 +20,15 @@ pub fn Message.needs_answer(self) -> Bool {
   }
 }
 
+// An event's floor may have risen since it was first sent.
+pub spec fn Message.repeats(self, first: Message) -> Bool {
+  if first is :event(parcel) {
+    self is :event(again) and again.number == parcel.number
+  } else {
+    identical(self, first)
+  }
+}
+
 pub spec fn Message.may_be_from(self, sender: Endpoint) -> Bool {
   match self {
     :update(session, update) => sender.may_have_announced(session, update)
@@ -59,6 +68,21 @@ pub spec fn Link.may_want(self, publication: Publication) -> Bool {
   @endpoint.table.asks_for(publication.event) or not @endpoint.table.is_complete
 }
 
+pub spec fn Link.is_asked_for(self, number: Int) -> Bool {
+  @outbox.events.get(number) is some(waiting) and @endpoint.table.asks_for(waiting.event)
+}
+
+// An update of this session that's still unanswered, or an event that still waits and is wanted.
+pub spec fn Link.has_to_repeat(self, message: Message) -> Bool {
+  match message {
+    :update(session, update) => session == @endpoint.session
+      and update.version == @endpoint.announcer.version
+      and @endpoint.announcer.unacknowledged is not none
+    :event(parcel) => @is_asked_for(parcel.number)
+    :update_received(_, _) | :event_received(_) => false
+  }
+}
+
 // The parcel has the event that waits under its number, and its floor passes over none that waits.
 pub spec fn Link.may_send(self, parcel: Parcel) -> Bool {
   @endpoint.table.asks_for(parcel.publication.event)
@@ -93,6 +117,7 @@ pub fn Link.saved(self) -> Saved {
 
 pub fn Link.restored(take saved: Saved, boot: Int) -> Link {
   proved require boot == saved.endpoint.session.sender_boot + 1
+  claim every number, _ in result.outbox.events { result.held.has(number) }
 
   Link {
     endpoint: Endpoint.restarted(boot, saved.endpoint),
@@ -115,6 +140,7 @@ pub fn Link.forward(edit self, publication: Publication) -> Parcel? {
   }
 
   claim @keeps_events(old @outbox, added: publication, acknowledged: none)
+  claim if result is none and @outbox.events.has(old @outbox.next) { @held.has(old @outbox.next) }
 
   @offer(@outbox.add(publication))
 }
@@ -123,11 +149,11 @@ pub fn Link.forward(edit self, publication: Publication) -> Parcel? {
 // stops crossing when its last consumer cancels.
 fn Link.offer(edit self, number: Int) -> Parcel? {
   claim if result is some(parcel) { @may_send(parcel) and parcel.number == number }
-  claim (result is not none)
-    == ((old @outbox.events).get(number) is some(waiting)
-      and @endpoint.table.asks_for(waiting.event))
+  claim (result is not none) == (old self).is_asked_for(number)
   claim @keeps_events(old @outbox, added: none, acknowledged: none)
   claim @outbox.floor >= old @outbox.floor
+  claim @held
+    == if result is none and @outbox.events.has(number) { old @held + [number] } else { old @held }
 
   publication = copy (try @outbox.events.get(number))
   if @endpoint.table.asks_for(publication.event) {
@@ -143,6 +169,17 @@ pub fn Link.release(edit self) -> List<Parcel> {
   claim every parcel in result { @may_send(parcel) }
   claim @keeps_events(old @outbox, added: none, acknowledged: none)
 
+  // None is left behind.
+  claim every number in old @held {
+    if @outbox.events.has(number) {
+      if @is_asked_for(number) {
+        any parcel in result { parcel.number == number }
+      } else {
+        @held.has(number)
+      }
+    }
+  }
+
   var parcels = List<Parcel>()
   for number in replace(edit @held, []) {
     if @offer(number) is some(parcel) { parcels.push(parcel) }
@@ -153,6 +190,7 @@ pub fn Link.release(edit self) -> List<Parcel> {
 
 // Returns what to send in place of a message whose answer is overdue, if it still matters.
 pub fn Link.retry(edit self, message: Message) -> Message? {
+  claim (result is not none) == (old self).has_to_repeat(message)
   claim if result is some(:event(parcel)) { @may_send(parcel) }
   claim @keeps_events(old @outbox, added: none, acknowledged: none)
 

@@ -96,6 +96,50 @@ test "events wait for a crashed broker, and are delivered when it's back" {
   expect deliveries(network.settle()).sorted() == ["e1 to ann", "e2 to ann"]
 }
 
+test "nothing is lost from a long queue, whichever end of its link is down" {
+  var network = Network.new([0], Faults {})
+  network.subscribe(1, "ann", prices(0, 2))
+  _ = network.settle()
+
+  network.crash(1)
+  for _ in 0..6000 { network.publish(0, priced(1)) }
+  _ = network.settle()
+  if each(false, true) {
+    network.crash(0)
+    network.restart(0)
+    _ = network.settle()
+  }
+
+  network.restart(1)
+  log = network.settle()
+  expect deliveries(log).size == 6000 and crossings(log).size == 6000
+}
+
+test "each link of a broker with many neighbors makes up for its losses" {
+  var network = Network.new(List.filled(100, Size(0)), Faults { loss: 50 })
+  for node in 1..=100 { network.subscribe(node, "c{node}", prices(0, 2)) }
+  _ = network.settle()
+
+  network.publish(0, priced(1))
+  expect deliveries(network.settle()).size == 100
+}
+
+test "a crash ends a broker's timers, so it doesn't repeat an event on two of them" {
+  var network = Network.new([0], Faults {})
+  network.subscribe(1, "ann", prices(0, 2))
+  _ = network.settle()
+
+  // The first timer is due just after the restarted broker has sent the event again.
+  network.crash(1)
+  network.publish(0, priced(1))
+  deadline = network.now + 1
+  while network.step(deadline) {}
+  network.crash(0)
+  network.restart(1)
+  network.restart(0)
+  expect crossings(network.settle()) == [(0, 1), (0, 1)]
+}
+
 test "a consumer who cancels during an outage gets nothing after it" {
   var network = Network.new([0], Faults {})
   network.subscribe(1, "ann", prices(0, 2))
