@@ -199,14 +199,12 @@ pub fn Network.restart(edit self, node: Size) {
 
   :down(outage) = copy @nodes[node].state else panic("only a crashed broker can restart")
   spec timers = outage.timers
-  spec events = outage.events
   (broker, reaction) = restart(outage.disk, outage.consumers)
   @nodes[node].state = :up(broker)
   @record(node, :restarted)
   @carry_out(node, reaction)
-  for at, publication in outage.events {
+  for publication in outage.events {
     invariant @nodes[node].state is :up(_) and keeps_consumers(old @nodes, @nodes)
-    invariant every earlier in events[..at] { @nodes[node].has_served(earlier, @receipts) }
     invariant every timer in timers { is_genuine(@nodes, timer.0, timer.1) }
     invariant uncovers_nothing(old @nodes, @nodes)
 

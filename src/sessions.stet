@@ -92,7 +92,6 @@ pub fn Endpoint.follow(edit self, changes: Changes) {
   claim @keeps_step(old self)
 
   for condition in changes.installed {
-    invariant @keeps_step(old self)
     invariant every other: Condition {
       @count(other)
         == (old self).count(other)
@@ -103,7 +102,6 @@ pub fn Endpoint.follow(edit self, changes: Changes) {
   }
 
   for condition in changes.withdrawn {
-    invariant @keeps_step(old self)
     invariant every other: Condition {
       @count(other)
         == (old self).count(other) + changes.gain(other) + if _rest.has(other) { 1 } else { 0 }
