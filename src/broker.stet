@@ -200,6 +200,19 @@ pub spec fn forwards_once(
     }
 }
 
+// All that routing an event has to do. `before` has the links as they were.
+pub spec fn Broker.has_routed(
+  self,
+  before: [Link],
+  source: Size?,
+  publication: Publication,
+  reaction: Reaction,
+) -> Bool {
+  @delivers_once(publication, reaction.deliveries)
+    and forwards_once(before, source, publication, reaction.packets)
+    and takes_on(before, @links, source, publication)
+}
+
 pub fn Broker.subscribe(edit self, consumer: Str, condition: Condition) -> Reaction {
   require not @consumers.has(consumer)
   claim result.deliveries.is_empty() and @consumers.get(consumer) == condition
@@ -235,9 +248,7 @@ pub fn Broker.cancel(edit self, consumer: Str) -> Reaction {
 pub fn Broker.publish(edit self, publication: Publication) -> Reaction {
   claim @delivers_rightly(result.deliveries) and identical(@consumers, old @consumers)
   claim sends_rightly(@links, result.packets)
-  claim @delivers_once(publication, result.deliveries)
-  claim forwards_once(old @links, none, publication, result.packets)
-  claim takes_on(old @links, @links, none, publication)
+  claim @has_routed(old @links, none, publication, result)
   claim every at, link in @links { identical(link.endpoint, (old @links)[at].endpoint) }
   claim keeps_step(old @links, @links) and speaks_truly(@links, result.packets)
 
@@ -259,11 +270,8 @@ pub fn Broker.receive(edit self, source: Size, message: Message) -> Reaction {
 
   // An event is routed if its number is new on that link, and otherwise only acknowledged.
   claim match message {
-    :event(parcel) if not (old @links)[source].inbox.is_done_with(parcel.number) => @delivers_once(
-      parcel.publication, result.deliveries,
-    )
-      and forwards_once(old @links, source, parcel.publication, result.packets)
-      and takes_on(old @links, @links, source, parcel.publication)
+    :event(parcel) if not (old @links)[source].inbox.is_done_with(parcel.number) =>
+      @has_routed(old @links, source, parcel.publication, result)
     :event(_) =>
       result.deliveries.is_empty() and result.packets.size == 1 and keeps_events(old @links, @links)
     :event_received(number) => result.deliveries.is_empty()
@@ -278,6 +286,14 @@ pub fn Broker.receive(edit self, source: Size, message: Message) -> Reaction {
       }
     :update(_, _) | :update_received(_, _) =>
       result.deliveries.is_empty() and keeps_events(old @links, @links)
+  }
+
+  // So whatever the message, no outbox gains any event but the one that it carries.
+  claim every at, link in @links {
+    every number, publication in link.outbox.events {
+      (old @links)[at].outbox.holds(number, publication)
+        or (message is :event(parcel) and identical(parcel.publication, publication))
+    }
   }
 
   claim if message is :event(parcel) {
@@ -339,9 +355,7 @@ pub fn Broker.is_settled(self) -> Bool {
 fn Broker.route(edit self, publication: Publication, source: Size?) -> Reaction {
   claim @delivers_rightly(result.deliveries) and identical(@consumers, old @consumers)
   claim sends_rightly(@links, result.packets)
-  claim @delivers_once(publication, result.deliveries)
-  claim forwards_once(old @links, source, publication, result.packets)
-  claim takes_on(old @links, @links, source, publication)
+  claim @has_routed(old @links, source, publication, result)
   claim every at, link in @links { identical(link.endpoint, (old @links)[at].endpoint) }
   claim keeps_step(old @links, @links) and speaks_truly(@links, result.packets)
 

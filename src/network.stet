@@ -72,6 +72,8 @@ pub type Network {
   taken: ProofOnly<List<Entry>> = proof_only([]),  // All that has left the log.
 }
   claim is_tree(@nodes)
+
+  // Each link's two ends stay in step, since they only hear what the other has sent.
   claim all_in_step(@nodes)
   claim every due in @agenda.items() { is_genuine(@nodes, due.node, due.task) }
   claim has_genuine_timers(@nodes)
@@ -92,6 +94,7 @@ pub type Network {
   }
   claim delivers_only(@taken, @published) and delivers_only(@log, @published)
 
+  // No receipt is ever dropped.
   claim every method {
     every consumer: Text, id: Size {
       if (old @receipts).has(consumer, id) { @receipts.has(consumer, id) }
@@ -237,7 +240,7 @@ pub fn Network.is_settled(self) -> Bool {
 
 // Returns what has happened since the last call.
 pub fn Network.take_log(edit self) -> List<Entry> {
-  claim identical(@taken, old @taken + result)
+  claim identical(@taken, old @taken + result) and @log.is_empty()
 
   @taken = proof_only(@taken + @log)
   replace(edit @log, [])

@@ -41,6 +41,7 @@ pub fn Endpoint.new() -> Endpoint {
 pub fn Endpoint.restarted(boot: Int, before: ProofOnly<Endpoint>) -> Endpoint {
   proved require boot == before.session.sender_boot + 1
   claim result.keeps_step(before)
+  claim result.session.sender_boot == boot and not result.table.is_complete
 
   var announcer = Announcer.new()
   announcer.start_over()
@@ -155,6 +156,10 @@ pub fn Endpoint.take_update(edit self, theirs: Session, update: Update) -> Chang
 }
 
 pub fn Endpoint.take_acknowledgment(edit self, theirs: Session, version: Int) {
+  claim if theirs == @session.mirrored() and version == @announcer.version {
+    @announcer.unacknowledged is none
+  }
+
   claim @stands_by(old self)
   claim every far: Endpoint {
     if are_in_step(old self, far) and far.may_have_acknowledged(theirs, version) {
