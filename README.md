@@ -40,12 +40,14 @@ exact, with up to 12 digits before the point and 6 after. In text, write `\"` an
 - `conditions` and `interest` work out what covers what, and keep the broadest.
 - `forwarding` sends changes in numbered updates, one at a time. A withdrawal travels in the same
   update as the narrower conditions it hid, and those are installed first.
+- `sessions` is one end of a link's subscriptions. It ignores messages from before a crash.
 - `queues` repeats an event until it's acknowledged or no longer wanted, and takes each one once.
 - `links` and `broker` are the rules that each node follows. A restarted broker withdraws nothing
   from one neighbor until it has heard from all the others, and holds the events that it can't route.
 - `receipts` is each consumer's own memory of what it has received. One that moves can meet an event
   again at another broker, and knows it by the id that it was given when it was published.
 - `network` is the simulation, and `script`, `notation`, `playback` and `report` are the command.
+- `in_step`, `whole_tree` and `deliveries` have only proofs, and the terms that claims use.
 
 Work grows with the number of brokers times the square of the number of subscriptions that don't
 cover each other. 100 brokers with 10,000 subscriptions and 10,000 events take 15 to 35 seconds.
@@ -53,30 +55,48 @@ Receipts are kept for the whole run. They take under a byte for each delivery to
 receives every event, and about 50 bytes for one who receives few.
 
 ## What's proved
-The rules are numbered as in [NOTES.md](NOTES.md).
+The rules are numbered as in [NOTES.md](NOTES.md). The proofs are about the brokers and the simulated
+network that the command runs, for any tree, and whatever is lost, repeated or reordered, and whoever
+moves or crashes. They say that nothing wrong happens, and not that a run ends or never panics.
 
-- A broker delivers an event only to a consumer who's subscribed there, and whose condition matches
-  it (rule 1). When it routes an event, it skips no such consumer of its own.
-- If one condition covers another, it matches every event that the other does.
-- Whatever a link loses, repeats or reorders, each update that changes a table leaves it covering all
-  that the sender wanted when it made the update, hidden or not (rule 2, for one link, from one crash
-  to the next).
-- A broker sends an event only on a link whose table matches it. Once a sender that isn't recovering
-  has nothing more to say, that table holds just conditions that it wants, and none of them covers
-  another (rules 3 and 4, for one link).
-- A link's receiver accepts each event's number at most once.
-- In a whole run, no consumer receives the same event id twice, whoever moves or crashes (rule 6). A
-  delivery that reaches the simulation's log is left out only if that consumer has already received
-  that id (rule 7).
+- **Matching, once a script has been read.** An event matches a condition just when it has every
+  field that's tested, with a value of the right kind that passes. Each of the five comparisons means
+  what it says for every number, text is compared byte by byte, and joining tests asks for both. If
+  one condition covers another, it matches every event that the other does.
+- **Rule 1.** A delivery is only logged for a consumer who's subscribed at that broker, and whose
+  condition matches. Nothing but `subscribe` and `cancel` changes a subscription.
+- **Rule 2.** Whenever a running broker's table changes, it's left covering all that the neighbor
+  wanted when it made the update, hidden or not. A broker wants just what its consumers and its other
+  tables do. After a crash, it withdraws nothing from a link until its other tables are complete.
+- **Rule 3.** Once the network has settled, an event is only sent on a link if some consumer beyond
+  it, however far, has a condition that matches.
+- **Rule 4.** Once the network has settled, each table has only conditions of consumers beyond its
+  link, it covers all of theirs, and none of its entries covers another. "Settled" means that every
+  broker is up, every table is complete and every update is acknowledged.
+- **Rule 5, one step at a time.** A settled table asks for every event that someone beyond it wants.
+  An event that's published at a running broker, or is new to one, reaches each matching consumer
+  there. A broker keeps it in each other link's outbox, and on its disk, until it's acknowledged or a
+  complete table doesn't ask for it. A retry sends it again if the table asks.
+- **Rules 6 and 7.** Each `publish` has an id of its own, which stays with its event all the way to
+  the log. In a whole run no consumer receives an id twice, and a broker's delivery is left out of
+  the log only if that consumer has already received that id.
+- **Rule 8, for one broker.** It routes an event only if its number is new on that link, and never
+  forgets a number, even in a crash. It then sends the event once on each other link whose table asks
+  for it, and never back. A retry has the same number and the same event.
 
 ## What's only tested
-- That the links add up to rules 2 to 5 for a whole tree: that a broker wants just what its consumers
-  and other neighbors do, that messages from before a crash are ignored, and that a run settles.
-  `src/rules.tests` checks rules 1 to 6 as it plays random histories with faults, crashes and moves,
-  message by message, and `test/large.py` checks a large run of the built program.
-- That each `publish` has its own id and keeps it on its way, and that every delivery that a broker
-  makes reaches the log, which rules 6 and 7 rest on. `src/playback.tests` compares the whole trace of
-  random scripts, where consumers move and events look alike, with a model's.
-- That matching means what this page says, and that every condition which includes another is seen
-  to cover it. Both are compared with a plain model.
-- Reading scripts, the simulation, and what's printed.
+- That a run settles, and that the steps of rule 5 add up, so that the event does arrive. That rests on
+  the simulation's timers, and on a restarted broker sending the events that it held.
+- That rule 2 adds up along a path, so that a subscription stays covered at every broker it has
+  reached while others crash and recover, and that rule 8 does, so that an event has one number on
+  each link. `src/rules.tests` checks rules 1 to 6 and 8 as it plays random histories with faults,
+  crashes and moves, message by message, and fails one that doesn't settle. `test/large.py` checks a
+  large run of the built program.
+- That every condition which includes another is seen to cover it. If one weren't, a table would have
+  a needless entry (rule 4). `src/meaning.tests` compares conditions with a plain model, from their
+  text to what they match and cover.
+- Reading scripts, building the tree that a script declares, drawing faults, and printing the log and
+  the tables. `src/playback.tests` compares the whole trace of random scripts, where consumers move
+  and events look alike, with a model's.
+
+Indexes, counters and `require` lines that the compiler can't prove are checked at run time.
