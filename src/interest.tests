@@ -15,20 +15,34 @@ test "a broad condition hides narrow ones until the last who wants it leaves" {
 
 type Step = add(Wish) | remove(u8)
 
+fn is_broader(a: Wish, b: Wish) -> Bool { a.includes(b) and not b.includes(a) }
+
+// Comparing wishes is slow, so each keeps a count of those that are broader.
+data Counted { wish: Wish, broader: Int }
+
 test "the broadest are those that no other wish strictly includes" (steps: List<Step>) {
-  var interest = Interest.new(), wishes = List<Wish>()
+  var interest = Interest.new(), model = List<Counted>()
   for step in steps {
     match step {
       :add(wish) => {
-        wishes.push(wish)
+        for edit other in model {
+          if is_broader(wish, other.wish) { other.broader += 1 }
+        }
+
+        model.push(Counted { wish, broader: model.count(other => is_broader(other.wish, wish)) })
         interest.add(wish.condition())
       }
-      :remove(pick) => if not wishes.is_empty() {
-        interest.remove(wishes.remove(Int(pick) % wishes.size).condition())
+      :remove(pick) => if not model.is_empty() {
+        wish = model.remove(Int(pick) % model.size).wish
+        for edit other in model {
+          if is_broader(wish, other.wish) { other.broader -= 1 }
+        }
+
+        interest.remove(wish.condition())
       }
     }
 
-    broadest = wishes.filter(a => not wishes.any(b => b.includes(a) and not a.includes(b)))
-    expect interest.broadest == Set.of(broadest.map(wish => wish.condition()))
+    broadest = model.filter(counted => counted.broader == 0)
+    expect interest.broadest == Set.of(broadest.map(counted => counted.wish.condition()))
   }
 }
