@@ -1,0 +1,44 @@
+#!/usr/bin/env python3
+"""Checks that the built program's work doesn't grow with the cube of a script's length. Each run is
+compared with a plain one of the same size, by processor time, so a slow machine fails none."""
+import os
+import resource
+import subprocess
+
+SIZE = 1000
+MAX_SLOWDOWN = 30  # Work that grows with the cube is over 100 times slower at this size.
+
+TREE = ["broker a", "broker b under a", "broker c under b"]
+
+
+def seconds_for(script):
+    before = resource.getrusage(resource.RUSAGE_CHILDREN)
+    subprocess.run(
+        [os.environ["PROGRAM"]],
+        input="\n".join(TREE + script),
+        stdout=subprocess.DEVNULL,
+        text=True,
+        check=True,
+        timeout=300,
+    )
+    after = resource.getrusage(resource.RUSAGE_CHILDREN)
+    return after.ru_utime + after.ru_stime - before.ru_utime - before.ru_stime
+
+
+def events_then_subscriptions(publisher, home):
+    events = [f"publish e{n} at {publisher} with price = -1" for n in range(SIZE)]
+    return events + [f"subscribe c{n} at {home} where price = {n}\nsettle" for n in range(SIZE)]
+
+
+plain_seconds = seconds_for(events_then_subscriptions("a", "c"))
+
+
+def check(what, script):
+    slowdown = seconds_for(script) / plain_seconds
+    assert slowdown <= MAX_SLOWDOWN, f"{what}: {slowdown:.0f} times as slow as a plain run"
+
+
+check(
+    "events that are held while subscriptions arrive",
+    ["crash a", "crash b", "crash c", "restart a", "restart b"] + events_then_subscriptions("a", "b"),
+)
