@@ -1,6 +1,7 @@
 #!/usr/bin/env python3
 """Checks that the built program's work doesn't grow with the cube of a script's length. Each run is
 compared with a plain one of the same size, by processor time, so a slow machine fails none."""
+import itertools
 import os
 import resource
 import subprocess
@@ -42,3 +43,12 @@ check(
     "events that are held while subscriptions arrive",
     ["crash a", "crash b", "crash c", "restart a", "restart b"] + events_then_subscriptions("a", "b"),
 )
+
+# No outage makes much more work, wherever the events and the consumers are.
+for fates in itertools.product([[], ["crash"], ["crash", "restart"]], repeat=3):
+    outage = [f"{command} {broker}" for broker, fate in zip("abc", fates) for command in fate]
+    for publisher, home in ["ab", "ac", "ba"]:
+        check(
+            f"{outage}, with events at {publisher} and consumers at {home}",
+            outage + events_then_subscriptions(publisher, home),
+        )
