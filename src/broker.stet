@@ -32,6 +32,9 @@ pub type Broker {
   // No update is ever left unsent, and none withdraws anything until all is known.
   claim every at in 0..@links.size { is_up_to_date(@links, at) and waits_to_know_all(@links, at) }
 
+  // No event stays held once a table asks for it.
+  claim every link in @links { link.holds_back_nothing() }
+
   // A number that a link is done with never becomes new again.
   claim every method {
     @links.size == old @links.size and every at, link in @links {
@@ -414,6 +417,9 @@ fn remove_from_all(edit links: [Link], condition: Condition) {
 fn pass_on(edit links: [Link], source: Size, version: Int, changes: Changes) -> Reaction {
   proved require source < links.size
     and links[source].endpoint.may_have_acknowledged(links[source].endpoint.session, version)
+  proved require links[source].holds_back_only(changes.installed)
+  proved require every at, link in links { at == source or link.holds_back_nothing() }
+  claim every link in links { link.holds_back_nothing() }
   claim keeps_step(old links, links) and speaks_truly(links, result.packets)
   claim result.deliveries.is_empty() and sends_rightly(links, result.packets)
   claim keeps_events(old links, links) and catches_up(old links, links)
@@ -447,7 +453,7 @@ fn pass_on(edit links: [Link], source: Size, version: Int, changes: Changes) -> 
     message: :update_received(links[source].endpoint.session, version),
   })
 
-  for parcel in links[source].release() {
+  for parcel in links[source].release(changes.installed) {
     packets.push(Packet { link: source, message: :event(parcel) })
   }
 

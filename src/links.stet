@@ -72,6 +72,18 @@ pub spec fn Link.is_asked_for(self, number: Int) -> Bool {
   @outbox.events.get(number) is some(waiting) and @endpoint.table.asks_for(waiting.event)
 }
 
+// The table asks for none of the held events.
+pub spec fn Link.holds_back_nothing(self) -> Bool {
+  every number in @held { number < @outbox.next and not @is_asked_for(number) }
+}
+
+// The same, except for those that meet one of these conditions.
+pub spec fn Link.holds_back_only(self, installed: Set<Condition>) -> Bool {
+  every number in @held {
+    number < @outbox.next and (not @is_asked_for(number) or @outbox.meets_any(number, installed))
+  }
+}
+
 // An update of this session that's still unanswered, or an event that still waits and is wanted.
 pub spec fn Link.has_to_repeat(self, message: Message) -> Bool {
   match message {
@@ -164,8 +176,12 @@ fn Link.offer(edit self, number: Int) -> Parcel? {
   none
 }
 
-// Returns the held events that the table now asks for.
-pub fn Link.release(edit self) -> List<Parcel> {
+// Returns the held events that the table asks for, now that it has gained `installed`. They can
+// wait through many updates, so until the table is complete they're only compared with what's new
+// in it.
+pub fn Link.release(edit self, installed: Set<Condition>) -> List<Parcel> {
+  proved require @holds_back_only(installed)
+  claim @holds_back_nothing()
   claim every parcel in result { @may_send(parcel) }
   claim @keeps_events(old @outbox, added: none, acknowledged: none)
 
@@ -182,7 +198,11 @@ pub fn Link.release(edit self) -> List<Parcel> {
 
   var parcels = List<Parcel>()
   for number in replace(edit @held, []) {
-    if @offer(number) is some(parcel) { parcels.push(parcel) }
+    if not @endpoint.table.is_complete and not @outbox.meets_any(number, installed) {
+      @held.push(number)
+    } else if @offer(number) is some(parcel) {
+      parcels.push(parcel)
+    }
   }
 
   parcels

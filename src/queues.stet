@@ -1,6 +1,6 @@
 // The two ends of a link's events. The sender numbers each event and keeps it until it's
 // acknowledged or no longer wanted. The receiver takes each number once. Both ends are on disk.
-import ./conditions { Publication }
+import ./conditions { Condition, Publication }
 
 // `floor` tells the receiver that it will never need a lower number, so that it can forget those.
 pub type Outbox {
@@ -16,6 +16,11 @@ pub spec fn Outbox.holds(self, number: Int, publication: Publication) -> Bool {
 }
 
 pub fn Outbox.new() -> Outbox { Outbox {} }
+
+// Returns whether an event waits under this number, and meets one of the conditions.
+pub fn Outbox.meets_any(self, number: Int, wanted: Set<Condition>) -> Bool {
+  @events.get(number) is some(waiting) and wanted.any(condition => condition.matches(waiting.event))
+}
 
 // Returns the event's number, which no other event has had.
 pub fn Outbox.add(edit self, take publication: Publication) -> Int {
