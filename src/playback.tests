@@ -74,3 +74,25 @@ test "a consumer receives each event the first time that it reaches any of its s
   expected = without_repeats(trace_of(labeled, faults)).map(line => without_labels(line))
   expect trace_of(labeled.map(line => without_labels(line)), faults) == expected
 }
+
+type Stopped {}
+
+test "a restarted broker's deliveries are printed before it routes the next event that waited" {
+  script = parse("""
+    broker a
+    broker b under a
+    subscribe ann at a
+    crash a
+    publish first at a
+    publish second at a
+    """)
+  network = Network.new(script.parents, Faults {})
+  var playback = Playback { network, names: script.brokers, is_tracing: false }
+  for command in script.commands {
+    playback.run(command, _ => {})
+  }
+
+  expect playback.run(:restart(0), _ => fail Stopped {}) fails Stopped {}
+  :up(broker) = playback.network.nodes[0].state else panic("it has restarted")
+  expect broker.links[0].outbox.events.size == 1
+}
