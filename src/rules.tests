@@ -2,7 +2,7 @@
 import random
 import ./conditions { Condition }
 import ./links { Link, Parcel }
-import ./network { Faults, Network }
+import ./network { Entry, Faults, Network }
 import ./samples { Offer, Region, RegionWish, Wish }
 
 // Brokers that never fall silent have to fail a test, and not just use up its time. The longest
@@ -65,10 +65,12 @@ fn Audit.is_settled(self) -> Bool {
   )
 }
 
-fn Audit.check_log(edit self) {
-  for entry in @network.take_log() {
+fn Audit.check_log(edit self, log: [Entry]) {
+  var delivered = Set<Size>()
+  for entry in log {
     match entry.happening {
       :delivered(delivery) => {
+        delivered.add(delivery.publication.id)
         expect @consumers.has(delivery.consumer)  // Rule 1
         consumer = @consumers[delivery.consumer]
         edit event = @events[delivery.publication.event.name]
@@ -79,6 +81,9 @@ fn Audit.check_log(edit self) {
       :sent(_, _, _) | :table_changed(_, _) | :crashed | :restarted => {}
     }
   }
+
+  // The log can be emptied after each event, so it never has to hold events times consumers.
+  expect delivered.size <= 1
 }
 
 // Consumers ignore repeats, so only the links show a broker that routes an event twice. A retry
@@ -117,7 +122,7 @@ fn Audit.check_tables(edit self) {
 fn Audit.run_until(edit self, deadline: Int?) {
   var steps = 0
   loop {
-    @check_log()
+    @check_log(@network.take_log())
     @check_tables()
     if not @network.step(deadline) { return }
     steps += 1
@@ -184,6 +189,11 @@ fn Audit.cancel(edit self, name: Str) {
   for _, edit event in @events { event.owed_to.retain(other => other != name) }
 }
 
+fn Audit.restart(edit self, node: Size) {
+  @network.restart(node)
+  @check_log(@network.take_log())
+}
+
 fn Audit.take_random_step(edit self, edit rng: random.Rng, name: Str, crash_rate: F64) {
   node = rng.below(@network.nodes.size)
   match rng.below(24) {
@@ -198,11 +208,11 @@ fn Audit.take_random_step(edit self, edit rng: random.Rng, name: Str, crash_rate
       @network.publish(node, Frozen.of(offer.event(name)))
     }
     13..=16 => if not @is_up(node) {
-      @network.restart(node)
+      @restart(node)
     } else if rng.chance(crash_rate) {
       @network.crash(node)
       @run_until(@network.now + rng.below(3))
-      if rng.chance(0.6) { @network.restart(node) }
+      if rng.chance(0.6) { @restart(node) }
     }
     17 => @settle()
     18..=21 => if rng.choice(@consumers.keys()) is some(mover) {
@@ -224,7 +234,7 @@ fn play(seed: Int, faults: Faults, crash_rate: F64) {
   var audit = Audit { parents, network: Network.new(parents, faults) }
   for step in 0..120 { audit.take_random_step(edit rng, "n{step}", crash_rate) }
   for node in 0..=parents.size {
-    if not audit.is_up(node) { audit.network.restart(node) }
+    if not audit.is_up(node) { audit.restart(node) }
   }
 
   audit.settle()
