@@ -195,8 +195,10 @@ pub fn Network.crash(edit self, node: Size) {
   @record(node, :crashed)
 }
 
-pub fn Network.restart(edit self, node: Size) {
-  claim if (old @nodes)[node].state is :down(was) {
+// Many events may have waited, each for many consumers, so `report` is given the log after each
+// one. If it fails, the restart is left half done, and the run can't go on.
+pub fn Network.restart<E>(edit self, node: Size, report: fn([Entry]) fails E) {
+  claim if succeeds and (old @nodes)[node].state is :down(was) {
     every publication in was.events { @nodes[node].has_served(publication, @receipts) }
   }
 
@@ -212,6 +214,7 @@ pub fn Network.restart(edit self, node: Size) {
     invariant uncovers_nothing(old @nodes, @nodes)
 
     @submit(node, publication)
+    report(@take_log())
   }
 
   for (neighbor, timer) in outage.timers { @schedule(@timeout(), neighbor, timer) }

@@ -15,6 +15,13 @@ fn Network.settle(edit self) -> List<Entry> {
   @take_log()
 }
 
+// Restarts a broker, and then settles.
+fn Network.recover(edit self, node: Size) -> List<Entry> {
+  var reported = List<Entry>()
+  @restart(node, log => reported.extend(log))
+  reported + @settle()
+}
+
 fn Network.entries(self, node: Size, link: Size) -> List<Condition> {
   :up(broker) = @nodes[node].state else panic("the broker is down")
   broker.links[link].endpoint.table.entries.keys()
@@ -92,8 +99,7 @@ test "events wait for a crashed broker, and are delivered when it's back" {
   network.publish(1, priced(2))
   expect deliveries(network.settle()).is_empty()
 
-  network.restart(1)
-  expect deliveries(network.settle()).sorted() == ["e1 to ann", "e2 to ann"]
+  expect deliveries(network.recover(1)).sorted() == ["e1 to ann", "e2 to ann"]
 }
 
 test "nothing is lost from a long queue, whichever end of its link is down" {
@@ -106,12 +112,10 @@ test "nothing is lost from a long queue, whichever end of its link is down" {
   _ = network.settle()
   if each(false, true) {
     network.crash(0)
-    network.restart(0)
-    _ = network.settle()
+    _ = network.recover(0)
   }
 
-  network.restart(1)
-  log = network.settle()
+  log = network.recover(1)
   expect deliveries(log).size == 6000 and crossings(log).size == 6000
 }
 
@@ -135,8 +139,8 @@ test "a crash ends a broker's timers, so it doesn't repeat an event on two of th
   deadline = network.now + 1
   while network.step(deadline) {}
   network.crash(0)
-  network.restart(1)
-  network.restart(0)
+  network.restart(1, _ => {})
+  network.restart(0, _ => {})
   expect crossings(network.settle()) == [(0, 1), (0, 1)]
 }
 
@@ -149,16 +153,15 @@ test "a consumer who cancels during an outage gets nothing after it" {
   network.publish(1, priced(1))
   network.cancel(1, "ann")
   network.subscribe(1, "bo", prices(1, 1))
-  network.restart(1)
-  expect deliveries(network.settle()) == ["e1 to bo"]
+  expect deliveries(network.recover(1)) == ["e1 to bo"]
   expect network.entries(node: 0, link: 0) == [prices(1, 1)]
 }
 
 test "a broker that stays down doesn't stop the others from serving new subscriptions" {
   var network = Network.new([0, 1, 2], Faults {})
   for node in 0..3 { network.crash(node) }
-  network.restart(1)
-  network.restart(2)
+  network.restart(1, _ => {})
+  network.restart(2, _ => {})
   network.subscribe(1, "ann", prices(0, 2))
   _ = network.settle()
 
@@ -181,8 +184,7 @@ test "each publish has its own id, which it keeps across links and crashes" {
   network.crash(0)
   network.publish(0, event)
   network.publish(1, event)
-  network.restart(0)
-  received = network.settle().filter_map(entry => {
+  received = network.recover(0).filter_map(entry => {
     :delivered(delivery) = entry.happening else return none
     "{delivery.publication.id} to {delivery.consumer}"
   })

@@ -1,5 +1,5 @@
 // Plays a script on the simulated network, and prints what happens as it goes.
-import ./network { Faults, Network }
+import ./network { Entry, Faults, Network }
 import ./report { entry_lines, table_lines }
 import ./script { Command, Script }
 
@@ -24,7 +24,7 @@ fn Playback.run<E>(edit self, command: Command, print: fn(Str) fails E) {
     :cancel(node, consumer) => @network.cancel(node, consumer)
     :publish(node, event) => @network.publish(node, event)
     :crash(node) => @network.crash(node)
-    :restart(node) => @network.restart(node)
+    :restart(node) => @network.restart(node, log => print_entries(log, @names, @is_tracing, print))
     :wait(ticks) => @advance(@network.now + ticks, print)
     :settle => @advance(none, print)
     :tables => for line in table_lines(@network, @names) { print(line) }
@@ -38,8 +38,12 @@ fn Playback.advance<E>(edit self, deadline: Int?, print: fn(Str) fails E) {
 }
 
 fn Playback.print_log<E>(edit self, print: fn(Str) fails E) {
-  for entry in @network.take_log() {
-    if not @is_tracing and entry.happening is not :delivered(_) { continue }
-    for line in entry_lines(entry, @names) { print(line) }
+  print_entries(@network.take_log(), @names, @is_tracing, print)
+}
+
+fn print_entries<E>(log: [Entry], names: [Text], is_tracing: Bool, print: fn(Str) fails E) {
+  for entry in log {
+    if not is_tracing and entry.happening is not :delivered(_) { continue }
+    for line in entry_lines(entry, names) { print(line) }
   }
 }

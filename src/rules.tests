@@ -190,7 +190,9 @@ fn Audit.cancel(edit self, name: Str) {
 }
 
 fn Audit.restart(edit self, node: Size) {
-  @network.restart(node)
+  var logs = List<List<Entry>>()
+  @network.restart(node, log => logs.push(log))
+  for log in logs { @check_log(log) }
   @check_log(@network.take_log())
 }
 
