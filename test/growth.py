@@ -52,3 +52,11 @@ for fates in itertools.product([[], ["crash"], ["crash", "restart"]], repeat=3):
             f"{outage}, with events at {publisher} and consumers at {home}",
             outage + events_then_subscriptions(publisher, home),
         )
+
+narrow = [f"subscribe c{n} at b where price = {n}" for n in range(SIZE)]
+check(
+    "nested subscriptions that are canceled from the broadest down",
+    narrow
+    + [f"subscribe broad{n} at b where price < {SIZE + n}" for n in range(SIZE)]
+    + [f"cancel broad{n}" for n in reversed(range(SIZE))],
+)
