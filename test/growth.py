@@ -3,6 +3,7 @@
 compared with a plain one of the same size, by processor time, so a slow machine fails none."""
 import itertools
 import os
+import random
 import resource
 import subprocess
 
@@ -60,3 +61,24 @@ check(
     + [f"subscribe broad{n} at b where price < {SIZE + n}" for n in range(SIZE)]
     + [f"cancel broad{n}" for n in reversed(range(SIZE))],
 )
+
+# While a table stays small, so does the work, whatever hides the rest and in whatever order it comes
+# and goes. Each ladder has its broadest condition first.
+LADDERS = {
+    "upper limits": [f"price < {2 * SIZE - n}" for n in range(SIZE)],
+    "lower limits": [f"price > {n - SIZE}" for n in range(SIZE)],
+    "prefixes": [f'region starts_with "{"x" * n}"' for n in range(SIZE)],
+}
+ORDERS = {
+    "broadest first": lambda lines: lines,
+    "narrowest first": lambda lines: lines[::-1],
+    "shuffled": lambda lines: random.Random(1).sample(lines, len(lines)),
+}
+hidden = [f'{line} and region = "{"x" * SIZE}"' for line in narrow]
+for ladder, coming, going in itertools.product(LADDERS, ORDERS, ORDERS):
+    broad = [f"subscribe broad{n} at b where {rung}" for n, rung in enumerate(LADDERS[ladder])]
+    cancels = [f"cancel broad{n}" for n in range(SIZE)]
+    check(
+        f"{ladder}, made {coming} and canceled {going}",
+        ORDERS[coming](broad + hidden) + ORDERS[going](cancels),
+    )
