@@ -149,6 +149,17 @@ pub fn Condition.covers(self, other: Condition) -> Bool {
   @clauses.all(broad => other.clauses.any(narrow => broad.includes(narrow)))
 }
 
+// A sort key that puts a condition before those that it covers. Only speed depends on it.
+pub fn Condition.narrowness(self) -> (Int, i128) {
+  tightness = @clauses.sum(clause => match clause.test {
+    :between(range) => i128(range.low.units) - i128(range.high.units)
+    :prefix(start) => i128(start.size)
+    :exactly(text) => i128(text.size + 1)
+  })
+
+  (@clauses.size, tightness)
+}
+
 // Withholding a covered condition costs its consumer no event.
 pub proof fn covering_loses_nothing(broad: Condition, narrow: Condition, event: Event) {
   require broad.covers(narrow), narrow.matches(event)

@@ -69,17 +69,37 @@ pub fn Interest.remove(edit self, condition: Condition) {
   if not @broadest.swap_remove(condition) { return }
   @touched.add(condition)
 
-  // What it hid comes to light, unless something else hides that too.
-  for narrow, _ in @wanted {
+  // What it hid comes to light, unless something else hides that too. The broadest go first,
+  // so that none comes to light only to be hidden again.
+  hidden = covered_by(condition, @wanted)
+  for done, at in hidden {
     invariant is_reduced(@broadest)
     invariant notes_changes(old @broadest, old @touched, @broadest, @touched)
     invariant every broad in @broadest { @wanted.has(broad) }
-    invariant every other, _ in @wanted {
-      is_covered(other, @broadest) or (_rest.has(other) and condition.covers(other))
+    invariant every other in 0..@wanted.size {
+      is_covered(@wanted.key_at(other), @broadest) or hidden[done..].has(other)
     }
 
-    if condition.covers(narrow) { include(edit @broadest, edit @touched, narrow) }
+    include(edit @broadest, edit @touched, @wanted.key_at(at))
   }
+}
+
+// Returns the positions in `wanted` of the conditions that `broad` covers, broadest first.
+fn covered_by(broad: Condition, wanted: Map<Condition, Int>) -> List<Size> {
+  claim every at in result { at < wanted.size }
+  claim every at in 0..wanted.size { result.has(at) == broad.covers(wanted.key_at(at)) }
+
+  var positions = List<Size>()
+  for at in 0..wanted.size {
+    invariant every other: Size {
+      positions.has(other) == (other < at and broad.covers(wanted.key_at(other)))
+    }
+
+    if broad.covers(wanted.key_at(at)) { positions.push(at) }
+  }
+
+  positions.sort_by(at => wanted.key_at(at).narrowness())
+  positions
 }
 
 pub fn Interest.take_touched(edit self) -> Set<Condition> { replace(edit @touched, Set()) }

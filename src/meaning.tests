@@ -157,6 +157,9 @@ test "each single test accepts, and covers, just what the model says" {
 
     for other in 0..terms.size {
       expect conditions[at].covers(conditions[other]) == includes([term], [terms[other]])
+      if conditions[at].covers(conditions[other]) and conditions[at] != conditions[other] {
+        expect conditions[at].narrowness() < conditions[other].narrowness()
+      }
     }
   }
 }
@@ -193,6 +196,7 @@ test "a condition covers another just when no event tells against it" (seed: Int
     b = condition_of(second) else continue
     expect a.covers(b) == includes(first, second)
     expect b.covers(a) == includes(second, first)
+    if a.covers(b) and a != b { expect a.narrowness() < b.narrowness() }
     expect (a == b) == (includes(first, second) and includes(second, first))
   }
 }

@@ -8,7 +8,9 @@ import resource
 import subprocess
 
 SIZE = 1000
-MAX_SLOWDOWN = 30  # Work that grows with the cube is over 100 times slower at this size.
+
+# At this size, work that grows with the square is up to 25 times slower, and with the cube over 130.
+MAX_SLOWDOWN = 75
 
 TREE = ["broker a", "broker b under a", "broker c under b"]
 
