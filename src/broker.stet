@@ -44,6 +44,11 @@ pub type Broker {
     }
   }
 
+  // And it's only done with one because of a message.
+  claim every method except [receive] {
+    every at, link in @links { identical(link.inbox, (old @links)[at].inbox) }
+  }
+
 pub spec fn subscribers(consumers: Map<Text, Condition>, condition: Condition) -> Int {
   consumers.entry_list().count(entry => entry.value == condition)
 }
@@ -69,6 +74,11 @@ pub fn Broker.new(link_count: Size) -> Broker {
   claim result.links.size == link_count
   claim every link in result.links {
     identical(link.endpoint, Endpoint.new()) and link.outbox.events.is_empty()
+  }
+
+  // Every number that a neighbor will give out is new.
+  claim every link in result.links {
+    link.outbox.next == 0 and every number: Int { link.inbox.is_done_with(number) == (number < 0) }
   }
 
   Broker { boot: 0, consumers: Map(), links: List.filled(link_count, Link {}) }
@@ -126,11 +136,14 @@ pub spec fn Broker.delivers_rightly(self, deliveries: [Delivery]) -> Bool {
   }
 }
 
-// An event is only sent on a link whose table asks for it, and just as it waits in that outbox.
+// An event is only sent on a link whose table asks for it, and just as it waits in that outbox. One
+// is only acknowledged on a link that's done with it, since its sender then lets it go.
 pub spec fn sends_rightly(links: [Link], packets: [Packet]) -> Bool {
   every packet in packets {
     if packet.message is :event(parcel) {
       packet.link < links.size and links[packet.link].may_send(parcel)
+    } else if packet.message is :event_received(number) {
+      packet.link < links.size and links[packet.link].inbox.is_done_with(number)
     }
   }
 }
@@ -291,7 +304,18 @@ pub fn Broker.receive(edit self, source: Size, message: Message) -> Reaction {
       result.deliveries.is_empty() and keeps_events(old @links, @links)
   }
 
-  // So whatever the message, no outbox gains any event but the one that it carries.
+  // No event is taken for a repeat unless it has come before, or its sender has given it up.
+  claim every at, link in @links {
+    every number: Int {
+      if link.inbox.is_done_with(number) and not (old @links)[at].inbox.is_done_with(number) {
+        at == source
+          and message is :event(parcel)
+          and (number == parcel.number or number < parcel.floor)
+      }
+    }
+  }
+
+  // Whatever the message, no outbox gains any event but the one that it carries.
   claim every at, link in @links {
     every number, publication in link.outbox.events {
       (old @links)[at].outbox.holds(number, publication)
