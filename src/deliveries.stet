@@ -58,6 +58,18 @@ spec fn keeps_consumers(before: [Node], nodes: [Node]) -> Bool {
     and every at, node in nodes { identical(node.consumers(), before[at].consumers()) }
 }
 
+// Each broker that was down still is, with the same disk, and the events published to it so far.
+spec fn keeps_outages(before: [Node], nodes: [Node]) -> Bool {
+  nodes.size == before.size and every at, node in nodes {
+    if before[at].state is :down(was) {
+      node.state is :down(outage)
+        and identical(outage.disk, was.disk)
+        and outage.events.size >= was.events.size
+        and every place, publication in was.events { identical(outage.events[place], publication) }
+    }
+  }
+}
+
 spec fn is_asked_for(delivery: Delivery, nodes: [Node], node: Size) -> Bool {
   nodes.get(node) is some(home)
     and home.consumers().get(delivery.consumer) is some(condition)

@@ -81,6 +81,9 @@ pub type Network {
   // Nothing else changes a subscription, not even a crash.
   claim every method except [subscribe, cancel] { keeps_consumers(old @nodes, @nodes) }
 
+  // Nothing that waits for a crashed broker is lost before it restarts.
+  claim every method except [restart] { keeps_outages(old @nodes, @nodes) }
+
   // Rule 2
   claim every method { uncovers_nothing(old @nodes, @nodes) }
 
