@@ -191,3 +191,12 @@ test "each publish has its own id, which it keeps across links and crashes" {
 
   expect received.sorted() == ["0 to ann", "0 to bo", "1 to ann", "1 to bo", "2 to ann", "2 to bo"]
 }
+
+// A long script gets this far with `--loss 99 --delay 4294967295`.
+test "the clock goes on past the largest Int" {
+  var network = Network.new([0], Faults {})
+  network.now = Int.max_value()
+  network.subscribe(1, "ann", prices(0, 2))
+  _ = network.settle()
+  expect network.now - Int.max_value() == 3
+}
