@@ -200,3 +200,20 @@ test "the clock goes on past the largest Int" {
   _ = network.settle()
   expect network.now - Int.max_value() == 3
 }
+
+fn history_from(start: Int, faults: Faults) -> List<Entry> {
+  var network = Network.new([0, 1], faults)
+  network.now = start
+  network.subscribe(2, "ann", prices(0, 2))
+  var log = network.settle()
+  network.crash(1)
+  network.publish(0, priced(1))
+  log.append(network.settle())
+  log.append(network.recover(1))
+  log.map(entry => Entry { ..entry, time: entry.time - start })
+}
+
+test "a run is the same however late it starts" (ticks_left: u32, delay: Delay, seed: Int) {
+  faults = Faults { loss: 30, repeat: 30, delay, seed }
+  expect history_from(Int.max_value() - ticks_left, faults) == history_from(0, faults)
+}
