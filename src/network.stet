@@ -17,6 +17,9 @@ pub type Loss = Int where 0 <= it <= 99  // At 100 percent, nothing would ever s
 pub type Percent = Int where 0 <= it <= 100
 pub type Delay = u32 where it >= 1
 
+// On the slowest and lossiest links, a run of a few minutes would overflow an Int.
+pub type Tick = i128
+
 // A message takes from 1 to `delay` ticks.
 pub data Faults { loss: Loss = 0, repeat: Percent = 0, delay: Delay = 1, seed: Int = 0 }
 
@@ -33,7 +36,7 @@ pub type Happening =
   | crashed
   | restarted
 
-pub data Entry { time: Int, node: Size, happening: Happening }
+pub data Entry { time: Tick, node: Size, happening: Happening }
 
 // The far end of a link: a node, and that node's own number for the link.
 pub data Peer { node: Size, link: Size }
@@ -54,13 +57,13 @@ pub data Outage {
 
 // A timer's packet is one that the node sent, and an arrival's has the link that it came by.
 pub type Task = arrival(Packet) | timer(boot: Int, Packet)
-data Appointment { time: Int, order: Int, node: Size, task: Task }
+data Appointment { time: Tick, order: Int, node: Size, task: Task }
 
 fn is_earlier(a: Appointment, b: Appointment) -> Bool { (a.time, a.order) < (b.time, b.order) }
 
 pub type Network {
   pub readonly nodes: List<Node>,
-  pub readonly now: Int = 0,
+  pub readonly now: Tick = 0,
   faults: Faults,
   rng: random.Rng,
   agenda: Heap<Appointment> = Heap(),
@@ -225,7 +228,7 @@ pub fn Network.restart<E>(edit self, node: Size, report: fn([Entry]) fails E) {
 
 // Lets the next thing happen. If nothing is due by the deadline, or at all, it returns false, and
 // the clock moves on to the deadline.
-pub fn Network.step(edit self, deadline: Int?) -> Bool {
+pub fn Network.step(edit self, deadline: Tick?) -> Bool {
   if not (@agenda.peek() is some(next) and next.time <= (deadline else next.time)) {
     if deadline is some(time) { @now = time }
     return false

@@ -1,5 +1,5 @@
 // Plays a script on the simulated network, and prints what happens as it goes.
-import ./network { Entry, Faults, Network }
+import ./network { Entry, Faults, Network, Tick }
 import ./report { entry_lines, table_lines }
 import ./script { Command, Script }
 
@@ -33,7 +33,7 @@ fn Playback.run<E>(edit self, command: Command, print: fn(Str) fails E) {
   @print_log(print)
 }
 
-fn Playback.advance<E>(edit self, deadline: Int?, print: fn(Str) fails E) {
+fn Playback.advance<E>(edit self, deadline: Tick?, print: fn(Str) fails E) {
   while @network.step(deadline) { @print_log(print) }
 }
 

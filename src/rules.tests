@@ -2,7 +2,7 @@
 import random
 import ./conditions { Condition }
 import ./links { Link, Parcel }
-import ./network { Entry, Faults, Network }
+import ./network { Entry, Faults, Network, Tick }
 import ./samples { Offer, Region, RegionWish, Wish }
 
 // Brokers that never fall silent have to fail a test, and not just use up its time. The longest
@@ -119,7 +119,7 @@ fn Audit.check_tables(edit self) {
   }
 }
 
-fn Audit.run_until(edit self, deadline: Int?) {
+fn Audit.run_until(edit self, deadline: Tick?) {
   var steps = 0
   loop {
     @check_log(@network.take_log())
