@@ -1,7 +1,13 @@
 # Notes
 
 ## Open questions
-None.
+- **Should a cancellation take effect while another broker stays down?** In a chain a, b, c, say that
+  c is down and b has restarted. If b's only consumer cancels, a goes on sending b its events until c
+  is back, because b can't tell whether c wanted them too. No consumer gets a wrong event, and the
+  tables say "not settled". To stop that traffic, brokers would have to keep their tables on disk.
+- **Should numbers stop at 12 digits before the point?** The message for a bad number says so, but
+  any from -9223372036854.775808 to 9223372036854.775807 is accepted, and is exact. So
+  `p <= 999999999999.999999` doesn't cover `p > 5`. A strict limit would refuse scripts that run today.
 
 ## Rules that must always hold
 1. A consumer never receives an event that fails its conditions, or any event while it has no
@@ -36,7 +42,10 @@ None.
 - A consumer ignores an event that it has already received. That prints nothing, even under
   `--trace`, and changes no message between brokers.
 - An event fails a test on a field that it lacks, or that has the other kind of value.
-- Text is compared byte by byte, so case matters. It can't have control characters.
+- Text is compared byte by byte, so case matters. It can't have control characters, line or paragraph
+  separators, or marks that change its direction.
+- A number may also be written as `+5`, `.5`, `5.` or `1e3`. It's never rounded.
+- A line ends with LF or CR LF. A CR alone doesn't end one, so it doesn't end a comment.
 - Names are made of ASCII letters, digits, `_`, `-` and `.`.
 - A condition that no event could meet is a mistake in the script. So is canceling twice, crashing a
   broker that's down, or restarting one that's up. A script with a mistake isn't run at all.

@@ -12,7 +12,8 @@ prints the deliveries and each broker's reduced forwarding table.
 The first run prints [examples/prices.out](examples/prices.out). In the second, 30% of messages are
 lost, 20% of the rest arrive twice, each takes 1 to 5 ticks, and every message and change to a table
 is printed. With no file, the script is read from standard input. The exit code is 1 for a mistake in
-the script, and 2 for a wrong option or a file that can't be read.
+the script, 2 for a wrong option or a file that can't be read, and 3 if the output can't be written.
+A closed pipe ends it quietly, with 141.
 
 ## Scripts
 There's one command on each line, and `#` begins a comment.
@@ -34,7 +35,8 @@ Only `wait` and `settle` take time, so put `settle` after subscriptions that hav
 the next event. Every script ends as if with `settle` and `tables`.
 
 Numbers are compared by `=`, `<`, `<=`, `>` and `>=`, and text by `=` and `starts_with`. Numbers are
-exact, with up to 12 digits before the point and 6 after. In text, write `\"` and `\\`.
+exact, with up to 6 digits after the point, and up to about 9.2 trillion in size. In text,
+write `\"` and `\\`.
 
 ## How it works
 - `conditions` and `interest` work out what covers what, and keep the broadest.
@@ -51,6 +53,8 @@ exact, with up to 12 digits before the point and 6 after. In text, write `\"` an
 
 Work grows with the number of brokers times the square of the number of subscriptions that don't
 cover each other. 100 brokers with 10,000 subscriptions and 10,000 events take 15 to 35 seconds.
+A cancel that brings many subscriptions to light compares them all with each other again, so making
+and canceling one that hides 1,000 others, 1,000 times over, takes about 10 seconds.
 Receipts are kept for the whole run. They take under a byte for each delivery to a consumer who
 receives every event, and about 50 bytes for one who receives few.
 
@@ -76,7 +80,10 @@ moves or crashes. They say that nothing wrong happens, and not that a run ends o
 - **Rule 5, one step at a time.** A settled table asks for every event that someone beyond it wants.
   An event that's published at a running broker, or is new to one, reaches each matching consumer
   there. A broker keeps it in each other link's outbox, and on its disk, until it's acknowledged or a
-  complete table doesn't ask for it. A retry sends it again if the table asks.
+  complete table doesn't ask for it. A retry sends it again if the table asks, and no event stays held
+  once a table asks for it. A broker only acknowledges an event, or takes it for a repeat, if its
+  number has come on that link or the sender has said that it no longer has it. While a broker is
+  down, nothing is lost from its disk or from the events that are published to it.
 - **Rules 6 and 7.** Each `publish` has an id of its own, which stays with its event all the way to
   the log. In a whole run no consumer receives an id twice, and a broker's delivery is left out of
   the log only if that consumer has already received that id.
@@ -98,5 +105,7 @@ moves or crashes. They say that nothing wrong happens, and not that a run ends o
 - Reading scripts, building the tree that a script declares, drawing faults, and printing the log and
   the tables. `src/playback.tests` compares the whole trace of random scripts, where consumers move
   and events look alike, with a model's.
+- Time and memory. `test/growth.py` limits how much outages and nested subscriptions slow a run, and
+  `src/rules.tests` checks that the log only has to hold one event's deliveries at a time.
 
 Indexes, counters and `require` lines that the compiler can't prove are checked at run time.
