@@ -53,6 +53,7 @@ write `\"` and `\\`.
 
 Work grows with the number of brokers times the square of the number of subscriptions that don't
 cover each other. 100 brokers with 10,000 subscriptions and 10,000 events take 15 to 35 seconds.
+If none of them covers another, and 3,000 then cancel, that's over two minutes.
 A cancel that brings many subscriptions to light compares them all with each other again, so making
 and canceling one that hides 1,000 others, 1,000 times over, takes about 10 seconds.
 Receipts are kept for the whole run. They take under a byte for each delivery to a consumer who
