@@ -4,6 +4,7 @@ import ./conditions { Condition, Publication }
 import ./forwarding { Changes }
 import ./links { Link, Message, Saved, goes_on }
 import ./sessions { Endpoint }
+import ./subscriptions { Subscription }
 
 pub data Delivery { consumer: Text, publication: Publication }
 pub data Packet { link: Size, message: Message }
@@ -17,7 +18,7 @@ pub data Reaction {
 
 pub type Broker {
   pub readonly boot: Int,
-  pub readonly consumers: Map<Text, Condition>,
+  pub readonly consumers: Map<Text, Subscription>,
   pub readonly links: List<Link>,
 }
   claim every link in @links { link.endpoint.session.sender_boot == @boot }
@@ -49,8 +50,8 @@ pub type Broker {
     every at, link in @links { identical(link.inbox, (old @links)[at].inbox) }
   }
 
-pub spec fn subscribers(consumers: Map<Text, Condition>, condition: Condition) -> Int {
-  consumers.entry_list().count(entry => entry.value == condition)
+pub spec fn subscribers(consumers: Map<Text, Subscription>, condition: Condition) -> Int {
+  consumers.entry_list().count(entry => entry.value.alternatives.has(condition))
 }
 
 pub spec fn tables_with(links: [Link], condition: Condition) -> Int {
@@ -102,7 +103,7 @@ pub fn Broker.disk(self) -> Disk {
 }
 
 // The consumers reconnect before anything is announced, or their subscriptions would be withdrawn.
-pub fn restart(disk: Disk, take consumers: Map<Text, Condition>) -> (Broker, Reaction) {
+pub fn restart(disk: Disk, take consumers: Map<Text, Subscription>) -> (Broker, Reaction) {
   claim result.1.deliveries.is_empty() and identical(result.0.consumers, old consumers)
   claim sends_rightly(result.0.links, result.1.packets)
   claim has_queues_of(result.0.links, disk)
@@ -111,17 +112,17 @@ pub fn restart(disk: Disk, take consumers: Map<Text, Condition>) -> (Broker, Rea
 
   boot = disk.boot + 1
   var links = disk.links.map(saved => Link.restored(saved, boot))
-  for _, condition in consumers {
+  for _, subscription in consumers {
     invariant every link in links {
       every other: Condition {
-        link.demand(other) + _rest.entry_list().count(entry => entry.value == other)
+        link.demand(other) + _rest.entry_list().count(entry => entry.value.alternatives.has(other))
           == subscribers(consumers, other)
       }
     }
 
     invariant every other: Condition { tables_with(links, other) == 0 }
 
-    add_to_all(edit links, condition)
+    replace_in_all(edit links, Set(), subscription.alternatives)
   }
 
   packets = announce_all(edit links)
@@ -131,8 +132,8 @@ pub fn restart(disk: Disk, take consumers: Map<Text, Condition>) -> (Broker, Rea
 // Every delivery is to a present consumer, and meets that consumer's conditions.
 pub spec fn Broker.delivers_rightly(self, deliveries: [Delivery]) -> Bool {
   every delivery in deliveries {
-    @consumers.get(delivery.consumer) is some(condition)
-      and condition.matches(delivery.publication.event)
+    @consumers.get(delivery.consumer) is some(subscription)
+      and subscription.matches(delivery.publication.event)
   }
 }
 
@@ -187,11 +188,12 @@ pub spec fn takes_on(
   }
 }
 
-// Each consumer whose condition matches gets the event once, and nobody gets anything else.
+// Each consumer whose subscription matches gets the event once, and nobody gets anything else.
 pub spec fn Broker.delivers_once(self, publication: Publication, deliveries: [Delivery]) -> Bool {
   (every delivery in deliveries { identical(delivery.publication, publication) })
     and every consumer: Text {
-      is_owed = @consumers.get(consumer) is some(condition) and condition.matches(publication.event)
+      is_owed =
+        @consumers.get(consumer) is some(subscription) and subscription.matches(publication.event)
       deliveries.count(delivery => delivery.consumer == consumer) == if is_owed { 1 } else { 0 }
     }
 }
@@ -229,19 +231,19 @@ pub spec fn Broker.has_routed(
     and takes_on(before, @links, source, publication)
 }
 
-pub fn Broker.subscribe(edit self, consumer: Str, condition: Condition) -> Reaction {
+pub fn Broker.subscribe(edit self, consumer: Str, subscription: Subscription) -> Reaction {
   require not @consumers.has(consumer)
-  claim result.deliveries.is_empty() and @consumers.get(consumer) == condition
+  claim result.deliveries.is_empty() and identical(@consumers.get(consumer), some(subscription))
   claim every other: Text {
-    other == consumer or @consumers.get(other) == (old @consumers).get(other)
+    other == consumer or identical(@consumers.get(other), (old @consumers).get(other))
   }
 
   claim sends_rightly(@links, result.packets)
   claim keeps_events(old @links, @links)
   claim keeps_step(old @links, @links) and speaks_truly(@links, result.packets)
 
-  @consumers[consumer] = condition
-  add_to_all(edit @links, condition)
+  @consumers[consumer] = subscription
+  replace_in_all(edit @links, Set(), subscription.alternatives)
   Reaction { packets: announce_all(edit @links) }
 }
 
@@ -249,15 +251,15 @@ pub fn Broker.cancel(edit self, consumer: Str) -> Reaction {
   require @consumers.has(consumer)
   claim result.deliveries.is_empty() and not @consumers.has(consumer)
   claim every other: Text {
-    other == consumer or @consumers.get(other) == (old @consumers).get(other)
+    other == consumer or identical(@consumers.get(other), (old @consumers).get(other))
   }
 
   claim sends_rightly(@links, result.packets)
   claim keeps_events(old @links, @links)
   claim keeps_step(old @links, @links) and speaks_truly(@links, result.packets)
 
-  condition = @consumers.swap_remove(consumer) else panic("the consumer has subscribed")
-  remove_from_all(edit @links, condition)
+  subscription = @consumers.swap_remove(consumer) else panic("the consumer has subscribed")
+  replace_in_all(edit @links, subscription.alternatives, Set())
   Reaction { packets: announce_all(edit @links) }
 }
 
@@ -387,8 +389,8 @@ fn Broker.route(edit self, publication: Publication, source: Size?) -> Reaction 
   claim keeps_step(old @links, @links) and speaks_truly(@links, result.packets)
 
   var reaction = Reaction {}
-  for consumer, condition in @consumers {
-    if condition.matches(publication.event) {
+  for consumer, subscription in @consumers {
+    if subscription.matches(publication.event) {
       reaction.deliveries.push(Delivery { consumer, publication })
     }
   }
@@ -414,27 +416,19 @@ fn Broker.route(edit self, publication: Publication, source: Size?) -> Reaction 
   reaction
 }
 
-// Every link's demand for the condition has changed by this much, and no other demand or table has.
-spec fn shifts_demand(before: [Link], links: [Link], condition: Condition, by: Int) -> Bool {
-  links.size == before.size and every other: Condition {
-    tables_with(links, other) == tables_with(before, other) and every at, link in links {
-      link.demand(other) == before[at].demand(other) + if other == condition { by } else { 0 }
+// One consumer's alternatives were `before`, and are now `after`.
+fn replace_in_all(edit links: [Link], before: Set<Condition>, after: Set<Condition>) {
+  claim every condition: Condition {
+    tables_with(links, condition) == tables_with(old links, condition) and every at, link in links {
+      link.demand(condition) + (if before.has(condition) { 1 } else { 0 })
+        == (old links)[at].demand(condition) + if after.has(condition) { 1 } else { 0 }
     }
   }
-}
 
-fn add_to_all(edit links: [Link], condition: Condition) {
-  claim shifts_demand(old links, links, condition, by: 1)
   claim keeps_step(old links, links)
 
-  for edit link in links { link.endpoint.add(condition) }
-}
-
-fn remove_from_all(edit links: [Link], condition: Condition) {
-  claim shifts_demand(old links, links, condition, by: -1)
-  claim keeps_step(old links, links)
-
-  for edit link in links { link.endpoint.remove(condition) }
+  changes = Changes { installed: after.difference(before), withdrawn: before.difference(after) }
+  for edit link in links { link.endpoint.follow(changes) }
 }
 
 // What one neighbor wants is wanted on this side of every other link.
@@ -539,7 +533,7 @@ pub proof fn Broker.speaks_for_its_side(self, at: Size) {
   require at < @links.size
   claim every condition: Condition {
     @links[at].endpoint.announcer.interest.wanted.has(condition)
-      == ((any _, theirs in @consumers { theirs == condition })
+      == ((any _, theirs in @consumers { theirs.alternatives.has(condition) })
         or any other, link in @links { other != at and link.endpoint.table.entries.has(condition) })
   }
 }

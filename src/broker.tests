@@ -1,6 +1,6 @@
 import ./forwarding { Update }
 import ./links { Parcel }
-import ./samples { Offer, Price, prices }
+import ./samples { Offer, Price, for_prices, prices }
 import ./sessions { Session }
 
 // A broker passes ids on without looking at them.
@@ -34,12 +34,27 @@ fn Reaction.links_with_events(self) -> List<Size> {
 
 test "an event goes to the consumers whose conditions it meets, until they cancel" {
   var broker = Broker.new(0)
-  _ = broker.subscribe("ann", prices(0, 2))
-  _ = broker.subscribe("bo", prices(2, 4))
+  _ = broker.subscribe("ann", for_prices(0, 2))
+  _ = broker.subscribe("bo", for_prices(2, 4))
   expect broker.publish(priced(2)).deliveries.map(delivery => delivery.consumer) == ["ann", "bo"]
   expect broker.publish(priced(3)).deliveries.map(delivery => delivery.consumer) == ["bo"]
   _ = broker.cancel("bo")
   expect broker.publish(priced(3)).deliveries.is_empty()
+}
+
+test "an event that meets several of a consumer's alternatives is delivered once" {
+  var broker = Broker.new(0)
+  _ = broker.subscribe("ann", Subscription.of([prices(0, 2), prices(2, 3)]))
+  price = each(0..=4)
+  expect broker.publish(priced(price)).deliveries.size == if price <= 3 { 1 } else { 0 }
+}
+
+test "only the alternatives that nothing covers are passed on, in one update" {
+  var broker = Broker.new(1)
+  _ = broker.subscribe("ann", for_prices(0, 2))
+  _ = broker.receive(0, :update_received(first_session, 1))
+  expect broker.subscribe("bo", Subscription.of([prices(1, 1), prices(2, 3)])).packets
+    == [Packet { link: 0, message: install(2, prices(2, 3)) }]
 }
 
 test "a neighbor's subscription is passed to the others, and not back" {
@@ -99,7 +114,7 @@ test "a restarted broker holds events until it knows who wants them" {
 
 test "a restarted broker remembers the events it has seen" {
   var before = Broker.new(1)
-  _ = before.subscribe("ann", prices(0, 4))
+  _ = before.subscribe("ann", for_prices(0, 4))
   message = Message.event(Parcel { number: 0, floor: 0, publication: priced(1) })
   expect before.receive(0, message).deliveries.size == 1
 
@@ -114,7 +129,7 @@ type Recent = Int where 0 <= it <= 9
 // has raised its floor past a number has given that event up.
 test "a broker routes each event once, in any order and across crashes" (steps: List<Step>) {
   var broker = Broker.new(1), arrived = Set<Int>(), highest_floor = 0
-  _ = broker.subscribe("ann", prices(0, 4))
+  _ = broker.subscribe("ann", for_prices(0, 4))
   for step in steps {
     match step {
       :arrival(number, lag) => {

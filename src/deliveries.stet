@@ -33,22 +33,24 @@ spec fn delivers_only(entries: [Entry], published: [Frozen<Event>]) -> Bool {
   }
 }
 
-// The consumer's subscription at this node is now `condition`, and no other has changed.
+// The consumer's subscription at this node is now `subscription`, and no other has changed.
 spec fn resubscribes(
   before: [Node],
   nodes: [Node],
   node: Size,
   consumer: Str,
-  condition: Condition?,
+  subscription: Subscription?,
 ) -> Bool {
   nodes.size == before.size and every at, each in nodes {
     every name: Text {
-      each.consumers().get(name)
-        == if at == node and name == consumer {
-          condition
+      identical(
+        each.consumers().get(name),
+        if at == node and name == consumer {
+          subscription
         } else {
           before[at].consumers().get(name)
-        }
+        },
+      )
     }
   }
 }
@@ -72,14 +74,14 @@ spec fn keeps_outages(before: [Node], nodes: [Node]) -> Bool {
 
 spec fn is_asked_for(delivery: Delivery, nodes: [Node], node: Size) -> Bool {
   nodes.get(node) is some(home)
-    and home.consumers().get(delivery.consumer) is some(condition)
-    and condition.matches(delivery.publication.event)
+    and home.consumers().get(delivery.consumer) is some(subscription)
+    and subscription.matches(delivery.publication.event)
 }
 
-// Each of the node's consumers whose condition matches has received the event, now or before.
+// Each of the node's consumers whose subscription matches has received the event, now or before.
 spec fn Node.has_served(self, publication: Publication, receipts: Receipts) -> Bool {
-  every consumer, condition in @consumers() {
-    if condition.matches(publication.event) { receipts.has(consumer, publication.id) }
+  every consumer, subscription in @consumers() {
+    if subscription.matches(publication.event) { receipts.has(consumer, publication.id) }
   }
 }
 

@@ -10,6 +10,7 @@ import ./receipts { Receipts }
 import ./sessions {
   Endpoint, are_in_step, quiet_ends_agree, settles_to_the_broadest, start_in_step,
 }
+import ./subscriptions { Subscription }
 
 part deliveries, whole_tree
 
@@ -47,7 +48,7 @@ pub type State = up(Broker) | down(Outage)
 // A crashed broker's disk, and all who are waiting for it to come back.
 pub data Outage {
   disk: Disk,
-  consumers: Map<Text, Condition>,
+  consumers: Map<Text, Subscription>,
   events: List<Publication> = [],
 
   // Neighbors would go on retrying in vain. Their timers wait here instead, so that a run can
@@ -149,12 +150,12 @@ pub fn Network.new(parents: [Size], faults: Faults) -> Network {
   Network { nodes, faults, rng: random.new(faults.seed) }
 }
 
-pub fn Network.subscribe(edit self, node: Size, consumer: Str, condition: Condition) {
-  claim resubscribes(old @nodes, @nodes, node, consumer, condition)
+pub fn Network.subscribe(edit self, node: Size, consumer: Str, subscription: Subscription) {
+  claim resubscribes(old @nodes, @nodes, node, consumer, subscription)
 
   match edit @nodes[node].state {
-    :up(broker) => @carry_out(node, broker.subscribe(consumer, condition))
-    :down(outage) => outage.consumers[consumer] = condition
+    :up(broker) => @carry_out(node, broker.subscribe(consumer, subscription))
+    :down(outage) => outage.consumers[consumer] = subscription
   }
 }
 

@@ -1,4 +1,4 @@
-import ./samples { Offer, Price, prices }
+import ./samples { Offer, Price, for_prices, prices }
 
 fn priced(price: Price) -> Frozen<Event> {
   Frozen.of(Offer { price, region: none }.event("e{price}"))
@@ -44,8 +44,8 @@ fn crossings(log: [Entry]) -> List<(Size, Size)> {
 
 test "an event takes the one path to its consumer" {
   var network = Network.new([0, 0, 1, 1], Faults {})
-  network.subscribe(3, "ann", prices(0, 2))
-  network.subscribe(4, "bo", prices(4, 4))
+  network.subscribe(3, "ann", for_prices(0, 2))
+  network.subscribe(4, "bo", for_prices(4, 4))
   _ = network.settle()
 
   network.publish(2, priced(1))
@@ -57,7 +57,7 @@ test "an event takes the one path to its consumer" {
 
 test "links lose and repeat about as often as they're asked to, and each event arrives once" {
   var network = Network.new([0], Faults { loss: 50, repeat: 20, delay: 9 })
-  network.subscribe(1, "ann", prices(0, 2))
+  network.subscribe(1, "ann", for_prices(0, 2))
   _ = network.settle()
 
   for _ in 0..200 { network.publish(0, priced(1)) }
@@ -71,7 +71,7 @@ test "links lose and repeat about as often as they're asked to, and each event a
 
 test "an event crosses each link once, even if every message arrives twice" {
   var network = Network.new([0, 1, 2, 3, 4, 5], Faults { repeat: 100, delay: each(1, 9) })
-  network.subscribe(6, "ann", prices(0, 2))
+  network.subscribe(6, "ann", for_prices(0, 2))
   _ = network.settle()
 
   for _ in 0..20 { network.publish(0, priced(1)) }
@@ -82,7 +82,7 @@ test "an event crosses each link once, even if every message arrives twice" {
 
 test "a step stops at its deadline" {
   var network = Network.new([0, 1, 2], Faults {})
-  network.subscribe(3, "ann", prices(0, 2))
+  network.subscribe(3, "ann", for_prices(0, 2))
   while network.step(deadline: 2) {}
   expect network.now == 2
   expect network.entries(node: 1, link: 1) == [prices(0, 2)]
@@ -91,7 +91,7 @@ test "a step stops at its deadline" {
 
 test "events wait for a crashed broker, and are delivered when it's back" {
   var network = Network.new([0, 1], Faults {})
-  network.subscribe(2, "ann", prices(0, 2))
+  network.subscribe(2, "ann", for_prices(0, 2))
   _ = network.settle()
 
   network.crash(1)
@@ -104,7 +104,7 @@ test "events wait for a crashed broker, and are delivered when it's back" {
 
 test "nothing is lost from a long queue, whichever end of its link is down" {
   var network = Network.new([0], Faults {})
-  network.subscribe(1, "ann", prices(0, 2))
+  network.subscribe(1, "ann", for_prices(0, 2))
   _ = network.settle()
 
   network.crash(1)
@@ -121,7 +121,7 @@ test "nothing is lost from a long queue, whichever end of its link is down" {
 
 test "each link of a broker with many neighbors makes up for its losses" {
   var network = Network.new(List.filled(100, Size(0)), Faults { loss: 50 })
-  for node in 1..=100 { network.subscribe(node, "c{node}", prices(0, 2)) }
+  for node in 1..=100 { network.subscribe(node, "c{node}", for_prices(0, 2)) }
   _ = network.settle()
 
   network.publish(0, priced(1))
@@ -130,7 +130,7 @@ test "each link of a broker with many neighbors makes up for its losses" {
 
 test "a crash ends a broker's timers, so it doesn't repeat an event on two of them" {
   var network = Network.new([0], Faults {})
-  network.subscribe(1, "ann", prices(0, 2))
+  network.subscribe(1, "ann", for_prices(0, 2))
   _ = network.settle()
 
   // The first timer is due just after the restarted broker has sent the event again.
@@ -146,13 +146,13 @@ test "a crash ends a broker's timers, so it doesn't repeat an event on two of th
 
 test "a consumer who cancels during an outage gets nothing after it" {
   var network = Network.new([0], Faults {})
-  network.subscribe(1, "ann", prices(0, 2))
+  network.subscribe(1, "ann", for_prices(0, 2))
   _ = network.settle()
 
   network.crash(1)
   network.publish(1, priced(1))
   network.cancel(1, "ann")
-  network.subscribe(1, "bo", prices(1, 1))
+  network.subscribe(1, "bo", for_prices(1, 1))
   expect deliveries(network.recover(1)) == ["e1 to bo"]
   expect network.entries(node: 0, link: 0) == [prices(1, 1)]
 }
@@ -162,7 +162,7 @@ test "a broker that stays down doesn't stop the others from serving new subscrip
   for node in 0..3 { network.crash(node) }
   network.restart(1, _ => {})
   network.restart(2, _ => {})
-  network.subscribe(1, "ann", prices(0, 2))
+  network.subscribe(1, "ann", for_prices(0, 2))
   _ = network.settle()
 
   network.publish(3, priced(4))
@@ -175,8 +175,8 @@ test "a broker that stays down doesn't stop the others from serving new subscrip
 
 test "each publish has its own id, which it keeps across links and crashes" {
   var network = Network.new([0], Faults {})
-  network.subscribe(0, "ann", prices(0, 2))
-  network.subscribe(1, "bo", prices(0, 2))
+  network.subscribe(0, "ann", for_prices(0, 2))
+  network.subscribe(1, "bo", for_prices(0, 2))
   _ = network.settle()
 
   event = priced(1)
@@ -196,7 +196,7 @@ test "each publish has its own id, which it keeps across links and crashes" {
 test "the clock goes on past the largest Int" {
   var network = Network.new([0], Faults {})
   network.now = Int.max_value()
-  network.subscribe(1, "ann", prices(0, 2))
+  network.subscribe(1, "ann", for_prices(0, 2))
   _ = network.settle()
   expect network.now - Int.max_value() == 3
 }
@@ -204,7 +204,7 @@ test "the clock goes on past the largest Int" {
 fn history_from(start: Int, faults: Faults) -> List<Entry> {
   var network = Network.new([0, 1], faults)
   network.now = start
-  network.subscribe(2, "ann", prices(0, 2))
+  network.subscribe(2, "ann", for_prices(0, 2))
   var log = network.settle()
   network.crash(1)
   network.publish(0, priced(1))

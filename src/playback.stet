@@ -20,7 +20,7 @@ pub fn play<E>(script: Script, faults: Faults, is_tracing: Bool, print: fn(Str) 
 
 fn Playback.run<E>(edit self, command: Command, print: fn(Str) fails E) {
   match command {
-    :subscribe(node, consumer, condition) => @network.subscribe(node, consumer, condition)
+    :subscribe(node, consumer, subscription) => @network.subscribe(node, consumer, subscription)
     :cancel(node, consumer) => @network.cancel(node, consumer)
     :publish(node, event) => @network.publish(node, event)
     :crash(node) => @network.crash(node)

@@ -74,9 +74,14 @@ pub fn table_lines(network: Network, names: [Text]) -> List<Text> {
 }
 
 fn broker_lines(broker: Broker, peers: [Peer], names: [Text]) -> List<Text> {
-  var lines = broker.consumers
-    .map((consumer, condition) => "    for {consumer}: {write_condition(condition)}")
-    .sorted()
+  var lines = List<Text>()
+  for consumer, subscription in broker.consumers {
+    for alternative in subscription.alternatives {
+      lines.push("    for {consumer}: {write_condition(alternative)}")
+    }
+  }
+
+  lines.sort()
   for at, link in broker.links {
     start = "    to {names[peers[at].node]}:"
     for entry in write_sorted(link.endpoint.table.entries) { lines.push("{start} {entry}") }

@@ -1,16 +1,25 @@
 // Plays random histories on random trees, and checks the rules in NOTES.md after every message.
 import random
-import ./conditions { Condition }
 import ./links { Link, Parcel }
 import ./network { Entry, Faults, Network, Tick }
-import ./samples { Offer, Region, RegionWish, Wish }
+import ./samples { Offer, Region, RegionWish, Wish, broadest }
+import ./subscriptions { Subscription }
 
 // Brokers that never fall silent have to fail a test, and not just use up its time. The longest
 // stretch in a correct run is under a tenth of this.
 const max_steps = 10_000
 
 // `reached` has the nodes at which the subscription has taken effect.
-data Consumer { node: Size, wish: Wish, condition: Condition, reached: Set<Size> }
+data Consumer { node: Size, wishes: List<Wish>, reached: Set<Size> }
+
+fn Consumer.wants(self, offer: Offer) -> Bool { @wishes.any(wish => wish.wants(offer)) }
+
+fn covers(link: Link, wishes: [Wish]) -> Bool {
+  wishes.all(wish => {
+    condition = wish.condition()
+    link.endpoint.table.entries.any(entry => entry.covers(condition))
+  })
+}
 
 // `numbers` has the event's number on each link that it has been sent on, by the link's two ends.
 data Published {
@@ -42,7 +51,7 @@ fn Audit.next_hop(self, from: Size, to: Size) -> Size {
 fn Audit.wishes_beyond(self, from: Size, neighbor: Size) -> List<Wish> {
   @consumers.values()
     .filter(consumer => consumer.node != from and @next_hop(from, consumer.node) == neighbor)
-    .map(consumer => consumer.wish)
+    .flat_map(consumer => consumer.wishes)
 }
 
 fn Audit.is_up(self, node: Size) -> Bool { @network.nodes[node].state is :up(_) }
@@ -74,8 +83,8 @@ fn Audit.check_log(edit self, log: [Entry]) {
         expect @consumers.has(delivery.consumer)  // Rule 1
         consumer = @consumers[delivery.consumer]
         edit event = @events[delivery.publication.event.name]
-        expect consumer.node == entry.node and consumer.wish.wants(event.offer)  // Rule 1
-        expect event.received_by.add(delivery.consumer)                          // Rule 6
+        expect consumer.node == entry.node and consumer.wants(event.offer)  // Rule 1
+        expect event.received_by.add(delivery.consumer)                     // Rule 6
       }
       :sent(to, :event(parcel), _) => @check_crossing(entry.node, to, parcel)
       :sent(_, _, _) | :table_changed(_, _) | :crashed | :restarted => {}
@@ -106,7 +115,7 @@ fn Audit.check_tables(edit self) {
       if node == consumer.node { continue }
       neighbor = @next_hop(node, consumer.node)
       link = @link(node, neighbor) else continue
-      is_covered = link.endpoint.table.entries.any(entry => entry.covers(consumer.condition))
+      is_covered = covers(link, consumer.wishes)
       if consumer.reached.has(node) {
         expect is_covered or not link.endpoint.table.is_complete  // Rule 2
       } else if is_covered
@@ -154,14 +163,12 @@ fn Audit.settle(edit self) {
 fn Audit.check_reach(self, consumer: Consumer, node: Size) {
   if node == consumer.node { return }
   link = @link(node, @next_hop(node, consumer.node)) else panic("the node is up")
-  expect link.endpoint.table.entries.any(entry => entry.covers(consumer.condition))
+  expect covers(link, consumer.wishes)
 }
 
 fn Audit.check_settled_link(self, from: Size, to: Size) {
   link = @link(from, to) else panic("every broker is up")
-  wishes = @wishes_beyond(from, to)
-  broadest = wishes.filter(a => not wishes.any(b => b.includes(a) and not a.includes(b)))
-  expect link.endpoint.table.entries == Set.of(broadest.map(wish => wish.condition()))  // Rule 4
+  expect link.endpoint.table.entries == broadest(@wishes_beyond(from, to))  // Rule 4
   expect link.outbox.events.is_empty() and link.held.is_empty()
 }
 
@@ -177,9 +184,13 @@ fn draw_wish(edit rng: random.Rng) -> Wish {
   Wish { prices: if rng.chance(0.8) { (rng.below(5), rng.below(5)) } else { none }, region }
 }
 
-fn Audit.subscribe(edit self, node: Size, name: Str, wish: Wish) {
-  @consumers[name] = Consumer { node, wish, condition: wish.condition(), reached: Set.of([node]) }
-  @network.subscribe(node, name, wish.condition())
+fn draw_wishes(edit rng: random.Rng) -> List<Wish> {
+  List.filled_by(1 + rng.below(3), _ => draw_wish(edit rng))
+}
+
+fn Audit.subscribe(edit self, node: Size, name: Str, wishes: [Wish]) {
+  @consumers[name] = Consumer { node, wishes, reached: Set.of([node]) }
+  @network.subscribe(node, name, Subscription.of(wishes.map(wish => wish.condition())))
 }
 
 // What a consumer is owed ends with its subscription, but what it has received still counts.
@@ -199,13 +210,12 @@ fn Audit.restart(edit self, node: Size) {
 fn Audit.take_random_step(edit self, edit rng: random.Rng, name: Str, crash_rate: F64) {
   node = rng.below(@network.nodes.size)
   match rng.below(24) {
-    0..=3 => @subscribe(node, name, draw_wish(edit rng))
+    0..=3 => @subscribe(node, name, draw_wishes(edit rng))
     4..=6 => if rng.choice(@consumers.keys()) is some(leaver) { @cancel(leaver) }
     7..=12 => {
       offer = Offer { price: rng.below(5), region: draw_region(edit rng) }
-      owed = @consumers.filter(
-        (_, consumer) => consumer.reached.has(node) and consumer.wish.wants(offer)
-      )
+      owed =
+        @consumers.filter((_, consumer) => consumer.reached.has(node) and consumer.wants(offer))
       @events[name] = Published { offer, origin: node, owed_to: owed.keys() }
       @network.publish(node, Frozen.of(offer.event(name)))
     }
@@ -218,10 +228,10 @@ fn Audit.take_random_step(edit self, edit rng: random.Rng, name: Str, crash_rate
     }
     17 => @settle()
     18..=21 => if rng.choice(@consumers.keys()) is some(mover) {
-      wish = if rng.chance(0.5) { @consumers[mover].wish } else { draw_wish(edit rng) }
+      wishes = if rng.chance(0.5) { @consumers[mover].wishes } else { draw_wishes(edit rng) }
       @cancel(mover)
       @run_until(@network.now + rng.below(2))
-      @subscribe(node, mover, wish)
+      @subscribe(node, mover, wishes)
     }
     else => @run_until(@network.now + rng.below(30))
   }

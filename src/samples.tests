@@ -1,5 +1,6 @@
 // Small conditions and events for tests to generate, with a plain model of what they mean.
 import ./conditions { Clause, Condition, Event, Number, Range, Test, Value }
+import ./subscriptions { Subscription }
 
 pub type Price = Int where 0 <= it <= 4
 
@@ -26,6 +27,8 @@ pub fn prices(low: Int, high: Int) -> Condition {
     high: number(high),
   }))
 }
+
+pub fn for_prices(low: Int, high: Int) -> Subscription { Subscription.of([prices(low, high)]) }
 
 pub fn and_also(condition: Condition, field: Str, test: Test) -> Condition {
   condition.narrowed(Clause { field, test }) else panic("the sample contradicts itself")
@@ -85,4 +88,10 @@ pub fn Wish.includes(self, other: Wish) -> Bool {
   }
 
   true
+}
+
+// The conditions of the wishes that no other strictly includes.
+pub fn broadest(wishes: [Wish]) -> Set<Condition> {
+  kept = wishes.filter(a => not wishes.any(b => b.includes(a) and not a.includes(b)))
+  Set.of(kept.map(wish => wish.condition()))
 }

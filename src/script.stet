@@ -1,11 +1,12 @@
 // Reads a script, which has one command on each line. All of it is checked before any of it is run.
 import scan { Scanner }
-import ./conditions { Condition, Event }
+import ./conditions { Event }
 import ./notation { name_bytes, read_condition, read_fields, read_name }
+import ./subscriptions { Subscription }
 
 // A node is a broker's position in the script's `brokers`.
 pub type Command =
-  | subscribe(node: Size, consumer: Text, Condition)
+  | subscribe(node: Size, consumer: Text, Subscription)
   | cancel(node: Size, consumer: Text)
   | publish(node: Size, Frozen<Event>)
   | crash(node: Size)
@@ -120,14 +121,14 @@ fn Reader.read_subscribe(edit self, edit scanner: Scanner) -> Command {
   }
 
   node = @read_place(edit scanner)
-  condition = if scanner.eat_keyword("where", name_bytes) {
-    read_condition(edit scanner)
+  subscription = if scanner.eat_keyword("where", name_bytes) {
+    Subscription.of([read_condition(edit scanner)])
   } else {
-    Condition.everything()
+    Subscription.everything()
   }
 
   @homes[consumer] = node
-  :subscribe(node, consumer, condition)
+  :subscribe(node, consumer, subscription)
 }
 
 fn Reader.read_place(self, edit scanner: Scanner) -> Size {

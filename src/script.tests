@@ -1,4 +1,4 @@
-import ./samples { Offer, prices }
+import ./samples { Offer, for_prices }
 
 test "reads every command" {
   text = """
@@ -21,10 +21,10 @@ test "reads every command" {
     brokers: ["hub", "paris", "lyon"],
     parents: [0, 1],
     commands: [
-      :subscribe(2, "ann", prices(1, 2)),
+      :subscribe(2, "ann", for_prices(1, 2)),
       :publish(0, Frozen.of(Offer { price: 1, region: :eu }.event("e"))),
       :cancel(2, "ann"),
-      :subscribe(0, "ann", Condition.everything()),
+      :subscribe(0, "ann", Subscription.everything()),
       :crash(1),
       :wait(7),
       :restart(1),

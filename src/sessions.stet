@@ -63,7 +63,7 @@ pub spec fn Endpoint.count(self, condition: Condition) -> Int {
   @announcer.interest.count(condition)
 }
 
-pub fn Endpoint.add(edit self, condition: Condition) {
+fn Endpoint.add(edit self, condition: Condition) {
   claim every other: Condition {
     @count(other) == (old self).count(other) + if other == condition { 1 } else { 0 }
   }
@@ -73,7 +73,7 @@ pub fn Endpoint.add(edit self, condition: Condition) {
   @announcer.add(condition)
 }
 
-pub fn Endpoint.remove(edit self, condition: Condition) {
+fn Endpoint.remove(edit self, condition: Condition) {
   require @announcer.interest.wanted.has(condition)
   claim every other: Condition {
     @count(other) == (old self).count(other) - if other == condition { 1 } else { 0 }
@@ -84,7 +84,7 @@ pub fn Endpoint.remove(edit self, condition: Condition) {
   @announcer.remove(condition)
 }
 
-// Takes on what changed in another link's table.
+// Takes on what changed in another link's table, or in a consumer's subscription.
 pub fn Endpoint.follow(edit self, changes: Changes) {
   claim every condition: Condition {
     @count(condition) == (old self).count(condition) + changes.gain(condition)

@@ -89,7 +89,7 @@ pub spec fn have_settled(nodes: [Node]) -> Bool {
   }
 }
 
-spec fn Node.consumers(self) -> Map<Text, Condition> {
+spec fn Node.consumers(self) -> Map<Text, Subscription> {
   match @state {
     :up(broker) => broker.consumers
     :down(outage) => outage.consumers
@@ -97,7 +97,7 @@ spec fn Node.consumers(self) -> Map<Text, Condition> {
 }
 
 spec fn Node.has_subscriber(self, condition: Condition) -> Bool {
-  any _, theirs in @consumers() { theirs == condition }
+  any _, theirs in @consumers() { theirs.alternatives.has(condition) }
 }
 
 // A walk that never turns back climbs toward the root and then descends, so this shrinks.
@@ -105,7 +105,7 @@ spec fn steps_left(nodes: [Node], node: Size, link: Size) -> Int {
   if node > 0 and link == 0 { nodes.size + node } else { max(nodes.size - node, 0) }
 }
 
-// Whether a consumer anywhere beyond the link has this very condition. It looks at no table.
+// Whether a consumer anywhere beyond the link has this very alternative. It looks at no table.
 pub spec fn is_wanted_beyond(nodes: [Node], node: Size, link: Size, condition: Condition) -> Bool {
   decreases steps_left(nodes, node, link)
 
