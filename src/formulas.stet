@@ -73,7 +73,7 @@ fn Formula.narrow(self, conditions: [Condition], edit culprit: Term?) -> List<Co
       narrowed
     }
     :all_of(parts) => {
-      var narrowed: List<Condition> = conditions
+      var narrowed = copy conditions
       for part in parts { narrowed = part.narrow(narrowed, edit culprit) }
       narrowed
     }

@@ -338,3 +338,138 @@ test "a move on faulty links drops only the repeats, and the rest keep their tic
       == CommandResult { stdout }
   })
 }
+
+test "a consumer receives an event once, however many of its alternatives it meets" with scenarios {
+  input = """
+    broker hub
+    broker paris under hub
+    subscribe ann at paris where price < 20 and (region starts_with "eu" or region in ("uk", "ch"))
+    subscribe bo at paris where region = "uk" or price < 5 and region = "eu-west" or kind = "toy"
+    settle
+    publish lamp at hub with price = 12, region = "eu-west"
+    publish desk at hub with price = 80, region = "uk", kind = "toy"
+    publish vase at hub with price = 20, region = "ch"
+    publish mug at hub with price = 19.5, region = "ch"
+    """
+  stdout = """
+    [6] ann receives lamp with price = 12, region = "eu-west"
+    [6] bo receives desk with price = 80, region = "uk", kind = "toy"
+    [6] ann receives mug with price = 19.5, region = "ch"
+    [8] tables
+      hub
+        to paris: kind = "toy"
+        to paris: price < 20 and region = "ch"
+        to paris: price < 20 and region starts_with "eu"
+        to paris: region = "uk"
+      paris
+        for ann: price < 20 and region = "ch"
+        for ann: price < 20 and region = "uk"
+        for ann: price < 20 and region starts_with "eu"
+        for bo: kind = "toy"
+        for bo: price < 5 and region = "eu-west"
+        for bo: region = "uk"
+        to hub: nothing
+
+    """
+  with_tool(() => {
+    expect run_command("", input: input) == CommandResult { stdout }
+  })
+}
+
+test "only part of a subscription may be withheld, and ranges that touch aren't merged"
+    with scenarios {
+  input = """
+    broker hub
+    broker paris under hub
+    subscribe ann at paris where size in (1, 2, "large")
+    subscribe bo at paris where size <= 2 or size >= 2 and size <= 9
+    settle
+    tables
+    cancel bo
+    publish lamp at hub with size = 2
+    """
+  stdout = """
+    [0] paris -> hub: update 1, +3 -0
+    [1] hub installs, to paris: size = "large"
+    [1] hub installs, to paris: size = 1
+    [1] hub installs, to paris: size = 2
+    [1] hub -> paris: ack of update 1
+    [2] paris -> hub: update 2, +2 -2
+    [3] hub installs, to paris: size <= 2
+    [3] hub installs, to paris: size >= 2 and size <= 9
+    [3] hub withdraws, to paris: size = 1
+    [3] hub withdraws, to paris: size = 2
+    [3] hub -> paris: ack of update 2
+    [5] tables
+      hub
+        to paris: size <= 2
+        to paris: size = "large"
+        to paris: size >= 2 and size <= 9
+      paris
+        for ann: size = "large"
+        for ann: size = 1
+        for ann: size = 2
+        for bo: size <= 2
+        for bo: size >= 2 and size <= 9
+        to hub: nothing
+    [5] paris -> hub: update 3, +2 -2
+    [5] hub -> paris: event 0, lamp
+    [6] hub installs, to paris: size = 1
+    [6] hub installs, to paris: size = 2
+    [6] hub withdraws, to paris: size <= 2
+    [6] hub withdraws, to paris: size >= 2 and size <= 9
+    [6] hub -> paris: ack of update 3
+    [6] ann receives lamp with size = 2
+    [6] paris -> hub: ack of event 0
+    [8] tables
+      hub
+        to paris: size = "large"
+        to paris: size = 1
+        to paris: size = 2
+      paris
+        for ann: size = "large"
+        for ann: size = 1
+        for ann: size = 2
+        to hub: nothing
+
+    """
+  with_tool(() => {
+    expect run_command("--trace", input: input) == CommandResult { stdout }
+  })
+}
+
+test "1,000 alternatives are allowed, and `or` and `in` are still names" with scenarios {
+  input = """
+    broker hub
+    subscribe ann at hub where or in (1, 2, 3, 4, 5, 6, 7, 8, 9, 10) and or in (5, 6, 7, 8, 9, 10, 11, 12, 13, 14) and or in (9, 10, 11, 12, 13, 14, 15, 16, 17, 18)
+    subscribe bo at hub where in in (1, 1.0) or in < 3 or (in > 5 and in < 4) or ((or = "x"))
+    publish lamp at hub with or = 10
+    publish desk at hub with or = 8, in = 1
+    """
+  stdout = """
+    [0] ann receives lamp with or = 10
+    [0] bo receives desk with or = 8, in = 1
+    [0] tables
+      hub
+        for ann: or = 10
+        for ann: or = 9
+        for bo: in < 3
+        for bo: or = "x"
+
+    """
+  with_tool(() => {
+    expect run_command("", input: input) == CommandResult { stdout }
+  })
+}
+
+test "1,001 alternatives are a mistake, even if few would remain" with scenarios {
+  input = """
+    broker hub
+    publish lamp at hub
+    subscribe ann at hub where n in (1, 2, 3, 4, 5, 6, 7, 8, 9, 10) and n in (5, 6, 7, 8, 9, 10, 11, 12, 13, 14) and n in (9, 10, 11, 12, 13, 14, 15, 16, 17, 18) or n = 0
+    """
+  stderr = "brokers: line 3, column 28: there are more than 1,000 alternatives\n"
+  with_tool(() => {
+    expect run_command("", input: input) == CommandResult { exit_code: 1, stderr }
+  })
+}

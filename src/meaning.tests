@@ -3,7 +3,8 @@
 import random
 import scan
 import ./conditions { Condition, Event }
-import ./notation { read_condition, read_fields, write_condition }
+import ./notation { read_fields, read_subscription, write_condition }
+import ./subscriptions { Subscription }
 
 type Datum = millionths(Int) | text(Text)
 data Term { field: Text, operator: Text, datum: Datum }
@@ -93,22 +94,28 @@ fn draw_terms(edit rng: random.Rng, most: Size) -> List<Term> {
   terms
 }
 
-fn condition_in(text: Str) -> Condition? {
-  if text == "" or text == "everything" { return Condition.everything() }
+fn subscription_in(text: Str) -> Subscription? {
   var scanner = scan.new(text)
-  condition = read_condition(edit scanner) catch e {
+  subscription = read_subscription(edit scanner) catch e {
     expect e.message.starts_with("no event could meet")
     return none
   }
 
   scanner.expect_end()
-  condition
+  subscription
 }
 
+fn condition_in(text: Str) -> Condition? {
+  if text == "" or text == "everything" { return Condition.everything() }
+  alternatives = (try subscription_in(text)).alternatives
+  expect alternatives.size == 1
+  alternatives.key_at(0)
+}
+
+fn Term.written(self) -> Text { "{@field} {@operator} {@datum.written()}" }
+
 fn condition_of(terms: [Term]) -> Condition? {
-  condition_in(
-    terms.map(term => "{term.field} {term.operator} {term.datum.written()}").join(" and ")
-  )
+  condition_in(terms.map(term => term.written()).join(" and "))
 }
 
 // Most fields get a value that the terms allow, so that an event often passes, or only just fails.
@@ -198,5 +205,60 @@ test "a condition covers another just when no event tells against it" (seed: Int
     expect b.covers(a) == includes(second, first)
     if a.covers(b) and a != b { expect a.narrowness() < b.narrowness() }
     expect (a == b) == (includes(first, second) and includes(second, first))
+  }
+}
+
+// Some text with `and`, `or` and `in`, and the alternatives that it stands for, with none dropped.
+data Sample { text: Text, alternatives: List<List<Term>>, is_choice: Bool = false }
+
+// It only has the parentheses that it needs, so that `and` has to bind tighter than `or`.
+fn Sample.as_factor(self) -> Text {
+  if @is_choice { "({@text})" } else { @text }
+}
+
+fn draw_sample(edit rng: random.Rng, depth: Int) -> Sample {
+  if depth == 0 or rng.chance(0.2) {
+    if draw_terms(edit rng, most: 3) is [term, ..] {
+      return Sample { text: term.written(), alternatives: [[term]] }
+    }
+
+    field = pick(edit rng, fields)
+    terms = List.filled_by(1 + rng.below(2), _ => Term {
+      ..draw_term(edit rng, field, rng.chance(0.5)),
+      operator: "=",
+    })
+
+    values = terms.map(term => term.datum.written()).join(", ")
+    return Sample { text: "{field} in ({values})", alternatives: terms.map(term => [term]) }
+  }
+
+  left = draw_sample(edit rng, depth - 1)
+  right = draw_sample(edit rng, depth - 1)
+  if rng.chance(0.5) {
+    alternatives = left.alternatives + right.alternatives
+    Sample { text: "{left.text} or {right.text}", alternatives, is_choice: true }
+  } else {
+    alternatives = left.alternatives.flat_map(a => right.alternatives.map(b => a + b))
+    Sample { text: "{left.as_factor()} and {right.as_factor()}", alternatives }
+  }
+}
+
+test "a subscription has just the broadest alternatives that can be met, and matches by any" (
+  seed: Int,
+) {
+  var rng = random.new(seed)
+  for _ in 0..5 {
+    sample = draw_sample(edit rng, depth: 3)
+    possible = sample.alternatives.filter(terms => can_be_met(terms))
+    expect (subscription_in(sample.text) is none) == possible.is_empty()
+    subscription = subscription_in(sample.text) else continue
+
+    broadest = possible.filter(a => not possible.any(b => includes(b, a) and not includes(a, b)))
+    expect subscription.alternatives == Set.of(broadest.filter_map(terms => condition_of(terms)))
+    for near in possible {
+      data = draw_data(edit rng, near)
+      expect subscription.matches(event_of(data))
+        == sample.alternatives.any(terms => terms.all(term => term.allows(data.get(term.field))))
+    }
   }
 }

@@ -1,9 +1,12 @@
-// Reads and writes conditions, such as `price < 20 and region starts_with "eu-"`, and events'
-// fields.
+// Reads and writes conditions, such as `price < 20 and region in ("uk", "ch")`, and events' fields.
 import scan { Scanner }
 import ./conditions {
   Clause, Comparison, Condition, Number, Range, Test, Value, highest, lowest, smallest_step,
 }
+import ./formulas { Formula, Term, max_alternatives }
+import ./subscriptions { Subscription }
+
+const max_nesting = 50
 
 pub const name_bytes = ascii_set_where(c => c.is_letter() or c.is_digit() or c is '_' | '-' | '.')
 
@@ -66,31 +69,89 @@ fn read_test(edit scanner: Scanner) -> Test? {
   if scanner.eat_token("<") { return Comparison.below.test(read_number(edit scanner)) }
   if scanner.eat_token(">") { return Comparison.above.test(read_number(edit scanner)) }
   if not scanner.eat_token("=") {
-    fail scanner.error("expected =, <, <=, >, >= or starts_with")
+    fail scanner.error("expected =, <, <=, >, >=, in or starts_with")
   }
 
-  match read_value(edit scanner) {
+  equal_to(read_value(edit scanner))
+}
+
+fn equal_to(value: Value) -> Test? {
+  match value {
     :number(number) => Comparison.equal_to.test(number)
     :text(text) => :exactly(text)
   }
 }
 
-pub fn read_condition(edit scanner: Scanner) -> Condition {
-  var condition = Condition.everything()
+fn read_list(edit scanner: Scanner) -> List<Value> {
+  scanner.expect_token("(")
+  if scanner.skip_to_token() == ')' { fail scanner.error("a list needs at least one value") }
+  var values = List<Value>()
   loop {
-    _ = scanner.skip_to_token()
-    start = scanner.offset()
-    field = read_name(edit scanner, "a field's name")
-    narrowed = if read_test(edit scanner) is some(test) {
-      condition.narrowed(Clause { field, test })
-    } else {
-      none
+    values.push(read_value(edit scanner))
+    if scanner.eat_token(")") { return values }
+    if not scanner.eat_token(",") {
+      fail scanner.error("expected a comma or a closing parenthesis")
+    }
+  }
+}
+
+fn read_term(edit scanner: Scanner) -> Term {
+  _ = scanner.skip_to_token()
+  offset = scanner.offset()
+  field = read_name(edit scanner, "a field's name")
+  tests: List<Test> = if scanner.eat_keyword("in", name_bytes) {
+    read_list(edit scanner).filter_map(equal_to)
+  } else if read_test(edit scanner) is some(test) {
+    [test]
+  } else {
+    []
+  }
+
+  Term { field, tests, offset }
+}
+
+// `depth` is the number of groups around it.
+fn read_term_or_group(edit scanner: Scanner, depth: Int) -> Formula {
+  if scanner.skip_to_token() != '(' { return :term(read_term(edit scanner)) }
+  if depth == max_nesting {
+    fail scanner.error("groups can't be nested more than {max_nesting} deep")
+  }
+
+  scanner.expect_token("(")
+  group = read_formula(edit scanner, depth + 1)
+  if not scanner.eat_token(")") { fail scanner.error("expected a closing parenthesis") }
+  group
+}
+
+fn read_formula(edit scanner: Scanner, depth: Int) -> Formula {
+  var choices = List<Formula>()
+  loop {
+    var parts: List<Formula> = [read_term_or_group(edit scanner, depth)]
+    while scanner.eat_keyword("and", name_bytes) {
+      parts.push(read_term_or_group(edit scanner, depth))
     }
 
-    condition =
-      narrowed else fail scanner.error_at(start, "no event could meet the conditions on {field}")
-    if not scanner.eat_keyword("and", name_bytes) { return condition }
+    choices.push(:all_of(parts))
+    if not scanner.eat_keyword("or", name_bytes) { return :any_of(choices) }
   }
+}
+
+// The alternatives are counted first, since a short line can have too many to work out.
+pub fn read_subscription(edit scanner: Scanner) -> Subscription {
+  _ = scanner.skip_to_token()
+  start = scanner.offset()
+  formula = read_formula(edit scanner, depth: 0)
+  if formula.count() is none {
+    fail scanner.error_at(
+      start,
+      "there are more than {max_alternatives.with_commas()} alternatives",
+    )
+  }
+
+  var culprit: Term? = none
+  if formula.multiply_out(edit culprit) is some(subscription) { return subscription }
+  term = culprit else panic("some term ruled out the last alternative")
+  fail scanner.error_at(term.offset, "no event could meet the conditions on {term.field}")
 }
 
 pub fn read_fields(edit scanner: Scanner) -> Map<Text, Value> {

@@ -1,9 +1,14 @@
 import ./conditions { Event }
 
-fn condition_of(text: Str) -> Condition {
+fn subscription_of(text: Str) -> Subscription {
   var scanner = scan.new(text)
-  condition = read_condition(edit scanner)
+  subscription = read_subscription(edit scanner)
   scanner.expect_end()
+  subscription
+}
+
+fn condition_of(text: Str) -> Condition {
+  [condition] = subscription_of(text).alternatives.keys() else panic("there's one alternative")
   condition
 }
 
@@ -13,7 +18,8 @@ fn fields_of(text: Str) -> Map<Text, Value> {
 }
 
 fn rewritten(text: Str) -> Text {
-  write_condition(condition_of(text)) catch e { "{e.column}: {e.message}" }
+  subscription = subscription_of(text) catch e { return "{e.column}: {e.message}" }
+  subscription.alternatives.map(write_condition).sorted().join(" | ")
 }
 
 test rewritten {
@@ -28,11 +34,45 @@ test rewritten {
   `a < -9223372036854.775808`              => `1: no event could meet the conditions on a`
   `a < 0.0000001`                          => `5: expected a number, with up to 12 digits before the point and 6 after`
   `a < 9999999999999`                      => `5: expected a number, with up to 12 digits before the point and 6 after`
-  `a ~ 1`                                  => `3: expected =, <, <=, >, >= or starts_with`
+  `a ~ 1`                                  => `3: expected =, <, <=, >, >=, in or starts_with`
   `a starts_with eu`                       => `15: expected text in double quotes`
   `a = "eu`                                => `8: expected a closing quote, \" or \\`
   "a = \"e\tu\""                           => `6: text can't have control characters`
   `a = 1 and`                              => `10: expected a field's name`
+  `a = 1 or b = 2 and c = 3`               => `a = 1 | b = 2 and c = 3`
+  `(a=1 or b=2)and(c=3)`                   => `a = 1 and c = 3 | b = 2 and c = 3`
+  `a in(1,"1",1.0, "x,)")`                 => `a = "1" | a = "x,)" | a = 1`
+  `or in (1) or in = 2 and and = 3`        => `and = 3 and in = 2 | or = 1`
+  `a = 1 or order = 2 or index = 3`        => `a = 1 | index = 3 | order = 2`
+  `a <= 2 or a >= 2 or a = 2`              => `a <= 2 | a >= 2`
+  `a > 9223372036854.775807 or b = 1`      => `b = 1`
+  `a in (1, 2) and a > 1 and a > 2`        => `27: no event could meet the conditions on a`
+  `a < 1 and a > 1 or b = 1 and b = 2`     => `30: no event could meet the conditions on b`
+  `a in ( )`                               => `8: a list needs at least one value`
+  `a in (1 2)`                             => `9: expected a comma or a closing parenthesis`
+  `a in (1`                                => `8: expected a comma or a closing parenthesis`
+  `a in (1,)`                              => `9: expected a number, with up to 12 digits before the point and 6 after`
+  `a in 1`                                 => "6: expected `(`"
+  `a = 1 and ()`                           => `12: expected a field's name`
+  `((a = 1)`                               => `9: expected a closing parenthesis`
+  `a = 1 or`                               => `9: expected a field's name`
+}
+
+fn nested(depth: Size) -> Text { "(".repeat(depth) + "a in (1)" + ")".repeat(depth) }
+
+test "groups nest 50 deep and no more, and a list isn't a group" {
+  expect rewritten("{nested(50)} and {nested(50)}") == "a = 1"
+  expect rewritten(nested(each(51, 10_000))) == "51: groups can't be nested more than 50 deep"
+}
+
+test "alternatives are counted before any is dropped or worked out" {
+  thousand = "a = 1" + " or a = 1".repeat(999)
+  too_many = "1: there are more than 1,000 alternatives"
+  expect rewritten(thousand) == "a = 1"
+  expect rewritten("{thousand} or a > 9223372036854.775807") == too_many
+  expect rewritten("a = 1 and a = 2 and ({thousand} or a = 1)") == too_many
+  expect rewritten(List.filled_by(200, n => "f{n} in (1, 2)").join(" and ")) == too_many
+  expect rewritten("a = 1" + " and a = 1".repeat(2000)) == "a = 1"
 }
 
 test "each comparison means what it says, right at its boundary" {

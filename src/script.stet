@@ -1,7 +1,7 @@
 // Reads a script, which has one command on each line. All of it is checked before any of it is run.
 import scan { Scanner }
 import ./conditions { Event }
-import ./notation { name_bytes, read_condition, read_fields, read_name }
+import ./notation { name_bytes, read_fields, read_name, read_subscription }
 import ./subscriptions { Subscription }
 
 // A node is a broker's position in the script's `brokers`.
@@ -122,7 +122,7 @@ fn Reader.read_subscribe(edit self, edit scanner: Scanner) -> Command {
 
   node = @read_place(edit scanner)
   subscription = if scanner.eat_keyword("where", name_bytes) {
-    Subscription.of([read_condition(edit scanner)])
+    read_subscription(edit scanner)
   } else {
     Subscription.everything()
   }

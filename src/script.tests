@@ -52,7 +52,8 @@ test mistake_in {
   "subscribe ann at b"                         => "2:18: there's no broker named b"
   "subscribe ann a"                            => "2:15: expected `at` and a broker"
   "subscribe ann at a\nsubscribe ann at a"     => "3:11: ann already has a subscription"
-  "subscribe ann at a where x = 1 or x = 2"    => "2:32: expected the end of the line"
+  "subscribe ann at a where x = 1 xor x = 2"   => "2:32: expected the end of the line"
+  "subscribe ann at a where (x = 1))"          => "2:33: expected the end of the line"
   "subscribe ann at a\ncancel ann\ncancel ann" => "4:8: ann has no subscription"
   "crash a\ncrash a"                           => "3:7: a is already down"
   "restart a"                                  => "2:9: a isn't down"
