@@ -247,6 +247,23 @@ pub fn Broker.subscribe(edit self, consumer: Str, subscription: Subscription) ->
   Reaction { packets: announce_all(edit @links) }
 }
 
+// The links hear only of the outcome, so no table is ever without what both versions ask for.
+pub fn Broker.change(edit self, consumer: Str, subscription: Subscription) -> Reaction {
+  require @consumers.has(consumer)
+  claim result.deliveries.is_empty() and identical(@consumers.get(consumer), some(subscription))
+  claim every other: Text {
+    other == consumer or identical(@consumers.get(other), (old @consumers).get(other))
+  }
+
+  claim sends_rightly(@links, result.packets)
+  claim keeps_events(old @links, @links)
+  claim keeps_step(old @links, @links) and speaks_truly(@links, result.packets)
+
+  before = replace(edit @consumers[consumer], subscription)
+  replace_in_all(edit @links, before.alternatives, subscription.alternatives)
+  Reaction { packets: announce_all(edit @links) }
+}
+
 pub fn Broker.cancel(edit self, consumer: Str) -> Reaction {
   require @consumers.has(consumer)
   claim result.deliveries.is_empty() and not @consumers.has(consumer)

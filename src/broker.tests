@@ -57,6 +57,42 @@ test "only the alternatives that nothing covers are passed on, in one update" {
     == [Packet { link: 0, message: install(2, prices(2, 3)) }]
 }
 
+test "a change sends each link one update, with just the difference in its broadest conditions" {
+  var broker = Broker.new(2)
+  _ = broker.subscribe("ann", Subscription.of([prices(0, 1), prices(2, 5)]))
+  _ = broker.subscribe("bo", for_prices(3, 3))
+  for link in 0..2 { _ = broker.receive(link, :update_received(first_session, 1)) }
+
+  expect broker.change("bo", for_prices(4, 4)).packets.is_empty()
+  expect broker.change("ann", Subscription.of([prices(2, 5), prices(0, 1)])).packets.is_empty()
+
+  message = Message.update(first_session, Update {
+    version: 2,
+    is_whole: false,
+    install: Set.of([prices(4, 4), prices(7, 8)]),
+    withdraw: Set.of([prices(2, 5)]),
+  })
+
+  expect broker.change("ann", Subscription.of([prices(0, 1), prices(7, 8)])).packets
+    == [Packet { link: 0, message }, Packet { link: 1, message }]
+}
+
+test "a change that's undone while an update is unanswered is never sent" {
+  var broker = Broker.new(1)
+  _ = broker.subscribe("ann", for_prices(0, 1))
+  expect broker.change("ann", for_prices(2, 3)).packets.is_empty()
+  expect broker.change("ann", for_prices(0, 1)).packets.is_empty()
+  expect broker.receive(0, :update_received(first_session, 1)).packets.is_empty()
+}
+
+test "a consumer who changes keeps its place in the order of deliveries" {
+  var broker = Broker.new(0)
+  for name in ["ann", "bo", "cy"] { _ = broker.subscribe(name, for_prices(0, 2)) }
+  _ = broker.change("ann", for_prices(2, 4))
+  expect broker.publish(priced(2)).deliveries.map(delivery => delivery.consumer)
+    == ["ann", "bo", "cy"]
+}
+
 test "a neighbor's subscription is passed to the others, and not back" {
   var broker = Broker.new(3)
   expect broker.receive(1, install(1, prices(0, 2))).packets == [

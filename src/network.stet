@@ -83,7 +83,7 @@ pub type Network {
   claim has_genuine_timers(@nodes)
 
   // Nothing else changes a subscription, not even a crash.
-  claim every method except [subscribe, cancel] { keeps_consumers(old @nodes, @nodes) }
+  claim every method except [subscribe, change, cancel] { keeps_consumers(old @nodes, @nodes) }
 
   // Nothing that waits for a crashed broker is lost before it restarts.
   claim every method except [restart] { keeps_outages(old @nodes, @nodes) }
@@ -155,6 +155,15 @@ pub fn Network.subscribe(edit self, node: Size, consumer: Str, subscription: Sub
 
   match edit @nodes[node].state {
     :up(broker) => @carry_out(node, broker.subscribe(consumer, subscription))
+    :down(outage) => outage.consumers[consumer] = subscription
+  }
+}
+
+pub fn Network.change(edit self, node: Size, consumer: Str, subscription: Subscription) {
+  claim resubscribes(old @nodes, @nodes, node, consumer, subscription)
+
+  match edit @nodes[node].state {
+    :up(broker) => @carry_out(node, broker.change(consumer, subscription))
     :down(outage) => outage.consumers[consumer] = subscription
   }
 }

@@ -157,6 +157,44 @@ test "a consumer who cancels during an outage gets nothing after it" {
   expect network.entries(node: 0, link: 0) == [prices(1, 1)]
 }
 
+test "20 changes during a feed of 1,000 events lose none that meets every version" (seed: Int) {
+  faults = each(Faults {}, Faults { loss: 30, repeat: 30, delay: 8, seed })
+  var network = Network.new([0, 1, 2], faults)
+  network.subscribe(3, "ann", for_prices(0, 2))
+  _ = network.settle()
+
+  // Neither version covers the other, so each change withdraws all that the tables have.
+  for number in 0..1000 {
+    if number % 100 == 25 { network.change(3, "ann", for_prices(2, 4)) }
+    if number % 100 == 75 { network.change(3, "ann", for_prices(0, 2)) }
+    network.publish(0, priced(2))
+    deadline = network.now + 1
+    while network.step(deadline) {}
+  }
+
+  expect deliveries(network.settle()).size == 1000
+}
+
+test "what a change gives up may wait for a broker that's down, but is never delivered" {
+  var network = Network.new([0, 1], Faults {})
+  network.subscribe(1, "ann", for_prices(0, 1))
+  _ = network.settle()
+
+  network.crash(2)
+  network.crash(1)
+  _ = network.recover(1)
+  network.change(1, "ann", for_prices(3, 4))
+  _ = network.settle()
+  expect network.entries(node: 0, link: 0) == [prices(0, 1), prices(3, 4)]
+
+  network.publish(0, priced(1))
+  network.publish(0, priced(3))
+  expect deliveries(network.settle()) == ["e3 to ann"]
+
+  _ = network.recover(2)
+  expect network.entries(node: 0, link: 0) == [prices(3, 4)]
+}
+
 test "a broker that stays down doesn't stop the others from serving new subscriptions" {
   var network = Network.new([0, 1, 2], Faults {})
   for node in 0..3 { network.crash(node) }
