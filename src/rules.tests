@@ -9,10 +9,24 @@ import ./subscriptions { Subscription }
 // stretch in a correct run is under a tenth of this.
 const max_steps = 10_000
 
-// `reached` has the nodes at which the subscription has taken effect.
-data Consumer { node: Size, wishes: List<Wish>, reached: Set<Size> }
+// `versions` has what the consumer subscribed to, and then each change. `reached` has the latest
+// version that has taken effect at each node.
+data Consumer { node: Size, versions: List<List<Wish>>, reached: Map<Size, Size> }
 
-fn Consumer.wants(self, offer: Offer) -> Bool { @wishes.any(wish => wish.wants(offer)) }
+fn Consumer.wishes(self) -> [Wish] { @versions[@versions.size - 1] }
+
+fn Consumer.wants(self, offer: Offer) -> Bool { @wishes().any(wish => wish.wants(offer)) }
+
+// The event meets the version that has taken effect where it's published, and every change since.
+fn Consumer.is_owed(self, offer: Offer, origin: Size) -> Bool {
+  @reached.get(origin) is some(version)
+    and @versions[version..].all(wishes => wishes.any(wish => wish.wants(offer)))
+}
+
+// A table has to cover the whole of some version, and not a part of one and a part of the next.
+fn Consumer.is_covered_since(self, version: Size, link: Link) -> Bool {
+  @versions[version..].any(wishes => covers(link, wishes))
+}
 
 fn covers(link: Link, wishes: [Wish]) -> Bool {
   wishes.all(wish => {
@@ -51,7 +65,7 @@ fn Audit.next_hop(self, from: Size, to: Size) -> Size {
 fn Audit.wishes_beyond(self, from: Size, neighbor: Size) -> List<Wish> {
   @consumers.values()
     .filter(consumer => consumer.node != from and @next_hop(from, consumer.node) == neighbor)
-    .flat_map(consumer => consumer.wishes)
+    .flat_map(consumer => copy consumer.wishes())
 }
 
 fn Audit.is_up(self, node: Size) -> Bool { @network.nodes[node].state is :up(_) }
@@ -106,7 +120,7 @@ fn Audit.check_crossing(edit self, from: Size, to: Size, parcel: Parcel) {
   }
 }
 
-// A subscription reaches a node when that node's table covers it, and the neighbor that knows of it
+// A version reaches a node when that node's table covers it, and the neighbor that knows of it
 // has nothing more to say. For one that's hidden from the start, that's at once.
 fn Audit.check_tables(edit self) {
   for name in @consumers.keys() {
@@ -115,14 +129,17 @@ fn Audit.check_tables(edit self) {
       if node == consumer.node { continue }
       neighbor = @next_hop(node, consumer.node)
       link = @link(node, neighbor) else continue
-      is_covered = covers(link, consumer.wishes)
-      if consumer.reached.has(node) {
-        expect is_covered or not link.endpoint.table.is_complete  // Rule 2
-      } else if is_covered
-          and consumer.reached.has(neighbor)
+      if consumer.reached.get(node) is some(version) {
+        // Rule 2
+        expect consumer.is_covered_since(version, link) or not link.endpoint.table.is_complete
+      }
+
+      if consumer.reached.get(neighbor) is some(version)
+          and consumer.reached.get(node) != version
+          and consumer.is_covered_since(version, link)
           and @link(neighbor, node) is some(back)
           and back.endpoint.announcer.unacknowledged is none {
-        @consumers[name].reached.add(node)
+        @consumers[name].reached[node] = version
       }
     }
   }
@@ -163,7 +180,7 @@ fn Audit.settle(edit self) {
 fn Audit.check_reach(self, consumer: Consumer, node: Size) {
   if node == consumer.node { return }
   link = @link(node, @next_hop(node, consumer.node)) else panic("the node is up")
-  expect covers(link, consumer.wishes)
+  expect covers(link, consumer.wishes())
 }
 
 fn Audit.check_settled_link(self, from: Size, to: Size) {
@@ -189,8 +206,19 @@ fn draw_wishes(edit rng: random.Rng) -> List<Wish> {
 }
 
 fn Audit.subscribe(edit self, node: Size, name: Str, wishes: [Wish]) {
-  @consumers[name] = Consumer { node, wishes, reached: Set.of([node]) }
+  @consumers[name] = Consumer { node, versions: [wishes], reached: Map.of_pairs([(node, 0)]) }
   @network.subscribe(node, name, Subscription.of(wishes.map(wish => wish.condition())))
+}
+
+// An event that's on its way is still owed if it meets the new version too.
+fn Audit.change(edit self, name: Str, wishes: [Wish]) {
+  edit consumer = @consumers[name]
+  consumer.reached[consumer.node] = consumer.versions.size
+  consumer.versions.push(wishes)
+  @network.change(consumer.node, name, Subscription.of(wishes.map(wish => wish.condition())))
+  for _, edit event in @events {
+    if not consumer.wants(event.offer) { event.owed_to.retain(other => other != name) }
+  }
 }
 
 // What a consumer is owed ends with its subscription, but what it has received still counts.
@@ -209,13 +237,12 @@ fn Audit.restart(edit self, node: Size) {
 
 fn Audit.take_random_step(edit self, edit rng: random.Rng, name: Str, crash_rate: F64) {
   node = rng.below(@network.nodes.size)
-  match rng.below(24) {
+  match rng.below(28) {
     0..=3 => @subscribe(node, name, draw_wishes(edit rng))
     4..=6 => if rng.choice(@consumers.keys()) is some(leaver) { @cancel(leaver) }
     7..=12 => {
       offer = Offer { price: rng.below(5), region: draw_region(edit rng) }
-      owed =
-        @consumers.filter((_, consumer) => consumer.reached.has(node) and consumer.wants(offer))
+      owed = @consumers.filter((_, consumer) => consumer.is_owed(offer, node))
       @events[name] = Published { offer, origin: node, owed_to: owed.keys() }
       @network.publish(node, Frozen.of(offer.event(name)))
     }
@@ -228,10 +255,14 @@ fn Audit.take_random_step(edit self, edit rng: random.Rng, name: Str, crash_rate
     }
     17 => @settle()
     18..=21 => if rng.choice(@consumers.keys()) is some(mover) {
-      wishes = if rng.chance(0.5) { @consumers[mover].wishes } else { draw_wishes(edit rng) }
+      wishes = if rng.chance(0.5) { copy @consumers[mover].wishes() } else { draw_wishes(edit rng) }
       @cancel(mover)
       @run_until(@network.now + rng.below(2))
       @subscribe(node, mover, wishes)
+    }
+    22..=25 => if rng.choice(@consumers.keys()) is some(editor) {
+      kept = @consumers[editor].wishes().filter(_ => rng.chance(0.3))
+      @change(editor, kept + draw_wishes(edit rng))
     }
     else => @run_until(@network.now + rng.below(30))
   }
@@ -244,7 +275,7 @@ fn play(seed: Int, faults: Faults, crash_rate: F64) {
   for at in 0..1 + rng.below(5) { parents.push(rng.below(at + 1)) }
 
   var audit = Audit { parents, network: Network.new(parents, faults) }
-  for step in 0..120 { audit.take_random_step(edit rng, "n{step}", crash_rate) }
+  for step in 0..140 { audit.take_random_step(edit rng, "n{step}", crash_rate) }
   for node in 0..=parents.size {
     if not audit.is_up(node) { audit.restart(node) }
   }
