@@ -21,6 +21,7 @@ pub fn play<E>(script: Script, faults: Faults, is_tracing: Bool, print: fn(Str) 
 fn Playback.run<E>(edit self, command: Command, print: fn(Str) fails E) {
   match command {
     :subscribe(node, consumer, subscription) => @network.subscribe(node, consumer, subscription)
+    :change(node, consumer, subscription) => @network.change(node, consumer, subscription)
     :cancel(node, consumer) => @network.cancel(node, consumer)
     :publish(node, event) => @network.publish(node, event)
     :crash(node) => @network.crash(node)

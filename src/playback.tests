@@ -12,10 +12,10 @@ fn draw_labeled_script(seed: Int) -> List<Text> {
   for node in 1..broker_count { lines.push("broker b{node} under b{rng.below(node)}") }
 
   var labeled_names = Map<Text, Text>(), crashed = Set<Int>()
-  for step in 0..200 {
+  for step in 0..220 {
     node = rng.below(broker_count)
     consumer = consumers[rng.below(consumers.size)]
-    match rng.below(20) {
+    match rng.below(22) {
       0..=5 => {
         if labeled_names.swap_remove(consumer) is some(name) { lines.push("cancel {name}") }
         if rng.chance(0.2) { continue }
@@ -30,6 +30,9 @@ fn draw_labeled_script(seed: Int) -> List<Text> {
         lines.push("crash b{node}")
       }
       16 => lines.push(if rng.chance(0.5) { "settle" } else { "wait {rng.below(1000)}" })
+      17 | 18 => if labeled_names.get(consumer) is some(name) {
+        lines.push("change {name} where price < {rng.below(3)} or price in (1, {rng.below(4)})")
+      }
       else => lines.push("wait {rng.below(4)}")
     }
   }

@@ -7,6 +7,7 @@ import ./subscriptions { Subscription }
 // A node is a broker's position in the script's `brokers`.
 pub type Command =
   | subscribe(node: Size, consumer: Text, Subscription)
+  | change(node: Size, consumer: Text, Subscription)
   | cancel(node: Size, consumer: Text)
   | publish(node: Size, Frozen<Event>)
   | crash(node: Size)
@@ -78,10 +79,13 @@ fn Reader.read_command(edit self, edit scanner: Scanner) -> Command {
   word = read_name(edit scanner, "a command")
   match word {
     "subscribe" => @read_subscribe(edit scanner)
+    "change" => {
+      (consumer, node) = @read_subscriber(edit scanner)
+      :change(node, consumer, read_where(edit scanner))
+    }
     "cancel" => {
-      consumer = read_name(edit scanner, "a consumer's name")
-      node = @homes.swap_remove(consumer)
-        else fail error_about(scanner, consumer, "{consumer} has no subscription")
+      (consumer, node) = @read_subscriber(edit scanner)
+      @homes.swap_remove(consumer)
       :cancel(node, consumer)
     }
     "publish" => {
@@ -121,14 +125,24 @@ fn Reader.read_subscribe(edit self, edit scanner: Scanner) -> Command {
   }
 
   node = @read_place(edit scanner)
-  subscription = if scanner.eat_keyword("where", name_bytes) {
+  @homes[consumer] = node
+  :subscribe(node, consumer, read_where(edit scanner))
+}
+
+// Returns a consumer who has a subscription, and its node.
+fn Reader.read_subscriber(self, edit scanner: Scanner) -> (Text, Size) {
+  consumer = read_name(edit scanner, "a consumer's name")
+  node =
+    @homes.get(consumer) else fail error_about(scanner, consumer, "{consumer} has no subscription")
+  (consumer, node)
+}
+
+fn read_where(edit scanner: Scanner) -> Subscription {
+  if scanner.eat_keyword("where", name_bytes) {
     read_subscription(edit scanner)
   } else {
     Subscription.everything()
   }
-
-  @homes[consumer] = node
-  :subscribe(node, consumer, subscription)
 }
 
 fn Reader.read_place(self, edit scanner: Scanner) -> Size {

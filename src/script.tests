@@ -9,6 +9,8 @@ test "reads every command" {
     broker lyon under paris
     subscribe ann at lyon where price >= 1 and price <= 2
     publish e at hub with price = 1, region = "eu"
+    change ann
+    change ann where price = 3
     cancel ann
     subscribe ann at hub
     crash paris
@@ -23,6 +25,8 @@ test "reads every command" {
     commands: [
       :subscribe(2, "ann", for_prices(1, 2)),
       :publish(0, Frozen.of(Offer { price: 1, region: :eu }.event("e"))),
+      :change(2, "ann", Subscription.everything()),
+      :change(2, "ann", for_prices(3, 3)),
       :cancel(2, "ann"),
       :subscribe(0, "ann", Subscription.everything()),
       :crash(1),
@@ -55,6 +59,8 @@ test mistake_in {
   "subscribe ann at a where x = 1 xor x = 2"   => "2:32: expected the end of the line"
   "subscribe ann at a where (x = 1))"          => "2:33: expected the end of the line"
   "subscribe ann at a\ncancel ann\ncancel ann" => "4:8: ann has no subscription"
+  "change ann"                                 => "2:8: ann has no subscription"
+  "subscribe ann at a\nchange ann at a"        => "3:12: expected the end of the line"
   "crash a\ncrash a"                           => "3:7: a is already down"
   "restart a"                                  => "2:9: a isn't down"
   "wait -1"                                    => "2:6: expected a number of ticks from 0 to 4294967295"
