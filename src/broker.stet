@@ -122,7 +122,7 @@ pub fn restart(disk: Disk, take consumers: Map<Text, Subscription>) -> (Broker, 
 
     invariant every other: Condition { tables_with(links, other) == 0 }
 
-    replace_in_all(edit links, Set(), subscription.alternatives)
+    replace_in_all(edit links, [], subscription.alternatives)
   }
 
   packets = announce_all(edit links)
@@ -243,7 +243,7 @@ pub fn Broker.subscribe(edit self, consumer: Str, subscription: Subscription) ->
   claim keeps_step(old @links, @links) and speaks_truly(@links, result.packets)
 
   @consumers[consumer] = subscription
-  replace_in_all(edit @links, Set(), subscription.alternatives)
+  replace_in_all(edit @links, [], subscription.alternatives)
   Reaction { packets: announce_all(edit @links) }
 }
 
@@ -276,7 +276,7 @@ pub fn Broker.cancel(edit self, consumer: Str) -> Reaction {
   claim keeps_step(old @links, @links) and speaks_truly(@links, result.packets)
 
   subscription = @consumers.swap_remove(consumer) else panic("the consumer has subscribed")
-  replace_in_all(edit @links, subscription.alternatives, Set())
+  replace_in_all(edit @links, subscription.alternatives, [])
   Reaction { packets: announce_all(edit @links) }
 }
 
@@ -434,7 +434,7 @@ fn Broker.route(edit self, publication: Publication, source: Size?) -> Reaction 
 }
 
 // One consumer's alternatives were `before`, and are now `after`.
-fn replace_in_all(edit links: [Link], before: Set<Condition>, after: Set<Condition>) {
+fn replace_in_all(edit links: [Link], before: [Condition], after: [Condition]) {
   claim every condition: Condition {
     tables_with(links, condition) == tables_with(old links, condition) and every at, link in links {
       link.demand(condition) + (if before.has(condition) { 1 } else { 0 })
@@ -444,7 +444,8 @@ fn replace_in_all(edit links: [Link], before: Set<Condition>, after: Set<Conditi
 
   claim keeps_step(old links, links)
 
-  changes = Changes { installed: after.difference(before), withdrawn: before.difference(after) }
+  (had, has) = (Set.of(before), Set.of(after))
+  changes = Changes { installed: has.difference(had), withdrawn: had.difference(has) }
   for edit link in links { link.endpoint.follow(changes) }
 }
 

@@ -30,7 +30,7 @@ test "multiplying out drops the alternatives that can't be met, or are covered" 
     :any_of([price_in([(2, 6)]), price_in([(3, 3)]), price_in([])]),
   ])
   var culprit: Term? = none
-  expect formula.multiply_out(edit culprit)?.alternatives == Set.of([prices(2, 3), prices(5, 6)])
+  expect formula.multiply_out(edit culprit)?.alternatives == [prices(2, 3), prices(5, 6)]
 }
 
 test "if nothing is left, the culprit is the term that ruled out the last alternative" {

@@ -109,7 +109,7 @@ fn condition_in(text: Str) -> Condition? {
   if text == "" or text == "everything" { return Condition.everything() }
   alternatives = (try subscription_in(text)).alternatives
   expect alternatives.size == 1
-  alternatives.key_at(0)
+  alternatives[0]
 }
 
 fn Term.written(self) -> Text { "{@field} {@operator} {@datum.written()}" }
@@ -254,7 +254,8 @@ test "a subscription has just the broadest alternatives that can be met, and mat
     subscription = subscription_in(sample.text) else continue
 
     broadest = possible.filter(a => not possible.any(b => includes(b, a) and not includes(a, b)))
-    expect subscription.alternatives == Set.of(broadest.filter_map(terms => condition_of(terms)))
+    expect Set.of(subscription.alternatives)
+      == Set.of(broadest.filter_map(terms => condition_of(terms)))
     for near in possible {
       data = draw_data(edit rng, near)
       expect subscription.matches(event_of(data))

@@ -8,7 +8,7 @@ fn subscription_of(text: Str) -> Subscription {
 }
 
 fn condition_of(text: Str) -> Condition {
-  [condition] = subscription_of(text).alternatives.keys() else panic("there's one alternative")
+  [condition] = subscription_of(text).alternatives else panic("there's one alternative")
   condition
 }
 

@@ -1,22 +1,29 @@
 // What one consumer asks for.
 import ./conditions { Condition, Event }
-import ./interest { Interest, is_covered, is_reduced }
+import ./interest { Interest }
 
-// An event has to meet any one of the alternatives.
-pub type Subscription { pub readonly alternatives: Set<Condition> }
-  claim is_reduced(@alternatives)
+// An event has to meet any one of the alternatives. Each event is matched against every consumer's,
+// and a list is quicker to go through than a set.
+pub type Subscription { pub readonly alternatives: List<Condition> }
+  // None covers another, so none is there twice.
+  claim every at, broad in @alternatives {
+    every other, narrow in @alternatives { at == other or not broad.covers(narrow) }
+  }
 
 // Keeps the broadest of the conditions, just as they are.
 pub fn Subscription.of(conditions: [Condition]) -> Subscription {
   claim every alternative in result.alternatives { conditions.has(alternative) }
-  claim every condition in conditions { is_covered(condition, result.alternatives) }
+  claim every condition in conditions {
+    any alternative in result.alternatives { alternative.covers(condition) }
+  }
+
   claim every event: Event {
     result.matches(event) == any condition in conditions { condition.matches(event) }
   }
 
   var interest = Interest.new()
   for condition in conditions { interest.add(condition) }
-  Subscription { alternatives: interest.broadest }
+  Subscription { alternatives: interest.broadest.keys() }
 }
 
 pub fn Subscription.everything() -> Subscription {
