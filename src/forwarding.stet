@@ -112,11 +112,7 @@ pub fn Announcer.start_over(edit self) {
 
 pub fn Announcer.add(edit self, condition: Condition) { @interest.add(condition) }
 
-pub fn Announcer.remove(edit self, condition: Condition) {
-  require @interest.wanted.has(condition)
-
-  @interest.remove(condition)
-}
+pub fn Announcer.remove(edit self, conditions: Set<Condition>) { @interest.remove(conditions) }
 
 // Returns the next update to send, if one is due. After a crash, `knows_all` says whether the
 // interest has all that this side wants. Until it does, nothing is withdrawn, since an entry may be

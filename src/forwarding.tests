@@ -1,7 +1,7 @@
 import ./samples { prices }
 
 fn Announcer.want_only(edit self, conditions: [Condition]) {
-  for condition in @interest.wanted.keys() { @remove(condition) }
+  @remove(Set.of(@interest.wanted.keys()))
   for condition in conditions { @add(condition) }
 }
 
@@ -48,7 +48,7 @@ test "the next update waits until the last one is acknowledged" {
   var announcer = Announcer.new()
   announcer.add(prices(1, 2))
   expect announcer.announce(true) is not none
-  announcer.remove(prices(1, 2))
+  announcer.remove(Set.of([prices(1, 2)]))
   announcer.acknowledge(0)
   expect announcer.announce(true) is none
   announcer.acknowledge(1)

@@ -52,26 +52,24 @@ pub fn Interest.add(edit self, condition: Condition) {
   include(edit @broadest, edit @touched, condition)
 }
 
-pub fn Interest.remove(edit self, condition: Condition) {
-  require @wanted.has(condition)
+// They go together, so that what several of them hid is only looked at once.
+pub fn Interest.remove(edit self, conditions: Set<Condition>) {
+  require conditions.all(condition => @wanted.has(condition))
   claim every other: Condition {
-    @count(other) == (old self).count(other) - if other == condition { 1 } else { 0 }
+    @count(other) == (old self).count(other) - if conditions.has(other) { 1 } else { 0 }
   }
 
   claim notes_changes(old @broadest, old @touched, @broadest, @touched)
 
-  if @wanted[condition] > 1 {
-    @wanted[condition] -= 1
-    return
-  }
+  gone = conditions.filter(condition => @wanted[condition] == 1 and @broadest.has(condition))
+  count_down(edit @wanted, conditions)
+  if gone.is_empty() { return }
+  discard(edit @broadest, gone)
+  @touched.add_all(gone)
 
-  @wanted.swap_remove(condition)
-  if not @broadest.swap_remove(condition) { return }
-  @touched.add(condition)
-
-  // What it hid comes to light, unless something else hides that too. The broadest go first,
+  // What they hid comes to light, unless something else hides that too. The broadest go first,
   // so that none comes to light only to be hidden again.
-  hidden = covered_by(condition, @wanted)
+  hidden = covered_by(gone, @wanted)
   for done, at in hidden {
     invariant is_reduced(@broadest)
     invariant notes_changes(old @broadest, old @touched, @broadest, @touched)
@@ -84,18 +82,24 @@ pub fn Interest.remove(edit self, condition: Condition) {
   }
 }
 
-// Returns the positions in `wanted` of the conditions that `broad` covers, broadest first.
-fn covered_by(broad: Condition, wanted: Map<Condition, Int>) -> List<Size> {
+fn count_down(edit wanted: Map<Condition, Int>, conditions: Set<Condition>) {
+  for condition in conditions {
+    if wanted[condition] > 1 { wanted[condition] -= 1 } else { wanted.swap_remove(condition) }
+  }
+}
+
+// Returns the positions in `wanted` of the conditions that any of `broad` covers, broadest first.
+fn covered_by(broad: Set<Condition>, wanted: Map<Condition, Int>) -> List<Size> {
   claim every at in result { at < wanted.size }
-  claim every at in 0..wanted.size { result.has(at) == broad.covers(wanted.key_at(at)) }
+  claim every at in 0..wanted.size { result.has(at) == is_covered(wanted.key_at(at), broad) }
 
   var positions = List<Size>()
   for at in 0..wanted.size {
     invariant every other: Size {
-      positions.has(other) == (other < at and broad.covers(wanted.key_at(other)))
+      positions.has(other) == (other < at and is_covered(wanted.key_at(other), broad))
     }
 
-    if broad.covers(wanted.key_at(at)) { positions.push(at) }
+    if broad.any(condition => condition.covers(wanted.key_at(at))) { positions.push(at) }
   }
 
   positions.sort_by(at => wanted.key_at(at).narrowness())

@@ -1,4 +1,4 @@
-import ./samples { Wish, prices }
+import ./samples { Wish, broadest, prices }
 
 test "a broad condition hides narrow ones until the last who wants it leaves" {
   var interest = Interest.new()
@@ -7,9 +7,9 @@ test "a broad condition hides narrow ones until the last who wants it leaves" {
   }
 
   expect interest.broadest == Set.of([prices(0, 9)])
-  interest.remove(prices(0, 9))
+  interest.remove(Set.of([prices(0, 9)]))
   expect interest.broadest == Set.of([prices(0, 9)])
-  interest.remove(prices(0, 9))
+  interest.remove(Set.of([prices(0, 9)]))
   expect interest.broadest == Set.of([prices(1, 2), prices(4, 6)])
 }
 
@@ -38,11 +38,24 @@ test "the broadest are those that no other wish strictly includes" (steps: List<
           if is_broader(wish, other.wish) { other.broader -= 1 }
         }
 
-        interest.remove(wish.condition())
+        interest.remove(Set.of([wish.condition()]))
       }
     }
 
-    broadest = model.filter(counted => counted.broader == 0)
-    expect interest.broadest == Set.of(broadest.map(counted => counted.wish.condition()))
+    unhidden = model.filter(counted => counted.broader == 0)
+    expect interest.broadest == Set.of(unhidden.map(counted => counted.wish.condition()))
   }
+}
+
+test "when several go at once, the broadest of the rest come to light" (
+  wishes: List<(Wish, Bool)>,
+) {
+  var interest = Interest.new(), going = Set<Condition>(), staying = List<Wish>()
+  for (wish, is_going) in wishes {
+    interest.add(wish.condition())
+    if not (is_going and going.add(wish.condition())) { staying.push(wish) }
+  }
+
+  interest.remove(going)
+  expect interest.broadest == broadest(staying)
 }

@@ -73,15 +73,14 @@ fn Endpoint.add(edit self, condition: Condition) {
   @announcer.add(condition)
 }
 
-fn Endpoint.remove(edit self, condition: Condition) {
-  require @announcer.interest.wanted.has(condition)
+fn Endpoint.remove(edit self, conditions: Set<Condition>) {
   claim every other: Condition {
-    @count(other) == (old self).count(other) - if other == condition { 1 } else { 0 }
+    @count(other) == (old self).count(other) - if conditions.has(other) { 1 } else { 0 }
   }
 
   claim @keeps_step(old self)
 
-  @announcer.remove(condition)
+  @announcer.remove(conditions)
 }
 
 // Takes on what changed in another link's table, or in a consumer's subscription.
@@ -102,14 +101,7 @@ pub fn Endpoint.follow(edit self, changes: Changes) {
     @add(condition)
   }
 
-  for condition in changes.withdrawn {
-    invariant every other: Condition {
-      @count(other)
-        == (old self).count(other) + changes.gain(other) + if _rest.has(other) { 1 } else { 0 }
-    }
-
-    @remove(condition)
-  }
+  @remove(changes.withdrawn)
 }
 
 pub fn Endpoint.announce(edit self, knows_all: Bool) -> Update? {

@@ -84,3 +84,22 @@ for ladder, coming, going in itertools.product(LADDERS, ORDERS, ORDERS):
         f"{ladder}, made {coming} and canceled {going}",
         ORDERS[coming](broad + hidden) + ORDERS[going](cancels),
     )
+
+
+# One step can give up many alternatives, which may all hide the same ones.
+def listed(values):
+    return f"price in ({', '.join(map(str, values))})"
+
+
+windows = " or ".join(f"price >= {n} and price <= {n + 2 * SIZE}" for n in range(SIZE))
+for ending in ["cancel broad", f"change broad where {listed(range(5 * SIZE, 6 * SIZE))}"]:
+    check(
+        f"overlapping alternatives that go in one {ending.split()[0]}",
+        [
+            f"subscribe apart at b where {listed(range(-SIZE, 0))}",
+            f"subscribe broad at b where {windows}",
+            f"subscribe narrow at b where {listed(range(SIZE, 2 * SIZE))}",
+            "settle",
+            ending,
+        ],
+    )
