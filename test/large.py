@@ -1,12 +1,13 @@
 #!/usr/bin/env python3
-"""Plays a large script through the built program, with faults, crashes and moves, and compares
-its deliveries and tables with ones that are worked out here without any routing."""
+"""Plays a large script through the built program, with faults, crashes, moves and changes, and
+compares its deliveries and tables with ones that are worked out here without any routing."""
+import itertools
 import os
 import random
 import subprocess
 from collections import namedtuple
 
-BROKERS, CONSUMERS, MOVERS, EVENTS = 60, 2000, 200, 3000
+BROKERS, CONSUMERS, MOVERS, EDITORS, EVENTS = 60, 2000, 200, 200, 3000
 REGIONS = ["", "eu", "eu-west", "eu-east", "us", "us-east"]
 
 Wish = namedtuple("Wish", "low high prefix")
@@ -16,6 +17,18 @@ parent = {node: rng.randrange(node) for node in range(1, BROKERS)}
 
 def written(wish):
     return f'price >= {wish.low} and price < {wish.high} and region starts_with "{wish.prefix}"'
+
+
+def meets(wish, price, region):
+    return wish.low <= price < wish.high and region.startswith(wish.prefix)
+
+
+def draw_version(center):
+    """Every version wants the prices at its center, though one seldom covers another."""
+    wishes = [Wish(center - rng.randint(20, 150), center + rng.randint(20, 150), "")]
+    for low in rng.sample(range(5000), rng.randrange(4)):
+        wishes.append(Wish(low, low + rng.randint(1, 300), rng.choice(REGIONS)))
+    return wishes
 
 
 def includes(a, b):
@@ -41,21 +54,30 @@ for number in range(CONSUMERS + MOVERS):
     node, wish = rng.randrange(BROKERS), Wish(low, low + rng.randint(1, 300), rng.choice(REGIONS))
     consumers[f"c{number}"] = node, wish
     script.append(f"subscribe c{number} at b{node} where {written(wish)}")
+editors = {f"ed{number}": (rng.randrange(BROKERS), rng.randrange(5000)) for number in range(EDITORS)}
+versions = {name: [draw_version(center)] for name, (_, center) in editors.items()}
+for name, (node, _) in editors.items():
+    script.append(f"subscribe {name} at b{node} where {' or '.join(map(written, versions[name][0]))}")
 script.append("settle")
 
 # While the events flow, the movers keep changing brokers, and half of the other consumers cancel.
-# The rest must get all of theirs.
+# The rest must get all of theirs, and the editors all that meet every version of their conditions.
 movers = rng.sample(sorted(consumers), MOVERS)
 stayers = set(consumers) - set(movers)
 leavers = rng.sample(sorted(stayers), CONSUMERS // 2)
-down, allowed = set(), set()
+down, allowed, events = set(), set(), {}
 for number in range(EVENTS):
     price, region = rng.randrange(5300), rng.choice(REGIONS)
     fields = f'price = {price}, region = "{region}"'
     script.append(f"publish e{number} at b{rng.randrange(BROKERS)} with {fields}")
+    events[f"e{number}"] = price, region
     for name, (_, wish) in consumers.items():
-        if wish.low <= price < wish.high and region.startswith(wish.prefix):
+        if meets(wish, price, region):
             allowed.add((name, f"e{number}"))
+    if number % 3 == 0:
+        name = rng.choice(sorted(editors))
+        versions[name].append(draw_version(center=editors[name][1]))
+        script.append(f"change {name} where {' or '.join(map(written, versions[name][-1]))}")
     if leavers and number % 2 == 0:
         name = leavers.pop()
         del consumers[name]
@@ -71,11 +93,21 @@ for number in range(EVENTS):
         down ^= {node}
 script += [f"restart b{node}" for node in sorted(down)]
 owed = {(name, event) for name, event in allowed if name in stayers}
+for name, event in itertools.product(editors, events):
+    met = [any(meets(wish, *events[event]) for wish in version) for version in versions[name]]
+    if any(met):
+        allowed.add((name, event))
+    if all(met):
+        owed.add((name, event))
 
-expected_rows = [(f"b{node}", f"for {name}: {written(wish)}") for name, (node, wish) in consumers.items()]
+alternatives = [(name, node, wish) for name, (node, wish) in consumers.items()]
+for name, (node, _) in editors.items():
+    alternatives += [(name, node, wish) for wish in broadest(versions[name][-1])]
+
+expected_rows = [(f"b{node}", f"for {name}: {written(wish)}") for name, node, wish in alternatives]
 for child, above in parent.items():
     for here, there, is_downward in [(above, child, True), (child, above, False)]:
-        beyond = [wish for node, wish in consumers.values() if is_under(node, child) == is_downward]
+        beyond = [wish for _, node, wish in alternatives if is_under(node, child) == is_downward]
         entries = [written(wish) for wish in broadest(beyond)] or ["nothing"]
         expected_rows += [(f"b{here}", f"to b{there}: {entry}") for entry in entries]
 
@@ -96,6 +128,7 @@ for line in output.stdout.splitlines():
         deliveries.append((words[1], words[3]))
 
 assert len(owed) > 10_000, "the script is too quiet to show much"
+assert sum(name in editors for name, _ in owed) > 5000, "the editors are owed too little"
 assert len(deliveries) == len(set(deliveries)), "an event was delivered twice"
 assert set(deliveries) <= allowed, "an event was delivered to someone who didn't want it"
 assert owed <= set(deliveries), "an event was lost"
