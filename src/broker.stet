@@ -231,6 +231,12 @@ pub spec fn Broker.has_routed(
     and takes_on(before, @links, source, publication)
 }
 
+// There are only updates, and no link has two.
+spec fn updates_once(packets: [Packet]) -> Bool {
+  (every packet in packets { packet.message is :update(_, _) })
+    and every link: Size { packets.count(packet => packet.link == link) <= 1 }
+}
+
 pub fn Broker.subscribe(edit self, consumer: Str, subscription: Subscription) -> Reaction {
   require not @consumers.has(consumer)
   claim result.deliveries.is_empty() and identical(@consumers.get(consumer), some(subscription))
@@ -238,7 +244,7 @@ pub fn Broker.subscribe(edit self, consumer: Str, subscription: Subscription) ->
     other == consumer or identical(@consumers.get(other), (old @consumers).get(other))
   }
 
-  claim sends_rightly(@links, result.packets)
+  claim sends_rightly(@links, result.packets) and updates_once(result.packets)
   claim keeps_events(old @links, @links)
   claim keeps_step(old @links, @links) and speaks_truly(@links, result.packets)
 
@@ -255,7 +261,7 @@ pub fn Broker.change(edit self, consumer: Str, subscription: Subscription) -> Re
     other == consumer or identical(@consumers.get(other), (old @consumers).get(other))
   }
 
-  claim sends_rightly(@links, result.packets)
+  claim sends_rightly(@links, result.packets) and updates_once(result.packets)
   claim keeps_events(old @links, @links)
   claim keeps_step(old @links, @links) and speaks_truly(@links, result.packets)
 
@@ -271,7 +277,7 @@ pub fn Broker.cancel(edit self, consumer: Str) -> Reaction {
     other == consumer or identical(@consumers.get(other), (old @consumers).get(other))
   }
 
-  claim sends_rightly(@links, result.packets)
+  claim sends_rightly(@links, result.packets) and updates_once(result.packets)
   claim keeps_events(old @links, @links)
   claim keeps_step(old @links, @links) and speaks_truly(@links, result.packets)
 
@@ -509,6 +515,7 @@ fn count_incomplete(links: [Link]) -> Int {
 fn announce(edit links: [Link], at: Size, incomplete: Int) -> List<Packet> {
   proved require incomplete == links.count(link => not link.endpoint.table.is_complete)
   claim is_up_to_date(links, at)
+  claim result.size <= 1 and every packet in result { packet.link == at }
   claim if waits_to_know_all(old links, at) { waits_to_know_all(links, at) }
   claim keeps_step(old links, links) and speaks_truly(links, result)
 
@@ -518,7 +525,7 @@ fn announce(edit links: [Link], at: Size, incomplete: Int) -> List<Packet> {
 }
 
 fn announce_all(edit links: [Link]) -> List<Packet> {
-  claim every packet in result { packet.message is :update(_, _) }
+  claim updates_once(result)
   claim catches_up(old links, links)
   claim every at, link in links {
     identical(link.endpoint.table, (old links)[at].endpoint.table)
@@ -536,7 +543,14 @@ fn announce_all(edit links: [Link]) -> List<Packet> {
 
   incomplete = count_incomplete(links)
   var packets = List<Packet>()
-  for at in 0..links.size { packets.append(announce(edit links, at, incomplete)) }
+  for at in 0..links.size {
+    invariant every link: Size {
+      packets.count(packet => packet.link == link) <= if link < at { 1 } else { 0 }
+    }
+
+    packets.append(announce(edit links, at, incomplete))
+  }
+
   packets
 }
 

@@ -129,6 +129,20 @@ pub fn Announcer.announce(edit self, knows_all: Bool) -> Update? {
     }
   }
 
+  // Except after a crash, an update has just the difference, and there's none without one.
+  claim if old @is_exact and old @unacknowledged is none {
+    every entry: Condition {
+      (result is some(update) and update.install.has(entry))
+          == (@interest.broadest.has(entry) and not (old @told).has(entry))
+        and (result is some(update) and update.withdraw.has(entry))
+          == ((old @told).has(entry) and not @interest.broadest.has(entry))
+    }
+  }
+
+  claim if old @is_exact and result is some(update) {
+    not (update.install.is_empty() and update.withdraw.is_empty())
+  }
+
   // Until all is known after a crash, nothing is withdrawn.
   claim @is_exact == (old @is_exact or (knows_all and old @unacknowledged is none))
   claim if result is some(update) {

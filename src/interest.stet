@@ -69,6 +69,11 @@ pub fn Interest.remove(edit self, conditions: Set<Condition>) {
 
   // What they hid comes to light, unless something else hides that too. The broadest go first,
   // so that none comes to light only to be hidden again.
+  prove every condition, _ in @wanted { is_covered(condition, old @broadest) }
+  prove every condition, _ in @wanted {
+    is_covered(condition, @broadest) or is_covered(condition, gone)
+  }
+
   hidden = covered_by(gone, @wanted)
   for done, at in hidden {
     invariant is_reduced(@broadest)
@@ -83,7 +88,21 @@ pub fn Interest.remove(edit self, conditions: Set<Condition>) {
 }
 
 fn count_down(edit wanted: Map<Condition, Int>, conditions: Set<Condition>) {
+  proved require every _, count in wanted { count >= 1 }
+  claim every _, count in wanted { count >= 1 }
+  claim every other: Condition {
+    (wanted.get(other) else 0)
+      == ((old wanted).get(other) else 0) - if conditions.has(other) { 1 } else { 0 }
+  }
+
   for condition in conditions {
+    invariant every _, count in wanted { count >= 1 }
+    invariant every other: Condition {
+      (wanted.get(other) else 0)
+        == ((old wanted).get(other) else 0)
+          - if conditions.has(other) and not _rest.has(other) { 1 } else { 0 }
+    }
+
     if wanted[condition] > 1 { wanted[condition] -= 1 } else { wanted.swap_remove(condition) }
   }
 }

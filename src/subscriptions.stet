@@ -22,7 +22,12 @@ pub fn Subscription.of(conditions: [Condition]) -> Subscription {
   }
 
   var interest = Interest.new()
-  for condition in conditions { interest.add(condition) }
+  for at, condition in conditions {
+    invariant every other: Condition { interest.wanted.has(other) == conditions[..at].has(other) }
+
+    interest.add(condition)
+  }
+
   Subscription { alternatives: interest.broadest.keys() }
 }
 
