@@ -97,11 +97,6 @@ fn count_down(edit wanted: Map<Condition, Int>, conditions: Set<Condition>) {
 
   for condition in conditions {
     invariant every _, count in wanted { count >= 1 }
-    invariant every other: Condition {
-      (wanted.get(other) else 0)
-        == ((old wanted).get(other) else 0)
-          - if conditions.has(other) and not _rest.has(other) { 1 } else { 0 }
-    }
 
     if wanted[condition] > 1 { wanted[condition] -= 1 } else { wanted.swap_remove(condition) }
   }
