@@ -24,6 +24,7 @@ There's one command on each line, and `#` begins a comment.
 | `broker paris under hub` | Declares another, linked to an earlier one |
 | `subscribe ann at paris where price < 20 and region starts_with "eu"` | Without `where`, it asks for everything |
 | `publish lamp at hub with price = 12.5, region = "eu-west"` | `with` is optional |
+| `change ann where region in ("uk", "ch") or price < 5` | Replaces all of Ann's conditions in one step. Without `where`, she asks for everything |
 | `cancel ann` | Ends Ann's subscription |
 | `crash hub` | It loses its tables, but not the events on its disk |
 | `restart hub` | It rebuilds its tables from its neighbors |
@@ -38,8 +39,19 @@ Numbers are compared by `=`, `<`, `<=`, `>` and `>=`, and text by `=` and `start
 exact, with up to 6 digits after the point, and up to about 9.2 trillion in size. In text,
 write `\"` and `\\`.
 
+Tests are joined by `and` and `or`. `and` binds tighter, and parentheses group, up to 50 deep. `size
+in (1, "large")` means `size = 1 or size = "large"`. Multiplied out, a subscription is up to 1,000
+alternatives, each with only `and`. Those that can't be met, or that another of them covers, are
+dropped, and the tables have a `for` line for each of the rest. An event that meets any is received
+once.
+
+After a `change`, the consumer receives only events that meet the new conditions. It misses none that
+meets both the old and the new, as it might with a `cancel` and a `subscribe`.
+
 ## How it works
 - `conditions` and `interest` work out what covers what, and keep the broadest.
+- `formulas` counts the alternatives of conditions as they're written, and multiplies them out.
+  `subscriptions` keeps a consumer's broadest. On links, each alternative stands by itself.
 - `forwarding` sends changes in numbered updates, one at a time. A withdrawal travels in the same
   update as the narrower conditions it hid, and those are installed first.
 - `sessions` is one end of a link's subscriptions. It ignores messages from before a crash.
@@ -51,31 +63,41 @@ write `\"` and `\\`.
 - `network` is the simulation, and `script`, `notation`, `playback` and `report` are the command.
 - `in_step`, `whole_tree` and `deliveries` have only proofs, and the terms that claims use.
 
-Work grows with the number of brokers times the square of the number of subscriptions that don't
+Work grows with the number of brokers times the square of the number of alternatives that don't
 cover each other. 100 brokers with 10,000 subscriptions and 10,000 events take 15 to 35 seconds.
 If none of them covers another, and 3,000 then cancel, that's over two minutes.
 A cancel that brings many subscriptions to light compares them all with each other again, so making
 and canceling one that hides 1,000 others, 1,000 times over, takes about 10 seconds.
+An edit to a list of 1,000 values takes about 5 ms, but 20 such lists count as 20,000 subscriptions.
+Comparing two alternatives can take the square of their number of fields. On three brokers, 1,000 that
+share 10 fields take under a second, and 1,000 that share 100 take about 40 seconds.
 Receipts are kept for the whole run. They take under a byte for each delivery to a consumer who
 receives every event, and about 50 bytes for one who receives few.
 
 ## What's proved
 The rules are numbered as in [NOTES.md](NOTES.md). The proofs are about the brokers and the simulated
 network that the command runs, for any tree, and whatever is lost, repeated or reordered, and whoever
-moves or crashes. They say that nothing wrong happens, and not that a run ends or never panics.
+moves, changes or crashes. They say that nothing wrong happens, and not that a run ends or never panics.
 
 - **Matching, once a script has been read.** An event matches a condition just when it has every
   field that's tested, with a value of the right kind that passes. Each of the five comparisons means
   what it says for every number, text is compared byte by byte, and joining tests asks for both. If
   one condition covers another, it matches every event that the other does.
+- **Alternatives, once a script has been read.** An event meets one of a subscription's alternatives
+  just when it meets the `and`s, `or`s and lists as they were read. Multiplying out leaves nothing
+  just when no event could meet those. None of a subscription's alternatives covers another.
 - **Rule 1.** A delivery is only logged for a consumer who's subscribed at that broker, and whose
-  condition matches. Nothing but `subscribe` and `cancel` changes a subscription.
+  subscription matches at that moment. Nothing but `subscribe`, `change` and `cancel` changes one, and
+  each sets just that consumer's, even while its broker is down.
+- **One step.** A `subscribe`, `change` or `cancel` sends at most one update on each link, and nothing
+  else. Unless its link is recovering from a crash, an update has just the difference between the
+  link's broadest conditions and what the neighbor was told, and there's none without a difference.
 - **Rule 2.** Whenever a running broker's table changes, it's left covering all that the neighbor
   wanted when it made the update, hidden or not. A broker wants just what its consumers and its other
   tables do. After a crash, it withdraws nothing from a link until its other tables are complete.
 - **Rule 3.** Once the network has settled, an event is only sent on a link if some consumer beyond
-  it, however far, has a condition that matches.
-- **Rule 4.** Once the network has settled, each table has only conditions of consumers beyond its
+  it, however far, has an alternative that matches.
+- **Rule 4.** Once the network has settled, each table has only alternatives of consumers beyond its
   link, it covers all of theirs, and none of its entries covers another. "Settled" means that every
   broker is up, every table is complete and every update is acknowledged.
 - **Rule 5, one step at a time.** A settled table asks for every event that someone beyond it wants.
@@ -93,20 +115,25 @@ moves or crashes. They say that nothing wrong happens, and not that a run ends o
   for it, and never back. A retry has the same number and the same event.
 
 ## What's only tested
-- That a run settles, and that the steps of rule 5 add up, so that the event does arrive. That rests on
-  the simulation's timers, and on a restarted broker sending the events that it held.
-- That rule 2 adds up along a path, so that a subscription stays covered at every broker it has
-  reached while others crash and recover, and that rule 8 does, so that an event has one number on
-  each link. `src/rules.tests` checks rules 1 to 6 and 8 as it plays random histories with faults,
-  crashes and moves, message by message, and fails one that doesn't settle. `test/large.py` checks a
-  large run of the built program.
+- That a run settles, and that the steps of rule 5 add up, so that the event does arrive, also across
+  changes. That rests on the simulation's timers, and on a restarted broker sending the events that it
+  held.
+- That rule 2 adds up along a path, so that a subscription, or a later change of it, stays covered
+  at every broker it has reached while others crash and recover, and that rule 8 does, so that an
+  event has one number on each link. `src/rules.tests` checks rules 1 to 6 and 8 as it plays random
+  histories with faults, crashes, moves and changes, message by message, and fails one that doesn't
+  settle. `test/large.py` checks a large run of the built program.
 - That every condition which includes another is seen to cover it. If one weren't, a table would have
   a needless entry (rule 4). `src/meaning.tests` compares conditions with a plain model, from their
   text to what they match and cover.
+- That the alternatives are just those of multiplying out, with none merged, and the limits on their
+  number and on nesting. `src/meaning.tests` has a model of the first, and `test/limits.py` runs the
+  largest subscriptions, and ones far too large, through the built program.
 - Reading scripts, building the tree that a script declares, drawing faults, and printing the log and
   the tables. `src/playback.tests` compares the whole trace of random scripts, where consumers move
   and events look alike, with a model's.
-- Time and memory. `test/growth.py` limits how much outages and nested subscriptions slow a run, and
-  `src/rules.tests` checks that the log only has to hold one event's deliveries at a time.
+- Time and memory. `test/growth.py` limits how much outages, nested subscriptions and overlapping
+  alternatives slow a run, and `src/rules.tests` checks that the log only has to hold one event's
+  deliveries at a time.
 
 Indexes, counters and `require` lines that the compiler can't prove are checked at run time.
