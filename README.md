@@ -39,14 +39,15 @@ Numbers are compared by `=`, `<`, `<=`, `>` and `>=`, and text by `=` and `start
 exact, with up to 6 digits after the point, and up to about 9.2 trillion in size. In text,
 write `\"` and `\\`.
 
-Tests are joined by `and` and `or`. `and` binds tighter, and parentheses group, up to 50 deep. `size
-in (1, "large")` means `size = 1 or size = "large"`. Multiplied out, a subscription is up to 1,000
-alternatives, each with only `and`. Those that can't be met, or that another of them covers, are
-dropped, and the tables have a `for` line for each of the rest. An event that meets any is received
-once.
+Tests are joined by `and` and `or`. `and` binds tighter, and parentheses group, up to 50 deep.
+`size in (1, "large")` means `size = 1 or size = "large"`. Multiplied out, a subscription is up to
+1,000 alternatives, each with only `and`. Those that can't be met, or that another of them covers,
+are dropped, and the tables have a `for` line for each of the rest. An event that meets any of them
+is received once.
 
-After a `change`, the consumer receives only events that meet the new conditions. It misses none that
-meets both the old and the new, as it might with a `cancel` and a `subscribe`.
+After a `change`, the consumer receives only events that meet the new conditions. Once its
+subscription has settled, it misses no later event that meets that and every change since. With a
+`cancel` and a `subscribe`, it might.
 
 ## How it works
 - `conditions` and `interest` work out what covers what, and keep the broadest.
