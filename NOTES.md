@@ -1,7 +1,10 @@
 # Notes
 
 ## Open questions
-None.
+- Should a waiting event still be delivered if a `change` has ruled it out? `resume` is meant to
+  deliver what's waiting, but rule 1 forbids that one. For now rule 1 wins, and it's dropped.
+- Should `resume` deliver at once even while the consumer's broker is down? The events are at that
+  broker, so for now they're delivered when it restarts.
 
 ## Rules that must always hold
 1. A consumer receives only events that meet its conditions, as written, at that moment, and none
@@ -13,7 +16,7 @@ None.
    whatever was changed or canceled before.
 5. Once a consumer's subscription has settled, it misses no later event that meets both that
    subscription and every change made since, whatever is lost and whoever crashes, as long as the
-   brokers between come back.
+   brokers between come back. A pause only delays such an event, unless a `cancel` drops it.
 6. No consumer receives an event twice, even across its subscriptions, however many alternatives it
    meets, however long it's on its way and whichever brokers crash. The first delivery is the one
    that stands.
@@ -21,10 +24,14 @@ None.
    because another consumer received this one.
 8. A broker routes each event once, whatever is repeated and whoever crashes, and never sends it back
    the way that it came. It sends an event again only to retry one that wasn't acknowledged.
+9. A consumer receives nothing while it's paused.
+10. A pause changes nothing that any other consumer receives, and no message between brokers, for
+    any seed.
 
 ## Other rules
 - A crash destroys a broker's forwarding tables, and all that it has told its neighbors. Its disk
-  keeps the events that it has yet to pass on, which ones it has seen, and how often it has restarted.
+  keeps the events that it has yet to pass on, to neighbors or to consumers who paused, which ones it
+  has seen, and how often it has restarted.
 - A subscription is multiplied out into alternatives, each a condition with only `and`. Those that no
   event could meet, or that another of them covers, are dropped, and equal ones count once.
 - Only a single alternative covers another, whoever they belong to, so part of a subscription may be
@@ -48,6 +55,14 @@ None.
 - Each `publish` is an event of its own, even if another has the same name, fields and broker.
 - A consumer ignores an event that it has already received. That prints nothing, even under
   `--trace`, and changes no message between brokers.
+- An event waits for a paused consumer if it meets the conditions when it reaches the broker, and the
+  consumer hasn't already received it. Waiting isn't receiving, so one that's dropped may still be
+  received at another broker, after a move.
+- A `change` doesn't end a pause. Only the waiting events that meet the present conditions are counted
+  in the tables, and delivered by `resume`. The others are dropped then, and not before, so a change
+  that's undone during the pause loses none that were waiting.
+- A consumer may pause or resume while its broker is down. A broker that's down has no `for` lines, so
+  its own count of waiting events includes its consumers', once for each consumer.
 - An event fails a test on a field that it lacks, or that has the other kind of value.
 - Text is compared byte by byte, so case matters. It can't have control characters, line or paragraph
   separators, or marks that change its direction.
@@ -57,9 +72,9 @@ None.
 - A line ends with LF or CR LF. A CR alone doesn't end one, so it doesn't end a comment.
 - Names are made of ASCII letters, digits, `_`, `-` and `.`. No word is reserved, not even `or` or `in`.
 - A subscription or change with no alternative that an event could meet is a mistake in the script,
-  which is reported at the test that ruled out the last of them. So is changing or canceling a
-  consumer who has no subscription, crashing a broker that's down, or restarting one that's up. A
-  script with a mistake isn't run at all.
+  which is reported at the test that ruled out the last of them. So is changing, canceling, pausing
+  or resuming a consumer who has no subscription, pausing one who's paused, resuming one who isn't,
+  crashing a broker that's down, or restarting one that's up. A script with a mistake isn't run at all.
 - More than 1,000 alternatives are a mistake, which is reported where the conditions begin, before
   any is worked out. They're counted before any is dropped: `or` adds, `and` multiplies, and a list
   counts its values.
@@ -69,5 +84,7 @@ None.
 - An event that's published before a subscription has settled, or is still on its way when the
   subscription is made, may or may not be delivered to it.
 - Clients wait for a broker that's down. When it restarts, it first takes its consumers'
-  subscriptions as they are by then, and then the events that were published to it meanwhile.
+  subscriptions and pauses as they are by then. Next it delivers what's waiting for those who have
+  resumed, one consumer at a time in its order of deliveries, and then it takes the events that were
+  published to it meanwhile.
 - The same script, options and seed always give the same output.
