@@ -78,17 +78,24 @@ spec fn is_asked_for(delivery: Delivery, nodes: [Node], node: Size) -> Bool {
     and subscription.matches(delivery.publication.event)
 }
 
-// Each of the node's consumers whose subscription matches has received the event, now or before.
-spec fn Node.has_served(self, publication: Publication, receipts: Receipts) -> Bool {
-  every consumer, subscription in @consumers() {
-    if subscription.matches(publication.event) { receipts.has(consumer, publication.id) }
+spec fn Network.backlog(self, consumer: Str) -> [Publication] { @backlogs.get(consumer) else [] }
+
+// The consumer has received the event, now or before, or else it's paused and the event is waiting.
+spec fn Network.has_reached(self, consumer: Str, publication: Publication) -> Bool {
+  @receipts.has(consumer, publication.id)
+    or (@paused.has(consumer) and any kept in @backlog(consumer) { identical(kept, publication) })
+}
+
+spec fn Network.has_served(self, node: Size, publication: Publication) -> Bool {
+  every consumer, subscription in @nodes[node].consumers() {
+    if subscription.matches(publication.event) { @has_reached(consumer, publication) }
   }
 }
 
 // A crashed broker's clients wait for it.
-spec fn Node.has_taken(self, publication: Publication, receipts: Receipts) -> Bool {
-  match @state {
-    :up(_) => @has_served(publication, receipts)
+spec fn Network.has_taken(self, node: Size, publication: Publication) -> Bool {
+  match @nodes[node].state {
+    :up(_) => @has_served(node, publication)
     :down(outage) => outage.events.last() is some(last) and identical(last, publication)
   }
 }

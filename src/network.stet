@@ -72,6 +72,13 @@ pub type Network {
   publications_made: Size = 0,
   published: ProofOnly<List<Frozen<Event>>> = proof_only([]),
   receipts: Receipts = Receipts.new(),
+
+  // A consumer's backlog is what its broker has kept for it during a pause, oldest first. It's on
+  // that broker's disk. Both of these are kept apart from `nodes`, so that routing can't see a
+  // pause.
+  pub readonly paused: Set<Text> = Set(),
+  backlogs: Map<Text, List<Publication>> = Map(),
+
   log: List<Entry> = [],
   taken: ProofOnly<List<Entry>> = proof_only([]),  // All that has left the log.
 }
@@ -171,9 +178,49 @@ pub fn Network.change(edit self, node: Size, consumer: Str, subscription: Subscr
 pub fn Network.cancel(edit self, node: Size, consumer: Str) {
   claim resubscribes(old @nodes, @nodes, node, consumer, none)
 
+  @paused.swap_remove(consumer)
+  @backlogs.swap_remove(consumer)
   match edit @nodes[node].state {
     :up(broker) => @carry_out(node, broker.cancel(consumer))
     :down(outage) => _ = outage.consumers.swap_remove(consumer)
+  }
+}
+
+pub fn Network.pause(edit self, consumer: Str) {
+  require not @paused.has(consumer)
+
+  @paused.add(consumer)
+}
+
+// Any number of events may be waiting, so `report` is given the log after each one. If it fails,
+// the rest are lost, and the run can't go on.
+pub fn Network.resume<E>(edit self, node: Size, consumer: Str, report: fn([Entry]) fails E) {
+  require @paused.has(consumer)
+
+  @paused.swap_remove(consumer)
+  @deliver_backlog(node, consumer, report)
+}
+
+// Leaves out the events that a change has since ruled out, as rule 1 requires.
+pub fn Network.waiting_for(self, node: Size, consumer: Str) -> List<Publication> {
+  backlog = @backlogs.get(consumer) else return []
+  subscription = @nodes[node].subscription_of(consumer) else panic("the consumer has subscribed")
+  backlog.filter(publication => subscription.matches(publication.event))
+}
+
+fn Node.subscription_of(self, consumer: Str) -> read Subscription? {
+  match @state {
+    :up(broker) => broker.consumers.get(consumer)
+    :down(outage) => outage.consumers.get(consumer)
+  }
+}
+
+fn Network.deliver_backlog<E>(edit self, node: Size, consumer: Str, report: fn([Entry]) fails E) {
+  waiting = @waiting_for(node, consumer)
+  @backlogs.swap_remove(consumer)
+  for publication in waiting {
+    @record(node, :delivered(Delivery { consumer, publication }))
+    report(@take_log())
   }
 }
 
@@ -183,7 +230,7 @@ pub fn Network.publish(edit self, node: Size, event: Frozen<Event>) {
   // Its id is its own, so nobody can take it for a repeat.
   claim before Network.submit(_, _, publication) { publication.id == old @published.size }
   claim every consumer: Text { not (old @receipts).has(consumer, old @publications_made) }
-  claim @nodes[node].has_taken(Publication { id: old @publications_made, event }, @receipts)
+  claim @has_taken(node, Publication { id: old @publications_made, event })
 
   publication = Publication { id: @publications_made, event }
   @publications_made += 1
@@ -193,7 +240,7 @@ pub fn Network.publish(edit self, node: Size, event: Frozen<Event>) {
 
 fn Network.submit(edit self, node: Size, publication: Publication) {
   proved require was_published(publication, @published)
-  claim @nodes[node].has_taken(publication, @receipts)
+  claim @has_taken(node, publication)
   claim (@nodes[node].state is :up(_)) == ((old @nodes)[node].state is :up(_))
   claim every at: Size, link: Size {
     identical(endpoint_at(@nodes, at, link), endpoint_at(old @nodes, at, link))
@@ -215,7 +262,7 @@ pub fn Network.crash(edit self, node: Size) {
 // one. If it fails, the restart is left half done, and the run can't go on.
 pub fn Network.restart<E>(edit self, node: Size, report: fn([Entry]) fails E) {
   claim if succeeds and (old @nodes)[node].state is :down(was) {
-    every publication in was.events { @nodes[node].has_served(publication, @receipts) }
+    every publication in was.events { @has_served(node, publication) }
   }
 
   :down(outage) = copy @nodes[node].state else panic("only a crashed broker can restart")
@@ -274,7 +321,7 @@ fn Network.run(edit self, node: Size, task: Task) {
   claim if task is :arrival(Packet { link, message: :event(parcel) })
       and (old @nodes)[node].state is :up(was)
       and not was.links[link].inbox.is_done_with(parcel.number) {
-    @nodes[node].has_served(parcel.publication, @receipts)
+    @has_served(node, parcel.publication)
   }
 
   if task is :timer(_, packet) {
@@ -299,15 +346,28 @@ fn Network.carry_out(edit self, node: Size, take reaction: Reaction) {
   proved require every delivery in reaction.deliveries { is_asked_for(delivery, @nodes, node) }
   proved require every packet in reaction.packets { may_send(@nodes, node, packet) }
   claim every delivery in old reaction.deliveries {
-    @receipts.has(delivery.consumer, delivery.publication.id)
+    @has_reached(delivery.consumer, delivery.publication)
   }
 
   if reaction.changes is some((link, changes)) {
     @record(node, :table_changed(@nodes[node].peers[link].node, changes))
   }
 
-  for delivery in reaction.deliveries { @record(node, :delivered(delivery)) }
+  for delivery in reaction.deliveries { @deliver(node, delivery) }
   for packet in reaction.packets { @send(node, packet) }
+}
+
+// An event that waits gets no receipt, since it may yet be dropped. A repeat doesn't wait, since
+// the consumer would have ignored it.
+fn Network.deliver(edit self, node: Size, take delivery: Delivery) {
+  proved require is_asked_for(delivery, @nodes, node)
+  proved require was_published(delivery.publication, @published)
+
+  if not @paused.has(delivery.consumer) {
+    @record(node, :delivered(delivery))
+  } else if not @receipts.has(delivery.consumer, delivery.publication.id) {
+    @backlogs.get_or_insert(delivery.consumer, []).push(delivery.publication)
+  }
 }
 
 fn Network.send(edit self, node: Size, packet: Packet) {

@@ -22,6 +22,13 @@ fn Network.recover(edit self, node: Size) -> List<Entry> {
   reported + @settle()
 }
 
+// Returns what's delivered at once.
+fn Network.come_back(edit self, node: Size, consumer: Str) -> List<Text> {
+  var reported = List<Entry>()
+  @resume(node, consumer, log => reported.extend(log))
+  deliveries(reported + @take_log())
+}
+
 fn Network.entries(self, node: Size, link: Size) -> List<Condition> {
   :up(broker) = @nodes[node].state else panic("the broker is down")
   broker.links[link].endpoint.table.entries.keys()
@@ -228,6 +235,76 @@ test "each publish has its own id, which it keeps across links and crashes" {
   })
 
   expect received.sorted() == ["0 to ann", "0 to bo", "1 to ann", "1 to bo", "2 to ann", "2 to bo"]
+}
+
+test "a paused consumer's events wait, in the order in which they reached its broker" {
+  var network = Network.new([0], Faults {})
+  network.subscribe(1, "ann", for_prices(0, 2))
+  network.subscribe(1, "bo", for_prices(0, 0))
+  _ = network.settle()
+
+  network.publish(0, priced(0))
+  network.pause("ann")
+  for price in 1..=3 { network.publish(1, priced(price)) }
+  expect deliveries(network.settle()) == ["e0 to bo"]
+  expect network.come_back(1, "ann") == ["e1 to ann", "e2 to ann", "e0 to ann"]
+
+  network.publish(1, priced(0))
+  expect deliveries(network.settle()) == ["e0 to ann", "e0 to bo"]
+
+  network.pause("ann")
+  expect network.come_back(1, "ann").is_empty()
+}
+
+test "a resume delivers only the waiting events that meet the conditions as they are by then" {
+  var network = Network.new([], Faults {})
+  network.subscribe(0, "ann", for_prices(0, 2))
+  network.pause("ann")
+  for price in 0..=4 { network.publish(0, priced(price)) }
+  network.change(0, "ann", for_prices(4, 4))
+  expect network.waiting_for(0, "ann").is_empty()
+
+  network.change(0, "ann", for_prices(1, 4))
+  expect deliveries(network.settle()).is_empty()
+  expect network.come_back(0, "ann") == ["e1 to ann", "e2 to ann"]
+
+  network.pause("ann")
+  network.change(0, "ann", for_prices(0, 2))
+  expect network.come_back(0, "ann").is_empty()
+}
+
+// Bo's subscription brings node 0's events to node 1.
+fn with_ann_and_bo_apart() -> Network {
+  var network = Network.new([0], Faults {})
+  network.subscribe(0, "ann", for_prices(0, 2))
+  network.subscribe(1, "bo", for_prices(0, 2))
+  _ = network.settle()
+  network
+}
+
+test "a cancel drops what was waiting, which doesn't count as received" {
+  var network = with_ann_and_bo_apart()
+  network.pause("ann")
+  network.publish(0, priced(1))
+  _ = network.settle()
+
+  network.publish(0, priced(2))
+  network.cancel(0, "ann")
+  network.subscribe(1, "ann", for_prices(0, 2))
+  expect deliveries(network.settle()) == ["e2 to bo", "e2 to ann"]
+
+  network.pause("ann")
+  expect network.come_back(1, "ann").is_empty()
+}
+
+test "an event that was received before a move doesn't wait at the new broker" {
+  var network = with_ann_and_bo_apart()
+  network.publish(0, priced(1))
+  network.cancel(0, "ann")
+  network.subscribe(1, "ann", for_prices(0, 2))
+  network.pause("ann")
+  expect deliveries(network.settle()) == ["e1 to ann", "e1 to bo"]
+  expect network.waiting_for(1, "ann").is_empty()
 }
 
 // A long script gets this far with `--loss 99 --delay 4294967295`.

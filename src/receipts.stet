@@ -12,7 +12,7 @@ pub fn Receipts.new() -> Receipts {
 
 fn bit_of(id: Size) -> u64 { u64(1) << (id % 64) }
 
-pub spec fn Receipts.has(self, consumer: Str, id: Size) -> Bool {
+pub fn Receipts.has(self, consumer: Str, id: Size) -> Bool {
   @words.get(consumer) is some(words)
     and words.get(id / 64) is some(word)
     and (word & bit_of(id)) != 0
