@@ -198,7 +198,9 @@ pub fn Network.resume<E>(edit self, node: Size, consumer: Str, report: fn([Entry
   require @paused.has(consumer)
 
   @paused.swap_remove(consumer)
-  @deliver_backlog(node, consumer, report)
+
+  // A broker that's down delivers the backlog when it restarts.
+  if @nodes[node].state is :up(_) { @deliver_backlog(node, consumer, report) }
 }
 
 // Leaves out the events that a change has since ruled out, as rule 1 requires.
@@ -271,6 +273,10 @@ pub fn Network.restart<E>(edit self, node: Size, report: fn([Entry]) fails E) {
   @nodes[node].state = :up(broker)
   @record(node, :restarted)
   @carry_out(node, reaction)
+  for consumer, _ in outage.consumers {
+    if not @paused.has(consumer) { @deliver_backlog(node, consumer, report) }
+  }
+
   for publication in outage.events {
     invariant @nodes[node].state is :up(_) and keeps_consumers(old @nodes, @nodes)
     invariant every timer in timers { is_genuine(@nodes, timer.0, timer.1) }

@@ -307,6 +307,41 @@ test "an event that was received before a move doesn't wait at the new broker" {
   expect network.waiting_for(1, "ann").is_empty()
 }
 
+// Ann and Bo are paused at node 1, which is down. Each has e0 waiting, and e1 is published to it.
+fn with_a_crash_during_pauses() -> Network {
+  var network = Network.new([0], Faults {})
+  for consumer in ["ann", "bo"] {
+    network.subscribe(1, consumer, for_prices(0, 2))
+    network.pause(consumer)
+  }
+
+  network.publish(1, priced(0))
+  network.crash(1)
+  network.publish(1, priced(1))
+  network
+}
+
+test "a pause, and what's waiting, outlast a crash" {
+  var network = with_a_crash_during_pauses()
+  expect deliveries(network.recover(1)).is_empty()
+  expect network.come_back(1, "ann") == ["e0 to ann", "e1 to ann"]
+}
+
+test "those who resume during an outage get what was waiting first, when their broker restarts" {
+  var network = with_a_crash_during_pauses()
+  expect network.come_back(1, "bo").is_empty() and network.come_back(1, "ann").is_empty()
+  expect deliveries(network.recover(1)) == ["e0 to ann", "e0 to bo", "e1 to ann", "e1 to bo"]
+}
+
+test "a restarted broker takes its consumers' pauses and subscriptions as they are by then" {
+  var network = with_a_crash_during_pauses()
+  expect network.come_back(1, "ann").is_empty() and network.come_back(1, "bo").is_empty()
+  network.pause("ann")
+  network.change(1, "bo", for_prices(1, 2))
+  expect deliveries(network.recover(1)) == ["e1 to bo"]
+  expect network.come_back(1, "ann") == ["e0 to ann", "e1 to ann"]
+}
+
 // A long script gets this far with `--loss 99 --delay 4294967295`.
 test "the clock goes on past the largest Int" {
   var network = Network.new([0], Faults {})
