@@ -23,6 +23,9 @@ fn Playback.run<E>(edit self, command: Command, print: fn(Str) fails E) {
     :subscribe(node, consumer, subscription) => @network.subscribe(node, consumer, subscription)
     :change(node, consumer, subscription) => @network.change(node, consumer, subscription)
     :cancel(node, consumer) => @network.cancel(node, consumer)
+    :pause(consumer) => @network.pause(consumer)
+    :resume(node, consumer) =>
+      @network.resume(node, consumer, log => print_entries(log, @names, @is_tracing, print))
     :publish(node, event) => @network.publish(node, event)
     :crash(node) => @network.crash(node)
     :restart(node) => @network.restart(node, log => print_entries(log, @names, @is_tracing, print))

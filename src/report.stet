@@ -61,11 +61,14 @@ pub fn table_lines(network: Network, names: [Text]) -> List<Text> {
     match node.state {
       :up(broker) => {
         lines.push("  {names[at]}")
-        lines.append(broker_lines(broker, node.peers, names))
+        lines.append(consumer_lines(network, at, broker))
+        lines.append(link_lines(broker, node.peers, names))
       }
       :down(outage) => {
-        waiting = outage.events.size + outage.disk.links.sum(link => link.outbox.events.size)
-        lines.push("  {names[at]} is down, with {waiting.with_noun("event", "events")} waiting")
+        waiting = outage.events.size
+          + outage.disk.links.sum(link => link.outbox.events.size)
+          + outage.consumers.keys().sum(consumer => network.waiting_for(at, consumer).size)
+        lines.push("  {names[at]} is down, with {write_waiting(waiting)}")
       }
     }
   }
@@ -73,15 +76,27 @@ pub fn table_lines(network: Network, names: [Text]) -> List<Text> {
   lines
 }
 
-fn broker_lines(broker: Broker, peers: [Peer], names: [Text]) -> List<Text> {
+fn write_waiting(count: Int) -> Text { "{count.with_noun("event", "events")} waiting" }
+
+// The lines are in order as text, so `ann2:` comes before `ann:`. A pause's is its consumer's last.
+fn consumer_lines(network: Network, node: Size, broker: Broker) -> List<Text> {
   var lines = List<Text>()
-  for consumer, subscription in broker.consumers {
-    for alternative in subscription.alternatives {
-      lines.push("    for {consumer}: {write_condition(alternative)}")
+  for consumer in broker.consumers.keys().sorted_by(name => "{name}:") {
+    for text in broker.consumers[consumer].alternatives.map(write_condition).sorted() {
+      lines.push("    for {consumer}: {text}")
+    }
+
+    if network.paused.has(consumer) {
+      waiting = network.waiting_for(node, consumer).size
+      lines.push("    for {consumer}: (paused, {write_waiting(waiting)})")
     }
   }
 
-  lines.sort()
+  lines
+}
+
+fn link_lines(broker: Broker, peers: [Peer], names: [Text]) -> List<Text> {
+  var lines = List<Text>()
   for at, link in broker.links {
     start = "    to {names[peers[at].node]}:"
     for entry in write_sorted(link.endpoint.table.entries) { lines.push("{start} {entry}") }
@@ -92,7 +107,7 @@ fn broker_lines(broker: Broker, peers: [Peer], names: [Text]) -> List<Text> {
     }
 
     if not link.outbox.events.is_empty() {
-      lines.push("{start} ({link.outbox.events.size.with_noun("event", "events")} waiting)")
+      lines.push("{start} ({write_waiting(link.outbox.events.size)})")
     }
   }
 

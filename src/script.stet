@@ -9,6 +9,8 @@ pub type Command =
   | subscribe(node: Size, consumer: Text, Subscription)
   | change(node: Size, consumer: Text, Subscription)
   | cancel(node: Size, consumer: Text)
+  | pause(consumer: Text)
+  | resume(node: Size, consumer: Text)
   | publish(node: Size, Frozen<Event>)
   | crash(node: Size)
   | restart(node: Size)
@@ -34,6 +36,7 @@ type Reader {
   parents: List<Size> = [],
   commands: List<Command> = [],
   homes: Map<Text, Size> = Map(),  // The node of each consumer who has a subscription.
+  paused: Set<Text> = Set(),
   crashed: Set<Size> = Set(),
 }
 
@@ -86,7 +89,24 @@ fn Reader.read_command(edit self, edit scanner: Scanner) -> Command {
     "cancel" => {
       (consumer, node) = @read_subscriber(edit scanner)
       @homes.swap_remove(consumer)
+      @paused.swap_remove(consumer)
       :cancel(node, consumer)
+    }
+    "pause" => {
+      (consumer, _) = @read_subscriber(edit scanner)
+      if not @paused.add(consumer) {
+        fail error_about(scanner, consumer, "{consumer} is already paused")
+      }
+
+      :pause(consumer)
+    }
+    "resume" => {
+      (consumer, node) = @read_subscriber(edit scanner)
+      if not @paused.swap_remove(consumer) {
+        fail error_about(scanner, consumer, "{consumer} isn't paused")
+      }
+
+      :resume(node, consumer)
     }
     "publish" => {
       name = read_name(edit scanner, "an event's name")

@@ -11,6 +11,8 @@ test "reads every command" {
     publish e at hub with price = 1, region = "eu"
     change ann
     change ann where price = 3
+    pause ann
+    resume ann
     cancel ann
     subscribe ann at hub
     crash paris
@@ -27,6 +29,8 @@ test "reads every command" {
       :publish(0, Frozen.of(Offer { price: 1, region: :eu }.event("e"))),
       :change(2, "ann", Subscription.everything()),
       :change(2, "ann", for_prices(3, 3)),
+      :pause("ann"),
+      :resume(2, "ann"),
       :cancel(2, "ann"),
       :subscribe(0, "ann", Subscription.everything()),
       :crash(1),
@@ -61,6 +65,10 @@ test mistake_in {
   "subscribe ann at a\ncancel ann\ncancel ann" => "4:8: ann has no subscription"
   "change ann"                                 => "2:8: ann has no subscription"
   "subscribe ann at a\nchange ann at a"        => "3:12: expected the end of the line"
+  "pause ann"                                  => "2:7: ann has no subscription"
+  "resume ann"                                 => "2:8: ann has no subscription"
+  "subscribe ann at a\nresume ann"             => "3:8: ann isn't paused"
+  "subscribe ann at a\npause ann\npause ann"   => "4:7: ann is already paused"
   "crash a\ncrash a"                           => "3:7: a is already down"
   "restart a"                                  => "2:9: a isn't down"
   "wait -1"                                    => "2:6: expected a number of ticks from 0 to 4294967295"
