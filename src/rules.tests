@@ -11,7 +11,12 @@ const max_steps = 10_000
 
 // `versions` has what the consumer subscribed to, and then each change. `reached` has the latest
 // version that has taken effect at each node.
-data Consumer { node: Size, versions: List<List<Wish>>, reached: Map<Size, Size> }
+data Consumer {
+  node: Size,
+  versions: List<List<Wish>>,
+  reached: Map<Size, Size>,
+  is_paused: Bool = false,
+}
 
 fn Consumer.wishes(self) -> [Wish] { @versions[@versions.size - 1] }
 
@@ -99,6 +104,7 @@ fn Audit.check_log(edit self, log: [Entry]) {
         edit event = @events[delivery.publication.event.name]
         expect consumer.node == entry.node and consumer.wants(event.offer)  // Rule 1
         expect event.received_by.add(delivery.consumer)                     // Rule 6
+        expect not consumer.is_paused                                       // Rule 9
       }
       :sent(to, :event(parcel), _) => @check_crossing(entry.node, to, parcel)
       :sent(_, _, _) | :table_changed(_, _) | :crashed | :restarted => {}
@@ -171,9 +177,17 @@ fn Audit.settle(edit self) {
     @check_settled_link(parent, at + 1)
   }
 
-  for _, event in @events {
-    expect event.owed_to.all(name => event.received_by.has(name))  // Rule 5
+  for name, event in @events {
+    // Rule 5
+    expect event.owed_to.all(
+      consumer => event.received_by.has(consumer) or @is_waiting(name, consumer)
+    )
   }
+}
+
+fn Audit.is_waiting(self, event: Str, name: Str) -> Bool {
+  @consumers[name].is_paused
+    and @network.waiting_for(@consumers[name].node, name).any(kept => kept.event.name == event)
 }
 
 // No outage elsewhere keeps a subscription from the brokers that can hear of it.
@@ -228,6 +242,23 @@ fn Audit.cancel(edit self, name: Str) {
   for _, edit event in @events { event.owed_to.retain(other => other != name) }
 }
 
+fn Audit.pause(edit self, name: Str) {
+  @consumers[name].is_paused = true
+  @network.pause(name)
+}
+
+fn Audit.resume(edit self, name: Str) {
+  @consumers[name].is_paused = false
+  var logs = List<List<Entry>>()
+  @network.resume(@consumers[name].node, name, log => logs.push(log))
+  for log in logs { @check_log(log) }
+  @check_log(@network.take_log())
+}
+
+fn Audit.paused(self) -> List<Text> {
+  @consumers.filter((_, consumer) => consumer.is_paused).keys()
+}
+
 fn Audit.restart(edit self, node: Size) {
   var logs = List<List<Entry>>()
   @network.restart(node, log => logs.push(log))
@@ -237,7 +268,7 @@ fn Audit.restart(edit self, node: Size) {
 
 fn Audit.take_random_step(edit self, edit rng: random.Rng, name: Str, crash_rate: F64) {
   node = rng.below(@network.nodes.size)
-  match rng.below(28) {
+  match rng.below(31) {
     0..=3 => @subscribe(node, name, draw_wishes(edit rng))
     4..=6 => if rng.choice(@consumers.keys()) is some(leaver) { @cancel(leaver) }
     7..=12 => {
@@ -264,6 +295,11 @@ fn Audit.take_random_step(edit self, edit rng: random.Rng, name: Str, crash_rate
       kept = @consumers[editor].wishes().filter(_ => rng.chance(0.3))
       @change(editor, kept + draw_wishes(edit rng))
     }
+    26 | 27 => if rng.choice(@consumers.keys()) is some(sleeper)
+        and not @consumers[sleeper].is_paused {
+      @pause(sleeper)
+    }
+    28 => if rng.choice(@paused()) is some(sleeper) { @resume(sleeper) }
     else => @run_until(@network.now + rng.below(30))
   }
 
@@ -275,11 +311,13 @@ fn play(seed: Int, faults: Faults, crash_rate: F64) {
   for at in 0..1 + rng.below(5) { parents.push(rng.below(at + 1)) }
 
   var audit = Audit { parents, network: Network.new(parents, faults) }
-  for step in 0..140 { audit.take_random_step(edit rng, "n{step}", crash_rate) }
+  for step in 0..160 { audit.take_random_step(edit rng, "n{step}", crash_rate) }
   for node in 0..=parents.size {
     if not audit.is_up(node) { audit.restart(node) }
   }
 
+  audit.settle()
+  for name in audit.paused() { audit.resume(name) }
   audit.settle()
 }
 
