@@ -78,21 +78,25 @@ pub fn table_lines(network: Network, names: [Text]) -> List<Text> {
 
 fn write_waiting(count: Int) -> Text { "{count.with_noun("event", "events")} waiting" }
 
-// The lines are in order as text, so `ann2:` comes before `ann:`. A pause's is its consumer's last.
 fn consumer_lines(network: Network, node: Size, broker: Broker) -> List<Text> {
-  var lines = List<Text>()
-  for consumer in broker.consumers.keys().sorted_by(name => "{name}:") {
-    for text in broker.consumers[consumer].alternatives.map(write_condition).sorted() {
-      lines.push("    for {consumer}: {text}")
+  var lines = List<Text>(), pauses = List<Text>()
+  for consumer, subscription in broker.consumers {
+    for alternative in subscription.alternatives {
+      lines.push("    for {consumer}: {write_condition(alternative)}")
     }
 
     if network.paused.has(consumer) {
       waiting = network.waiting_for(node, consumer).size
-      lines.push("    for {consumer}: (paused, {write_waiting(waiting)})")
+      pauses.push("    for {consumer}: (paused, {write_waiting(waiting)})")
     }
   }
 
-  lines
+  lines.sort()
+  if pauses.is_empty() { return lines }
+
+  // This sort is stable, so each pause follows its consumer's other lines. The key keeps its colon,
+  // or `ann` would move ahead of `ann2`.
+  (lines + pauses).sorted_by(line => line[..line.find_or_end(':') + 1])
 }
 
 fn link_lines(broker: Broker, peers: [Peer], names: [Text]) -> List<Text> {
