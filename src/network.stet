@@ -269,14 +269,13 @@ pub fn Network.restart<E>(edit self, node: Size, report: fn([Entry]) fails E) {
 
   :down(outage) = copy @nodes[node].state else panic("only a crashed broker can restart")
   spec timers = outage.timers
+  resumed =
+    outage.consumers.filter((name, _) => @backlogs.has(name) and not @paused.has(name)).keys()
   (broker, reaction) = restart(outage.disk, outage.consumers)
   @nodes[node].state = :up(broker)
   @record(node, :restarted)
   @carry_out(node, reaction)
-  for consumer, _ in outage.consumers {
-    if not @paused.has(consumer) { @deliver_backlog(node, consumer, report) }
-  }
-
+  for consumer in resumed { @deliver_backlog(node, consumer, report) }
   for publication in outage.events {
     invariant @nodes[node].state is :up(_) and keeps_consumers(old @nodes, @nodes)
     invariant every timer in timers { is_genuine(@nodes, timer.0, timer.1) }
