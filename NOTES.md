@@ -63,6 +63,7 @@
   that's undone during the pause loses none that were waiting.
 - A consumer may pause or resume while its broker is down. A broker that's down has no `for` lines, so
   its own count of waiting events includes its consumers', once for each consumer.
+- A count of waiting events has commas, as in `1,200 events`.
 - An event fails a test on a field that it lacks, or that has the other kind of value.
 - Text is compared byte by byte, so case matters. It can't have control characters, line or paragraph
   separators, or marks that change its direction.
