@@ -99,3 +99,40 @@ spec fn Network.has_taken(self, node: Size, publication: Publication) -> Bool {
     :down(outage) => outage.events.last() is some(last) and identical(last, publication)
   }
 }
+
+// The consumer is now paused or not, as `is_paused` says, and everyone else is as they were.
+spec fn sets_pause(before: Set<Text>, paused: Set<Text>, consumer: Str, is_paused: Bool) -> Bool {
+  every name: Text {
+    paused.has(name) == if name == consumer { is_paused } else { before.has(name) }
+  }
+}
+
+spec fn keeps_backlog(before: [Publication], backlog: [Publication]) -> Bool {
+  backlog.size >= before.size
+    and every place, publication in before { identical(backlog[place], publication) }
+}
+
+// The consumer has received each event of its old backlog that it still asks for, and none is left.
+spec fn Network.has_caught_up(self, node: Size, consumer: Str, backlog: [Publication]) -> Bool {
+  @backlog(consumer).is_empty() and every publication in backlog {
+    if is_asked_for(Delivery { consumer, publication }, @nodes, node) {
+      @receipts.has(consumer, publication.id)
+    }
+  }
+}
+
+// No time has passed, no broker has changed, nothing was sent or drawn, and every other consumer
+// has the same receipts and backlog.
+spec fn Network.affects_only(self, consumer: Str, before: Network) -> Bool {
+  @now == before.now
+    and identical(@nodes, before.nodes)
+    and identical(@agenda, before.agenda)
+    and @appointments_made == before.appointments_made
+    and identical(@rng, before.rng)
+    and (every other: Text {
+      other == consumer or identical(@backlogs.get(other), before.backlogs.get(other))
+    })
+    and every other: Text, id: Size {
+      other == consumer or @receipts.has(other, id) == before.receipts.has(other, id)
+    }
+}

@@ -106,6 +106,9 @@ pub type Network {
   claim every due in @agenda.items() {
     if due.task is :arrival(packet) { carries_only(packet, @published) }
   }
+  claim every _, backlog in @backlogs {
+    every publication in backlog { was_published(publication, @published) }
+  }
   claim delivers_only(@taken, @published) and delivers_only(@log, @published)
 
   // No receipt is ever dropped.
@@ -120,6 +123,35 @@ pub type Network {
   claim every consumer: Text, id: Size {
     times_received(@taken, consumer, id) + times_received(@log, consumer, id)
       == if @receipts.has(consumer, id) { 1 } else { 0 }
+  }
+
+  // Nothing else begins or ends a pause, not even a change or a crash.
+  claim every method except [pause, resume, cancel] { identical(@paused, old @paused) }
+
+  // Rule 9
+  claim every method {
+    every consumer: Text, id: Size {
+      if (old @paused).has(consumer) and @paused.has(consumer) {
+        @receipts.has(consumer, id) == (old @receipts).has(consumer, id)
+      }
+    }
+  }
+
+  // Nothing that waits for a consumer is lost or reordered while it stays paused.
+  claim every method {
+    every consumer: Text {
+      if (old @paused).has(consumer) and @paused.has(consumer) {
+        keeps_backlog((old self).backlog(consumer), @backlog(consumer))
+      }
+    }
+  }
+
+  // Nobody else's backlog grows, and only these methods take anything from it.
+  claim every method except [cancel, resume, restart, deliver_backlog, deliver_backlogs] {
+    every consumer: Text {
+      (old @paused).has(consumer)
+        or identical(@backlogs.get(consumer), (old @backlogs).get(consumer))
+    }
   }
 
 spec fn times_received(entries: [Entry], consumer: Str, id: Size) -> Int {
@@ -177,6 +209,7 @@ pub fn Network.change(edit self, node: Size, consumer: Str, subscription: Subscr
 
 pub fn Network.cancel(edit self, node: Size, consumer: Str) {
   claim resubscribes(old @nodes, @nodes, node, consumer, none)
+  claim sets_pause(old @paused, @paused, consumer, false) and @backlog(consumer).is_empty()
 
   @paused.swap_remove(consumer)
   @backlogs.swap_remove(consumer)
@@ -188,6 +221,8 @@ pub fn Network.cancel(edit self, node: Size, consumer: Str) {
 
 pub fn Network.pause(edit self, consumer: Str) {
   require not @paused.has(consumer)
+  claim sets_pause(old @paused, @paused, consumer, true)
+  claim identical(self, Network { ..old self, paused: @paused })  // Rule 10
 
   @paused.add(consumer)
 }
@@ -196,6 +231,13 @@ pub fn Network.pause(edit self, consumer: Str) {
 // the rest are lost, and the run can't go on.
 pub fn Network.resume<E>(edit self, node: Size, consumer: Str, report: fn([Entry]) fails E) {
   require @paused.has(consumer)
+  claim sets_pause(old @paused, @paused, consumer, false)
+  claim @affects_only(consumer, old self)  // Rule 10
+  claim if @nodes[node].state is :up(_) {
+    if succeeds { @has_caught_up(node, consumer, (old self).backlog(consumer)) }
+  } else {
+    identical(@backlogs, old @backlogs)
+  }
 
   @paused.swap_remove(consumer)
 
@@ -218,11 +260,45 @@ fn Node.subscription_of(self, consumer: Str) -> read Subscription? {
 }
 
 fn Network.deliver_backlog<E>(edit self, node: Size, consumer: Str, report: fn([Entry]) fails E) {
+  proved require not @paused.has(consumer)
+  claim @affects_only(consumer, old self)
+  claim if succeeds { @has_caught_up(node, consumer, (old self).backlog(consumer)) }
+
   waiting = @waiting_for(node, consumer)
   @backlogs.swap_remove(consumer)
   for publication in waiting {
     @record(node, :delivered(Delivery { consumer, publication }))
     report(@take_log())
+  }
+}
+
+fn Network.deliver_backlogs<E>(
+  edit self,
+  node: Size,
+  consumers: [Text],
+  report: fn([Entry]) fails E,
+) {
+  proved require every consumer in consumers { not @paused.has(consumer) }
+  claim identical(@nodes, old @nodes)
+  claim every name: Text {
+    consumers.has(name) or identical(@backlogs.get(name), (old @backlogs).get(name))
+  }
+
+  claim if succeeds {
+    every consumer in consumers { @has_caught_up(node, consumer, (old self).backlog(consumer)) }
+  }
+
+  for at, consumer in consumers {
+    invariant identical(@nodes, old @nodes)
+    invariant every name: Text {
+      if consumers[..at].has(name) {
+        @has_caught_up(node, name, (old self).backlog(name))
+      } else {
+        identical(@backlogs.get(name), (old @backlogs).get(name))
+      }
+    }
+
+    @deliver_backlog(node, consumer, report)
   }
 }
 
@@ -267,19 +343,41 @@ pub fn Network.restart<E>(edit self, node: Size, report: fn([Entry]) fails E) {
     every publication in was.events { @has_served(node, publication) }
   }
 
+  // Those who resumed during the outage get what was waiting for them.
+  claim if succeeds {
+    every consumer, _ in @nodes[node].consumers() {
+      @paused.has(consumer) or @has_caught_up(node, consumer, (old self).backlog(consumer))
+    }
+  }
+
   :down(outage) = copy @nodes[node].state else panic("only a crashed broker can restart")
   spec timers = outage.timers
+  spec events = outage.events
   resumed =
     outage.consumers.filter((name, _) => @backlogs.has(name) and not @paused.has(name)).keys()
   (broker, reaction) = restart(outage.disk, outage.consumers)
   @nodes[node].state = :up(broker)
   @record(node, :restarted)
   @carry_out(node, reaction)
-  for consumer in resumed { @deliver_backlog(node, consumer, report) }
-  for publication in outage.events {
+  prove every consumer, _ in @nodes[node].consumers() {
+    @paused.has(consumer) or not (old @backlogs).has(consumer) or resumed.has(consumer)
+  }
+
+  @deliver_backlogs(node, resumed, report)
+  for at, publication in outage.events {
     invariant @nodes[node].state is :up(_) and keeps_consumers(old @nodes, @nodes)
     invariant every timer in timers { is_genuine(@nodes, timer.0, timer.1) }
     invariant uncovers_nothing(old @nodes, @nodes)
+    invariant every earlier in 0..at { @has_served(node, events[earlier]) }
+    invariant every consumer: Text {
+      if @paused.has(consumer) {
+        keeps_backlog((old self).backlog(consumer), @backlog(consumer))
+      }
+    }
+
+    invariant every consumer, _ in @nodes[node].consumers() {
+      @paused.has(consumer) or @has_caught_up(node, consumer, (old self).backlog(consumer))
+    }
 
     @submit(node, publication)
     report(@take_log())
@@ -339,7 +437,23 @@ fn Network.run(edit self, node: Size, task: Task) {
 
   match edit @nodes[node].state {
     :up(broker) => match task {
-      :arrival(packet) => @carry_out(node, broker.receive(packet.link, packet.message))
+      :arrival(packet) => {
+        reaction = broker.receive(packet.link, packet.message)
+        prove if packet.message is :event(parcel)
+            and (old @nodes)[node].state is :up(was)
+            and not was.links[packet.link].inbox.is_done_with(parcel.number) {
+          every consumer, subscription in broker.consumers {
+            if subscription.matches(parcel.publication.event) {
+              any delivery in reaction.deliveries {
+                delivery.consumer == consumer
+                  and identical(delivery.publication, parcel.publication)
+              }
+            }
+          }
+        }
+
+        @carry_out(node, reaction)
+      }
       :timer(boot, packet) => if boot == broker.boot { @carry_out(node, broker.retry(packet)) }
     }
     :down(_) => {}
@@ -367,6 +481,18 @@ fn Network.carry_out(edit self, node: Size, take reaction: Reaction) {
 fn Network.deliver(edit self, node: Size, take delivery: Delivery) {
   proved require is_asked_for(delivery, @nodes, node)
   proved require was_published(delivery.publication, @published)
+  claim @affects_only(delivery.consumer, old self)  // Rule 10
+
+  // Only a paused consumer's event waits, behind the earlier ones.
+  claim identical(
+    @backlog(delivery.consumer),
+    if @paused.has(delivery.consumer)
+        and not (old @receipts).has(delivery.consumer, delivery.publication.id) {
+      (old self).backlog(delivery.consumer) + [delivery.publication]
+    } else {
+      (old self).backlog(delivery.consumer)
+    },
+  )
 
   if not @paused.has(delivery.consumer) {
     @record(node, :delivered(delivery))
@@ -426,6 +552,9 @@ fn Network.record(edit self, node: Size, take happening: Happening) {
   proved require if happening is :delivered(delivery) {
     was_published(delivery.publication, @published)
   }
+
+  // Rule 9
+  proved require if happening is :delivered(delivery) { not @paused.has(delivery.consumer) }
 
   // Only a repeat is left out.
   claim identical(
