@@ -289,7 +289,6 @@ fn Network.deliver_backlogs<E>(
   }
 
   for at, consumer in consumers {
-    invariant identical(@nodes, old @nodes)
     invariant every name: Text {
       if consumers[..at].has(name) {
         @has_caught_up(node, name, (old self).backlog(name))
