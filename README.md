@@ -25,7 +25,9 @@ There's one command on each line, and `#` begins a comment.
 | `subscribe ann at paris where price < 20 and region starts_with "eu"` | Without `where`, it asks for everything |
 | `publish lamp at hub with price = 12.5, region = "eu-west"` | `with` is optional |
 | `change ann where region in ("uk", "ch") or price < 5` | Replaces all of Ann's conditions in one step. Without `where`, she asks for everything |
-| `cancel ann` | Ends Ann's subscription |
+| `pause ann` | She receives nothing, and her events wait at her broker |
+| `resume ann` | Delivers what's waiting, in the order in which it reached her broker |
+| `cancel ann` | Ends Ann's subscription. It ends a pause too, and drops what was waiting |
 | `crash hub` | It loses its tables, but not the events on its disk |
 | `restart hub` | It rebuilds its tables from its neighbors |
 | `wait 10` | Lets 10 ticks pass |
@@ -49,6 +51,12 @@ After a `change`, the consumer receives only events that meet the new conditions
 subscription has settled, it misses no later event that meets that and every change since. With a
 `cancel` and a `subscribe`, it might.
 
+A paused consumer keeps its subscription, and its place in the order of deliveries. Pausing and
+resuming take no time and send no message. Any number of events may wait, even past the end of the
+script, and the tables count them, as in `for ann: (paused, 2 events waiting)`. They outlast a crash,
+and if the broker is down at the `resume`, they're delivered when it restarts. One that a `change` has
+since ruled out isn't counted or delivered.
+
 ## How it works
 - `conditions` and `interest` work out what covers what, and keep the broadest.
 - `formulas` counts the alternatives of conditions as they're written, and multiplies them out.
@@ -61,7 +69,8 @@ subscription has settled, it misses no later event that meets that and every cha
   from one neighbor until it has heard from all the others, and holds the events that it can't route.
 - `receipts` is each consumer's own memory of what it has received. One that moves can meet an event
   again at another broker, and knows it by the id that it was given when it was published.
-- `network` is the simulation, and `script`, `notation`, `playback` and `report` are the command.
+- `network` is the simulation. It also keeps the events that wait for paused consumers, where routing
+  can't see them. `script`, `notation`, `playback` and `report` are the command.
 - `in_step`, `whole_tree` and `deliveries` have only proofs, and the terms that claims use.
 
 Work grows with the number of brokers times the square of the number of alternatives that don't
@@ -74,6 +83,7 @@ Comparing two alternatives can take the square of their number of fields. On thr
 share 10 fields take under a second, and 1,000 that share 100 take about 40 seconds.
 Receipts are kept for the whole run. They take under a byte for each delivery to a consumer who
 receives every event, and about 50 bytes for one who receives few.
+A waiting event takes about 20 bytes for each consumer, and each `tables` goes through them all.
 
 ## What's proved
 The rules are numbered as in [NOTES.md](NOTES.md). The proofs are about the brokers and the simulated
@@ -103,17 +113,25 @@ moves, changes or crashes. They say that nothing wrong happens, and not that a r
   broker is up, every table is complete and every update is acknowledged.
 - **Rule 5, one step at a time.** A settled table asks for every event that someone beyond it wants.
   An event that's published at a running broker, or is new to one, reaches each matching consumer
-  there. A broker keeps it in each other link's outbox, and on its disk, until it's acknowledged or a
-  complete table doesn't ask for it. A retry sends it again if the table asks, and no event stays held
-  once a table asks for it. A broker only acknowledges an event, or takes it for a repeat, if its
-  number has come on that link or the sender has said that it no longer has it. While a broker is
-  down, nothing is lost from its disk or from the events that are published to it.
+  there, or waits for one who's paused. A broker keeps it in each other link's outbox, and on its disk,
+  until it's acknowledged or a complete table doesn't ask for it. A retry sends it again if the table
+  asks, and no event stays held once a table asks for it. A broker only acknowledges an event, or takes
+  it for a repeat, if its number has come on that link or the sender has said that it no longer has it.
+  While a broker is down, nothing is lost from its outboxes or from the events that are published to it.
 - **Rules 6 and 7.** Each `publish` has an id of its own, which stays with its event all the way to
   the log. In a whole run no consumer receives an id twice, and a broker's delivery is left out of
-  the log only if that consumer has already received that id.
+  the log only if that consumer has already received that id, or is paused.
 - **Rule 8, for one broker.** It routes an event only if its number is new on that link, and never
   forgets a number, even in a crash. It then sends the event once on each other link whose table asks
   for it, and never back. A retry has the same number and the same event.
+- **Rule 9, and waiting.** No delivery is logged for a paused consumer. Nothing but `pause`, `resume`
+  and `cancel` begins or ends a pause, and each sets just that consumer's. While it lasts, each event
+  waits behind the earlier ones, and none is lost or reordered, even in a crash. After a `resume` at a
+  running broker, the consumer has received each one that meets its conditions, and none is left. A
+  restart does the same for its consumers who aren't paused. A `cancel` leaves none waiting.
+- **Rule 10, one step at a time.** Pausing, resuming and making an event wait take no time, send
+  nothing, draw no fault and change no broker. They change nothing that another consumer has received
+  or has waiting.
 
 ## What's only tested
 - That a run settles, and that the steps of rule 5 add up, so that the event does arrive, also across
@@ -121,9 +139,13 @@ moves, changes or crashes. They say that nothing wrong happens, and not that a r
   held.
 - That rule 2 adds up along a path, so that a subscription, or a later change of it, stays covered
   at every broker it has reached while others crash and recover, and that rule 8 does, so that an
-  event has one number on each link. `src/rules.tests` checks rules 1 to 6 and 8 as it plays random
-  histories with faults, crashes, moves and changes, message by message, and fails one that doesn't
-  settle. `test/large.py` checks a large run of the built program.
+  event has one number on each link. `src/rules.tests` checks rules 1 to 6, 8 and 9 as it plays random
+  histories with faults, crashes, moves, changes and pauses, message by message, and fails one that
+  doesn't settle. `test/large.py` checks a large run of the built program.
+- That the steps of rule 10 add up, so that a whole run is the same for everyone else. That a `resume`
+  delivers in order, and that nothing is lost between one at a broker that's down and its restart.
+  `src/playback.tests` compares the traces of random scripts with and without a consumer's pauses, and
+  their deliveries with a model's. `test/pauses.py` has 300,000 events wait, and 50,000 consumers pause.
 - That every condition which includes another is seen to cover it. If one weren't, a table would have
   a needless entry (rule 4). `src/meaning.tests` compares conditions with a plain model, from their
   text to what they match and cover.
