@@ -86,57 +86,66 @@ receives every event, and about 50 bytes for one who receives few.
 A waiting event takes about 20 bytes for each consumer, and each `tables` goes through them all.
 
 ## What's proved
-The rules are numbered as in [NOTES.md](NOTES.md). The proofs are about the brokers and the simulated
-network that the command runs, for any tree, and whatever is lost, repeated or reordered, and whoever
-moves, changes or crashes. They say that nothing wrong happens, and not that a run ends or never panics.
+The rules are numbered as in [NOTES.md](NOTES.md). The proofs hold for any tree, whatever is lost,
+repeated or reordered, and whoever moves, changes or crashes. They begin once a script has been read,
+and end at the log that the output is printed from. They say that nothing wrong happens, and not that
+a run ends or never panics, or that a message which a broker sends ever arrives.
 
-- **Matching, once a script has been read.** An event matches a condition just when it has every
-  field that's tested, with a value of the right kind that passes. Each of the five comparisons means
-  what it says for every number, text is compared byte by byte, and joining tests asks for both. If
-  one condition covers another, it matches every event that the other does.
-- **Alternatives, once a script has been read.** An event meets one of a subscription's alternatives
-  just when it meets the `and`s, `or`s and lists as they were read. Multiplying out leaves nothing
-  just when no event could meet those. None of a subscription's alternatives covers another.
-- **Rule 1.** A delivery is only logged for a consumer who's subscribed at that broker, and whose
-  subscription matches at that moment. Nothing but `subscribe`, `change` and `cancel` changes one, and
-  each sets just that consumer's, even while its broker is down.
-- **One step.** A `subscribe`, `change` or `cancel` sends at most one update on each link, and nothing
-  else. Unless its link is recovering from a crash, an update has just the difference between the
-  link's broadest conditions and what the neighbor was told, and there's none without a difference.
-- **Rule 2.** Whenever a running broker's table changes, it's left covering all that the neighbor
-  wanted when it made the update, hidden or not. A broker wants just what its consumers and its other
-  tables do. After a crash, it withdraws nothing from a link until its other tables are complete.
-- **Rule 3.** Once the network has settled, an event is only sent on a link if some consumer beyond
-  it, however far, has an alternative that matches.
-- **Rule 4.** Once the network has settled, each table has only alternatives of consumers beyond its
-  link, it covers all of theirs, and none of its entries covers another. "Settled" means that every
-  broker is up, every table is complete and every update is acknowledged.
-- **Rule 5, one step at a time.** A settled table asks for every event that someone beyond it wants.
-  An event that's published at a running broker, or is new to one, reaches each matching consumer
-  there, or waits for one who's paused. A broker keeps it in each other link's outbox, and on its disk,
-  until it's acknowledged or a complete table doesn't ask for it. A retry sends it again if the table
-  asks, and no event stays held once a table asks for it. A broker only acknowledges an event, or takes
-  it for a repeat, if its number has come on that link or the sender has said that it no longer has it.
-  While a broker is down, nothing is lost from its outboxes or from the events that are published to it.
-- **Rules 6 and 7.** Each `publish` has an id of its own, which stays with its event all the way to
-  the log. In a whole run no consumer receives an id twice, and a broker's delivery is left out of
-  the log only if that consumer has already received that id, or is paused.
-- **Rule 8, for one broker.** It routes an event only if its number is new on that link, and never
-  forgets a number, even in a crash. It then sends the event once on each other link whose table asks
-  for it, and never back. A retry has the same number and the same event.
-- **Rule 9, and waiting.** No delivery is logged for a paused consumer. Nothing but `pause`, `resume`
-  and `cancel` begins or ends a pause, and each sets just that consumer's. While it lasts, each event
-  waits behind the earlier ones, and none is lost or reordered, even in a crash. After a `resume` at a
-  running broker, the consumer has received each one that meets its conditions, and none is left. A
+The network has *settled* when every broker is up, every table has recovered from any crash, and every
+update is acknowledged. The `settle` command doesn't get it there while a broker is down.
+
+- **Matching.** An event matches a condition just when it has every field that's tested, with a value
+  of the right kind that passes. Each of the five comparisons means what it says for every number,
+  text is compared byte by byte, and `and` asks for both tests. If one condition covers another, it
+  matches every event that the other does.
+- **Alternatives.** An event meets one of a subscription's alternatives just when it meets the `and`s,
+  `or`s and lists as they were read. A subscription is only refused as impossible if no event could
+  meet it. None of its alternatives covers another.
+- **One update for each change.** For a `subscribe`, `change` or `cancel`, a broker sends at most one
+  update on each link, and nothing else. Unless the link is recovering from a crash, the update has
+  just the difference between its broadest conditions and what the neighbor was told, and there's
+  none without a difference.
+- **Only what was asked for (rule 1).** A consumer only receives an event at its own broker, and only
+  if its subscription matches at that moment. Nothing but `subscribe`, `change` and `cancel` changes a
+  subscription, and each sets just that consumer's, even while its broker is down.
+- **Nothing hidden is left uncovered (rule 2), one link at a time.** Whenever a running broker's table
+  changes, it's left covering all that the neighbor wanted when it made the update, hidden or not. A
+  broker wants just what its consumers and its other tables do. After a crash, it withdraws nothing
+  from a link until its other tables have recovered.
+- **No needless traffic (rule 3).** Once the network has settled, an event is only sent on a link if
+  some consumer beyond it, however far, wants it.
+- **Only the broadest (rule 4).** Once the network has settled, each table has only alternatives of
+  consumers beyond its link, it covers all of theirs, and none of its entries covers another.
+- **No event is lost (rule 5), one step at a time.**
+  - A settled table asks for every event that someone beyond it wants.
+  - An event that's published at a running broker, or first arrives at one, reaches each matching
+    consumer there, or waits for one who's paused.
+  - The broker keeps it for each other neighbor, even through a crash, and each retry sends it again.
+    It lets go only when that neighbor acknowledges it, or the table doesn't ask for it and isn't
+    recovering.
+  - A broker only acknowledges an event, or takes it for a repeat, if it has come on that link or the
+    sender has given it up.
+  - A broker that's down keeps the events that it had yet to pass on, and those published to it.
+- **No event twice, and none mistaken for another (rules 6 and 7).** Each `publish` has an id of its
+  own, which stays with its event. In a whole run no consumer receives an id twice. A broker's
+  delivery is only held back if the consumer has already received that id, or is paused.
+- **Routed once (rule 8), for one broker.** Events are numbered on each link. A broker routes one only
+  if its number is new, and never forgets a number, even in a crash. It then sends the event once on
+  each other link whose table asks for it, and never back. A retry has the same number and event.
+- **Pauses (rule 9).** A paused consumer receives nothing. Nothing but `pause`, `resume` and `cancel`
+  begins or ends a pause, and each sets just that consumer's. While it lasts, each event waits behind
+  the earlier ones, and none is lost or reordered, even in a crash. After a `resume` at a running
+  broker, the consumer has received each one that meets its present conditions, and none is left. A
   restart does the same for its consumers who aren't paused. A `cancel` leaves none waiting.
-- **Rule 10, one step at a time.** Pausing, resuming and making an event wait take no time, send
-  nothing, draw no fault and change no broker. They change nothing that another consumer has received
-  or has waiting.
+- **A pause affects nobody else (rule 10), one step at a time.** Pausing, resuming and making an event
+  wait take no time, send nothing, and change no broker and none of the seed's faults. They change
+  nothing that another consumer has received or has waiting.
 
 ## What's only tested
 - That a run settles, and that the steps of rule 5 add up, so that the event does arrive, also across
-  changes. That rests on the simulation's timers, and on a restarted broker sending the events that it
-  held.
+  changes. That needs the simulated network to carry what brokers send and to time their retries, and
+  a restarted broker to send the events that it held. It also needs one broker's restart to leave
+  alone the events at another that's still down.
 - That rule 2 adds up along a path, so that a subscription, or a later change of it, stays covered
   at every broker it has reached while others crash and recover, and that rule 8 does, so that an
   event has one number on each link. `src/rules.tests` checks rules 1 to 6, 8 and 9 as it plays random
@@ -149,12 +158,15 @@ moves, changes or crashes. They say that nothing wrong happens, and not that a r
 - That every condition which includes another is seen to cover it. If one weren't, a table would have
   a needless entry (rule 4). `src/meaning.tests` compares conditions with a plain model, from their
   text to what they match and cover.
+- That every subscription which no event could meet is refused, and every such alternative dropped.
+  `src/meaning.tests` compares both with a model.
 - That the alternatives are just those of multiplying out, with none merged, and the limits on their
   number and on nesting. `src/meaning.tests` has a model of the first, and `test/limits.py` runs the
   largest subscriptions, and ones far too large, through the built program.
-- Reading scripts, building the tree that a script declares, drawing faults, and printing the log and
-  the tables. `src/playback.tests` compares the whole trace of random scripts, where consumers move
-  and events look alike, with a model's.
+- Reading scripts, building the tree that a script declares, handing each command to the right broker,
+  drawing faults, and printing the log and the tables, with their counts of waiting events.
+  `src/playback.tests` compares the whole trace of random scripts, where consumers move and events
+  look alike, with a model's.
 - Time and memory. `test/growth.py` limits how much outages, nested subscriptions and overlapping
   alternatives slow a run, and `src/rules.tests` checks that the log only has to hold one event's
   deliveries at a time.
