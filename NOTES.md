@@ -1,10 +1,7 @@
 # Notes
 
 ## Open questions
-- Should a waiting event still be delivered if a `change` has ruled it out? `resume` is meant to
-  deliver what's waiting, but rule 1 forbids that one. For now rule 1 wins, and it's dropped.
-- Should `resume` deliver at once even while the consumer's broker is down? The events are at that
-  broker, so for now they're delivered when it restarts.
+None.
 
 ## Rules that must always hold
 1. A consumer receives only events that meet its conditions, as written, at that moment, and none
@@ -58,11 +55,13 @@
 - An event waits for a paused consumer if it meets the conditions when it reaches the broker, and the
   consumer hasn't already received it. Waiting isn't receiving, so one that's dropped may still be
   received at another broker, after a move.
-- A `change` doesn't end a pause. Only the waiting events that meet the present conditions are counted
-  in the tables, and delivered by `resume`. The others are dropped then, and not before, so a change
-  that's undone during the pause loses none that were waiting.
-- A consumer may pause or resume while its broker is down. A broker that's down has no `for` lines, so
-  its own count of waiting events includes its consumers', once for each consumer.
+- A `change` doesn't end a pause. A waiting event that a `change` has ruled out isn't delivered, or
+  counted in the tables. It's dropped when the `resume` takes effect, and not before, so a change
+  that's undone by then loses none that were waiting.
+- A consumer may pause or resume while its broker is down. Such a `resume` takes effect at the restart.
+  Only then is what's waiting delivered, or dropped as ruled out.
+- A broker that's down has no `for` lines, so its own count of waiting events includes its consumers',
+  once for each consumer.
 - A count of waiting events has commas, as in `1,200 events`.
 - An event fails a test on a field that it lacks, or that has the other kind of value.
 - Text is compared byte by byte, so case matters. It can't have control characters, line or paragraph
