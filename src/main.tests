@@ -898,3 +898,58 @@ test "the tables count the waiting events that a resume would deliver, even at a
     expect run_command("", input: input) == CommandResult { stdout }
   })
 }
+
+test "a thousands comma in a list is a mistake" with scenarios {
+  input = """
+    broker hub
+    subscribe ann at hub where qty in (1,000, 2,500)
+    publish box at hub with qty = 1000
+    """
+  stderr = "brokers: line 2, column 37: leave the comma out of a number, or put a space after it\n"
+  with_tool(() => {
+    expect run_command("", input: input) == CommandResult { exit_code: 1, stderr }
+  })
+}
+
+test "a thousands comma is a mistake in a change too, wherever its list is" with scenarios {
+  input = """
+    broker hub
+    subscribe ann at hub
+    publish box at hub
+    change ann where kind = "toy" and (qty < 5 or price in (7,8, -12,500.25))
+    """
+  stderr = "brokers: line 4, column 65: leave the comma out of a number, or put a space after it\n"
+  with_tool(() => {
+    expect run_command("", input: input) == CommandResult { exit_code: 1, stderr }
+  })
+}
+
+test "other commas still part a list's values, or belong to text or a comment" with scenarios {
+  input = """
+    broker hub
+    subscribe ann at hub where qty in (1,2,30, 100, 200,2000 ,400) or tag in ("1,000","x",500)  # not (1,000)
+    publish box at hub with qty = 2000
+    publish bag at hub with qty = 0, tag = "1,000"
+    publish cup at hub with qty = 1000
+    """
+  stdout = """
+    [0] ann receives box with qty = 2000
+    [0] ann receives bag with qty = 0, tag = "1,000"
+    [0] tables
+      hub
+        for ann: qty = 1
+        for ann: qty = 100
+        for ann: qty = 2
+        for ann: qty = 200
+        for ann: qty = 2000
+        for ann: qty = 30
+        for ann: qty = 400
+        for ann: tag = "1,000"
+        for ann: tag = "x"
+        for ann: tag = 500
+
+    """
+  with_tool(() => {
+    expect run_command("", input: input) == CommandResult { stdout }
+  })
+}
