@@ -98,3 +98,53 @@ test "an event's fields keep their order, and can't be given twice" {
   expect write_fields(fields_of(`z=1.50,a = "x, y"`)) == `z = 1.5, a = "x, y"`
   expect fields_of("a = 1, a = 2") fails scan.ParseError { column: 8, .. }
 }
+
+// Each is a value as it might be written in a list, and the last four end with no digit.
+const values: List<Text> = [
+  "0",
+  "7",
+  "25",
+  "100",
+  "007",
+  "2500",
+  "250.5",
+  "25.5",
+  "1.125",
+  "125e2",
+  "-100",
+  "+100",
+  ".125",
+  "100.",
+  "7.",
+  `"100"`,
+  `"1,000"`,
+]
+
+test "a number with thousands commas is never read as several values" (
+  whole: u32,
+  is_negative: Bool,
+) {
+  digits = (1000 + Int(whole)).with_commas()
+  number = (if is_negative { "-" } else { "" }) + digits + each("", ".5", "e1")
+  before = "a in (" + each("", "7,", "7, ", `"x",`)
+  after = each("", ",7", ", 100", `,"x"`)
+  expect subscription_of("{before}{number}{after})") fails scan.ParseError { .. }
+}
+
+test "two values are read as written, unless together they look like a number with a comma" {
+  for first in values {
+    for second in values {
+      for comma in [",", ", ", " ,"] {
+        could_be_one = comma == ","
+          and not ["100.", "7.", `"100"`, `"1,000"`].has(first)
+          and ["100", "007", "250.5", "125e2", "100."].has(second)
+        expect rewritten("a in ({first}{comma}{second})")
+          == if could_be_one {
+            "{7 + first.size}: leave the comma out of a number, or put a space after it"
+          } else {
+            rewritten("a = {first} or a = {second}")
+          }
+      }
+    }
+  }
+}
