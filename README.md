@@ -47,6 +47,10 @@ Tests are joined by `and` and `or`. `and` binds tighter, and parentheses group, 
 are dropped, and the tables have a `for` line for each of the rest. An event that meets any of them
 is received once.
 
+Numbers are written without commas. In a list, a comma with a digit right before it and exactly three
+digits right after it is a mistake, since `(100,200)` could be one number or two. Write `(100200)` or
+`(100, 200)`. Any other comma parts two values, so `(1,5)` is still 1 and 5, and not one and a half.
+
 After a `change`, the consumer receives only events that meet the new conditions. Once its
 subscription has settled, it misses no later event that meets that and every change since. With a
 `cancel` and a `subscribe`, it might.

@@ -13,6 +13,7 @@ pub const name_bytes = ascii_set_where(c => c.is_letter() or c.is_digit() or c i
 const number_bytes =
   ascii_set_where(c => c.is_letter() or c.is_digit() or c is '_' | '-' | '.' | '+')
 
+const digits = ascii_set("0123456789")
 const quote_or_escape = ascii_set("\"\\")
 
 // `what` is for the error, as in "a field's name".
@@ -82,12 +83,23 @@ fn equal_to(value: Value) -> Test? {
   }
 }
 
+// Nobody can tell whether `100,200` is one number or two.
+fn is_at_thousands_comma(scanner: Scanner) -> Bool {
+  scanner.rest.starts_with(",")
+    and scanner.text_since(0).bytes.last() is some('0'..='9')
+    and scanner.rest.bytes[1..].skip(0, digits) == 3
+}
+
 fn read_list(edit scanner: Scanner) -> List<Value> {
   scanner.expect_token("(")
   if scanner.skip_to_token() == ')' { fail scanner.error("a list needs at least one value") }
   var values = List<Value>()
   loop {
     values.push(read_value(edit scanner))
+    if is_at_thousands_comma(scanner) {
+      fail scanner.error("leave the comma out of a number, or put a space after it")
+    }
+
     if scanner.eat_token(")") { return values }
     if not scanner.eat_token(",") {
       fail scanner.error("expected a comma or a closing parenthesis")

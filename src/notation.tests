@@ -124,8 +124,8 @@ test "a number with thousands commas is never read as several values" (
   whole: u32,
   is_negative: Bool,
 ) {
-  digits = (1000 + Int(whole)).with_commas()
-  number = (if is_negative { "-" } else { "" }) + digits + each("", ".5", "e1")
+  grouped = (1000 + Int(whole)).with_commas()
+  number = (if is_negative { "-" } else { "" }) + grouped + each("", ".5", "e1")
   before = "a in (" + each("", "7,", "7, ", `"x",`)
   after = each("", ",7", ", 100", `,"x"`)
   expect subscription_of("{before}{number}{after})") fails scan.ParseError { .. }
