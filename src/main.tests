@@ -953,3 +953,62 @@ test "other commas still part a list's values, or belong to text or a comment" w
     expect run_command("", input: input) == CommandResult { stdout }
   })
 }
+
+test "each cancel or change brings just the next broadest to light" with scenarios {
+  input = """
+    broker hub
+    broker paris under hub
+    subscribe ann at hub where price < 10
+    subscribe bo at hub where price < 30
+    subscribe cy at hub where price < 20
+    subscribe di at hub where price < 20
+    subscribe ed at hub where price > 22 and price < 25
+    settle
+    cancel bo
+    settle
+    cancel cy
+    publish lamp at paris with price = 15
+    settle
+    change di where price < 5
+    settle
+    publish desk at paris with price = 15
+    publish mug at paris with price = 7
+    """
+  stdout = """
+    [0] hub -> paris: update 1, +1 -0
+    [1] paris installs, to hub: price < 10
+    [1] paris -> hub: ack of update 1
+    [2] hub -> paris: update 2, +1 -1
+    [3] paris installs, to hub: price < 30
+    [3] paris withdraws, to hub: price < 10
+    [3] paris -> hub: ack of update 2
+    [5] hub -> paris: update 3, +2 -1
+    [6] paris installs, to hub: price < 20
+    [6] paris installs, to hub: price > 22 and price < 25
+    [6] paris withdraws, to hub: price < 30
+    [6] paris -> hub: ack of update 3
+    [8] paris -> hub: event 0, lamp
+    [9] di receives lamp with price = 15
+    [9] hub -> paris: ack of event 0
+    [11] hub -> paris: update 4, +1 -1
+    [12] paris installs, to hub: price < 10
+    [12] paris withdraws, to hub: price < 20
+    [12] paris -> hub: ack of update 4
+    [14] paris -> hub: event 2, mug
+    [15] ann receives mug with price = 7
+    [15] hub -> paris: ack of event 2
+    [17] tables
+      hub
+        for ann: price < 10
+        for di: price < 5
+        for ed: price > 22 and price < 25
+        to paris: nothing
+      paris
+        to hub: price < 10
+        to hub: price > 22 and price < 25
+
+    """
+  with_tool(() => {
+    expect run_command("--trace", input: input) == CommandResult { stdout }
+  })
+}

@@ -2,10 +2,9 @@
 """Checks that the built program's work doesn't grow with the cube of a script's length. Each run is
 compared with a plain one of the same size, by processor time, so a slow machine fails none."""
 import itertools
-import os
 import random
-import resource
-import subprocess
+
+from timing import run
 
 SIZE = 1000
 
@@ -16,17 +15,7 @@ TREE = ["broker a", "broker b under a", "broker c under b"]
 
 
 def seconds_for(script):
-    before = resource.getrusage(resource.RUSAGE_CHILDREN)
-    subprocess.run(
-        [os.environ["PROGRAM"]],
-        input="\n".join(TREE + script),
-        stdout=subprocess.DEVNULL,
-        text=True,
-        check=True,
-        timeout=300,
-    )
-    after = resource.getrusage(resource.RUSAGE_CHILDREN)
-    return after.ru_utime + after.ru_stime - before.ru_utime - before.ru_stime
+    return run(TREE + script)[0]
 
 
 def events_then_subscriptions(publisher, home):
