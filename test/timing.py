@@ -25,3 +25,8 @@ def compare(what, script, plain_script, max_slowdown):
 
 def star(neighbors):
     return ["broker hub"] + [f"broker b{n} under hub" for n in range(neighbors)]
+
+
+def check_growth(what, script_of_size, size):
+    """Work that's in step with the size is 16 to 30 times as much, and with its square 256 times."""
+    compare(f"{what}, at 16 times the size", script_of_size(size), script_of_size(size // 16), max_slowdown=75)
