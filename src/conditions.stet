@@ -109,13 +109,14 @@ fn Clause.includes(self, other: Clause) -> Bool {
 }
 
 // An event has to meet every clause. There's one clause for each field, in the order of their
-// names, so two conditions that mean the same are equal.
-pub type Condition { pub readonly clauses: List<Clause> }
+// names, so two conditions that mean the same are equal. Every link has its own copies of a
+// condition, and they share its clauses.
+pub type Condition { pub readonly clauses: Frozen<List<Clause>> }
 
 pub fn Condition.everything() -> Condition {
   claim every event: Event { result.matches(event) }
 
-  Condition { clauses: [] }
+  Condition { clauses: Frozen.of([]) }
 }
 
 pub fn Condition.matches(self, event: Event) -> Bool {
@@ -133,7 +134,7 @@ pub fn Condition.narrowed(self, clause: Clause) -> Condition? {
     (result is some(both) and both.matches(event)) == (@matches(event) and clause.holds_for(event))
   }
 
-  var clauses = @clauses
+  var clauses = @clauses.value
   at = clauses.find_where(other => other.field >= clause.field) else clauses.size
   if at < clauses.size and clauses[at].field == clause.field {
     clauses[at].test = try clauses[at].test.intersection(clause.test)
@@ -141,7 +142,7 @@ pub fn Condition.narrowed(self, clause: Clause) -> Condition? {
     clauses.insert(at, clause)
   }
 
-  Condition { clauses }
+  Condition { clauses: Frozen.of(clauses) }
 }
 
 // Returns whether every event that meets `other` meets this condition too.
