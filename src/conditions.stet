@@ -150,15 +150,44 @@ pub fn Condition.covers(self, other: Condition) -> Bool {
   @clauses.all(broad => other.clauses.any(narrow => broad.includes(narrow)))
 }
 
-// A sort key that puts a condition before those that it covers. Only speed depends on it.
-pub fn Condition.narrowness(self) -> (Int, i128) {
-  tightness = @clauses.sum(clause => match clause.test {
-    :between(range) => i128(range.low.units) - i128(range.high.units)
-    :prefix(start) => i128(start.size)
-    :exactly(text) => i128(text.size + 1)
-  })
+// A test only covers those of the same rank or a higher one.
+fn Test.rank(self) -> Int {
+  match self {
+    :between(range) if range.low == range.high => 3
+    :between(range) if range.low == lowest or range.high == highest => 0
+    :between(_) => 1
+    :prefix(_) => 2
+    :exactly(_) => 4
+  }
+}
 
-  (@clauses.size, tightness)
+// Orders two tests of one rank.
+fn Test.precedes(self, other: Test) -> Bool {
+  match (self, other) {
+    (:between(a), :between(b)) => a.low < b.low or (a.low == b.low and a.high > b.high)
+    (:prefix(a), :prefix(b)) | (:exactly(a), :exactly(b)) => a < b
+    else => false
+  }
+}
+
+// An order that puts a condition before those that it covers, and near those that are like it. They
+// go by their fields, and then by the highest-ranking test in which they differ, so that all the
+// limits on one stock's price are together. No two conditions tie.
+pub fn Condition.precedes(self, other: Condition) -> Bool {
+  if @clauses.size != other.clauses.size { return @clauses.size < other.clauses.size }
+  var deciding_rank = -1, is_earlier = false
+  for at, mine in @clauses {
+    theirs = other.clauses[at]
+    if mine.field != theirs.field { return mine.field < theirs.field }
+    rank = mine.test.rank()
+    if rank != theirs.test.rank() { return rank < theirs.test.rank() }
+    if rank > deciding_rank and mine.test != theirs.test {
+      deciding_rank = rank
+      is_earlier = mine.test.precedes(theirs.test)
+    }
+  }
+
+  is_earlier
 }
 
 // Withholding a covered condition costs its consumer no event.

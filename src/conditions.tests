@@ -30,3 +30,11 @@ test "two tests on a field become one, unless they contradict each other" {
   expect Test.exactly("eu-w").intersection(:prefix("eu")) == :exactly("eu-w")
   expect Test.prefix("eu").intersection(:prefix("us")) is none
 }
+
+test "conditions that test the same fields are in one order too" (wishes: List<Wish>) {
+  var conditions = Set.of(wishes.map(wish => wish.condition())).keys()
+  conditions.sort_with((a, b) => a.precedes(b))
+  for at, a in conditions {
+    for other, b in conditions { expect a.precedes(b) == (at < other) }
+  }
+}

@@ -116,7 +116,7 @@ fn covered_by(broad: Set<Condition>, wanted: Map<Condition, Int>) -> List<Size> 
     if broad.any(condition => condition.covers(wanted.key_at(at))) { positions.push(at) }
   }
 
-  positions.sort_by(at => wanted.key_at(at).narrowness())
+  positions.sort_with((a, b) => wanted.key_at(a).precedes(wanted.key_at(b)))
   positions
 }
 

@@ -165,7 +165,7 @@ test "each single test accepts, and covers, just what the model says" {
     for other in 0..terms.size {
       expect conditions[at].covers(conditions[other]) == includes([term], [terms[other]])
       if conditions[at].covers(conditions[other]) and conditions[at] != conditions[other] {
-        expect conditions[at].narrowness() < conditions[other].narrowness()
+        expect conditions[at].precedes(conditions[other])
       }
     }
   }
@@ -203,8 +203,23 @@ test "a condition covers another just when no event tells against it" (seed: Int
     b = condition_of(second) else continue
     expect a.covers(b) == includes(first, second)
     expect b.covers(a) == includes(second, first)
-    if a.covers(b) and a != b { expect a.narrowness() < b.narrowness() }
+    if a.covers(b) and a != b { expect a.precedes(b) }
     expect (a == b) == (includes(first, second) and includes(second, first))
+  }
+}
+
+// An index relies on this to find a condition where it put it.
+test "conditions are in one order, with no ties" (seed: Int) {
+  var rng = random.new(seed), conditions = List<Condition>()
+  for _ in 0..40 {
+    if condition_of(draw_terms(edit rng, most: 4)) is some(condition) {
+      conditions.push_unique(condition)
+    }
+  }
+
+  conditions.sort_with((a, b) => a.precedes(b))
+  for at, a in conditions {
+    for other, b in conditions { expect a.precedes(b) == (at < other) }
   }
 }
 
