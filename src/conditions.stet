@@ -1,5 +1,7 @@
 // Events, the conditions that consumers put on them, and when one condition covers another.
 
+part outlines
+
 pub type Number = Decimal(6)
 pub type Value = number(Number) | text(Text)
 pub data Event { name: Text, fields: Map<Text, Value> }

@@ -38,3 +38,39 @@ test "conditions that test the same fields are in one order too" (wishes: List<W
     for other, b in conditions { expect a.precedes(b) == (at < other) }
   }
 }
+
+fn outline_of(conditions: [Condition]) -> Outline? {
+  var outline = Outline.of(conditions[0])
+  for condition in conditions[1..] {
+    if not outline.widen(Outline.of(condition)) { return none }
+  }
+
+  outline
+}
+
+fn in_region(text: Str) -> Condition { and_also(Condition.everything(), "region", :exactly(text)) }
+
+test "an outline of ranges rules out one that's too narrow or too far off to cover any" {
+  outline = outline_of([prices(0, 5), prices(2, 7)]) else panic("they're alike")
+  expect outline.hull == prices(0, 7)
+  expect outline.may_be_covered_by(prices(0, 5)) and outline.may_be_covered_by(prices(2, 9))
+  expect not outline.may_be_covered_by(each(prices(0, 4), prices(3, 9), in_region("eu")))
+}
+
+test "an outline of texts rules out those before the first or after the last" {
+  outline = outline_of([in_region("eu-m"), in_region("eu-f")]) else panic("they're alike")
+  expect outline.hull == and_also(Condition.everything(), "region", :prefix("eu-"))
+  expect outline.may_be_covered_by(in_region("eu-f")) and outline.may_be_covered_by(outline.hull)
+  expect not outline.may_be_covered_by(in_region(each("eu-e", "eu-n")))
+}
+
+test "conditions with other fields, or other kinds of test, have no outline" {
+  expect outline_of([
+    in_region("eu"),
+    each(
+      prices(0, 1),
+      Condition.everything(),
+      and_also(Condition.everything(), "region", :prefix("eu")),
+    ),
+  ]) is none
+}
