@@ -1,4 +1,5 @@
 // Small conditions and events for tests to generate, with a plain model of what they mean.
+import random
 import ./conditions { Clause, Condition, Event, Number, Range, Test, Value }
 import ./subscriptions { Subscription }
 
@@ -94,4 +95,23 @@ pub fn Wish.includes(self, other: Wish) -> Bool {
 pub fn broadest(wishes: [Wish]) -> Set<Condition> {
   kept = wishes.filter(a => not wishes.any(b => b.includes(a) and not a.includes(b)))
   Set.of(kept.map(wish => wish.condition()))
+}
+
+fn draw_text(edit rng: random.Rng) -> Text {
+  letters: List<Text> = ["a", "b", "é", "è"]
+  List.filled_by(1 + rng.below(4), _ => letters[rng.below(letters.size)]).join("")
+}
+
+// There are far more of these than of wishes, and most test the same fields, so that an index of
+// them has many sections with outlines.
+pub fn draw_condition(edit rng: random.Rng) -> Condition {
+  low = rng.below(60)
+  priced = prices(low, low + rng.below(12))
+  match rng.below(12) {
+    0..=2 => priced
+    3..=7 => and_also(priced, "region", :exactly(draw_text(edit rng)))
+    8 | 9 => and_also(priced, "region", :prefix(draw_text(edit rng)))
+    10 => and_also(Condition.everything(), "region", :exactly(draw_text(edit rng)))
+    else => and_also(priced, "region", :between(Range { low: number(low), high: number(low) }))
+  }
 }

@@ -1,0 +1,178 @@
+// A search tree of conditions, in the order of `precedes`. Each section of it has an outline, so
+// that a search can pass over the many conditions that have nothing to do with it.
+import ./conditions { Condition, Outline }
+
+const max_width = 16
+
+pub type Index = leaf(List<Condition>) | branch(List<Section>)
+
+// A section has the conditions from its `start` up to the next one's, and the first also has those
+// before its own. There's no outline if they have different fields or kinds of test.
+pub type Section { start: Condition, pub readonly outline: Outline?, pub readonly index: Index }
+  claim @index.fits(@outline)
+
+pub spec fn Index.count(self, condition: Condition) -> Int {
+  claim result >= 0
+
+  match self {
+    :leaf(conditions) => conditions.count(other => other == condition)
+    :branch(sections) => sections.sum(section => section.index.count(condition))
+  }
+}
+
+pub spec fn Index.has(self, condition: Condition) -> Bool {
+  claim result == match self {
+    :leaf(conditions) => conditions.has(condition)
+    :branch(sections) => any section in sections { section.index.count(condition) > 0 }
+  }
+
+  @count(condition) > 0
+}
+
+pub spec fn Index.fits(self, outline: Outline?) -> Bool {
+  every condition: Condition {
+    if @has(condition) and outline is some(known) { known.fits(condition) }
+  }
+}
+
+pub fn Index.new() -> Index {
+  claim every condition: Condition { result.count(condition) == 0 }
+
+  :leaf([])
+}
+
+pub fn Index.add(edit self, condition: Condition) {
+  claim every other: Condition {
+    @count(other) == (old self).count(other) + if other == condition { 1 } else { 0 }
+  }
+
+  @insert(condition)
+  if @width() > max_width {
+    second = @split()
+    self = :branch([Section.of(replace(edit self, Index.new())), second])
+  }
+}
+
+// It may leave this level too wide, for the caller to split.
+fn Index.insert(edit self, condition: Condition) {
+  claim every other: Condition {
+    @count(other) == (old self).count(other) + if other == condition { 1 } else { 0 }
+  }
+
+  match edit self {
+    :leaf(conditions) => {
+      at = conditions.partition_point(other => other.precedes(condition))
+      conditions.insert(at, copy condition)
+    }
+    :branch(sections) => {
+      at = place_of(condition, sections)
+      if sections[at].insert(condition) is some(second) { sections.insert(at + 1, second) }
+    }
+  }
+}
+
+// Returns the section's second half, if it has had to split.
+fn Section.insert(edit self, condition: Condition) -> Section? {
+  claim every other: Condition {
+    @index.count(other) + (if result is some(second) { second.index.count(other) } else { 0 })
+      == (old @index).count(other) + if other == condition { 1 } else { 0 }
+  }
+
+  @index.insert(condition)
+  if @index.width() > max_width {
+    second = @index.split()
+    @outline = @index.outline()
+    return second
+  }
+
+  if edit @outline is some(outline) and not outline.widen(Outline.of(condition)) { @outline = none }
+  none
+}
+
+pub fn Index.remove(edit self, condition: Condition) {
+  claim every other: Condition {
+    @count(other) == (old self).count(other) - if other == condition { 1 } else { 0 }
+  }
+
+  match edit self {
+    :leaf(conditions) => {
+      at = conditions.find(condition) else panic("the condition is where it was added")
+      _ = conditions.remove(at)
+    }
+    :branch(sections) => {
+      at = place_of(condition, sections)
+      sections[at].remove(condition)
+      if sections[at].index.width() == 0 { _ = sections.remove(at) }
+      if sections.is_empty() { self = Index.new() }
+    }
+  }
+}
+
+// An outline that stayed wide would bring later searches here for nothing.
+fn Section.remove(edit self, condition: Condition) {
+  claim every other: Condition {
+    @index.count(other) == (old @index).count(other) - if other == condition { 1 } else { 0 }
+  }
+
+  @index.remove(condition)
+  @outline = @index.outline()
+}
+
+fn place_of(condition: Condition, sections: [Section]) -> Size {
+  sections[1..].partition_point(section => not condition.precedes(section.start))
+}
+
+fn Index.width(self) -> Size {
+  match self {
+    :leaf(conditions) => conditions.size
+    :branch(sections) => sections.size
+  }
+}
+
+// Gives up its second half.
+fn Index.split(edit self) -> Section {
+  claim every condition: Condition {
+    @count(condition) + result.index.count(condition) == (old self).count(condition)
+  }
+
+  Section.of(match edit self {
+    :leaf(conditions) => :leaf(conditions.split_off(conditions.size / 2))
+    :branch(sections) => :branch(sections.split_off(sections.size / 2))
+  })
+}
+
+fn Section.of(take index: Index) -> Section {
+  start = match index {
+    :leaf(conditions) => copy conditions[0]
+    :branch(sections) => copy sections[0].start
+  }
+
+  Section { start, outline: index.outline(), index }
+}
+
+fn Index.outline(self) -> Outline? {
+  claim @fits(result)
+
+  match self {
+    :leaf(conditions) => {
+      var outline = Outline.of(try conditions.first())
+      for at in 1..conditions.size {
+        invariant every done in 0..at { outline.fits(conditions[done]) }
+
+        if not outline.widen(Outline.of(conditions[at])) { return none }
+      }
+
+      outline
+    }
+    :branch(sections) => {
+      var outline = try (try sections.first()).outline
+      for at in 1..sections.size {
+        invariant every done in 0..at { sections[done].index.fits(outline) }
+
+        if not (sections[at].outline is some(other) and outline.widen(other)) { return none }
+      }
+
+      outline
+    }
+  }
+}
