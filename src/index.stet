@@ -176,3 +176,42 @@ fn Index.outline(self) -> Outline? {
     }
   }
 }
+
+// Indexing a condition takes about as long as looking at it this many times.
+const searches_to_pay_off = 64
+
+// An index for conditions that may never be searched. New ones are only kept in `pending`, which a
+// search has to go through. Each search indexes a share of them, so many searches cost little more
+// than if all had been indexed, and a few little more than if none had.
+pub type LazyIndex {
+  pub readonly indexed: Index = Index.new(),
+  pub readonly pending: Set<Condition> = Set(),
+}
+
+pub spec fn LazyIndex.count(self, condition: Condition) -> Int {
+  @indexed.count(condition) + if @pending.has(condition) { 1 } else { 0 }
+}
+
+pub fn LazyIndex.new() -> LazyIndex { LazyIndex {} }
+
+pub fn LazyIndex.add(edit self, condition: Condition) { @pending.add(condition) }
+
+pub fn LazyIndex.remove(edit self, condition: Condition) {
+  if not @pending.swap_remove(condition) { @indexed.remove(condition) }
+}
+
+// Indexes the urgent conditions, and a share of the others. That's spread evenly, since the newest
+// are often the next to go.
+pub fn LazyIndex.catch_up(edit self, urgent: [Condition]) {
+  claim every condition: Condition { @count(condition) == (old self).count(condition) }
+  claim every condition in @pending { (old @pending).has(condition) and not urgent.has(condition) }
+
+  share = List.filled_by(
+    @pending.size / searches_to_pay_off,
+    step => copy @pending.key_at(@pending.size - (step + 1) * searches_to_pay_off),
+  )
+
+  for condition in share + urgent {
+    if @pending.swap_remove(condition) { @indexed.add(condition) }
+  }
+}

@@ -58,3 +58,15 @@ test "conditions may come and go in order, from either end" {
   for condition in each(ladder, ladder.reversed()) { index.remove(condition) }
   expect index == Index.new()
 }
+
+test "a lazy index takes in what's urgent at once, and the rest a share at a time" {
+  var index = LazyIndex.new()
+  for high in 0..640 { index.add(prices(0, high)) }
+  index.catch_up([prices(0, 1)])
+  expect index.pending.size == 629 and not index.pending.has(prices(0, 1))
+
+  for _ in 0..300 { index.catch_up([]) }
+  expect index.pending.size < searches_to_pay_off
+  for high in 0..640 { index.remove(prices(0, high)) }
+  expect index == LazyIndex.new()
+}

@@ -1,5 +1,6 @@
 // The conditions that are wanted on one side of a link, and the broadest of them.
-import ./conditions { Condition, covering_is_transitive, covers_itself }
+import ./conditions { Condition, Outline, covering_is_transitive, covers_itself, hull_covers_all }
+import ./index { Index, LazyIndex }
 
 // `wanted` counts the consumers and neighbors that ask for each condition. `touched` has every
 // condition that has joined or left the broadest since it was last taken.
@@ -7,11 +8,19 @@ pub type Interest {
   pub readonly wanted: Map<Condition, Int>,
   pub readonly broadest: Set<Condition>,
   pub readonly touched: Set<Condition>,
+  wanted_index: LazyIndex = LazyIndex.new(),
 }
   claim every _, count in @wanted { count >= 1 }
   claim every condition, _ in @wanted { is_covered(condition, @broadest) }
   claim every condition in @broadest { @wanted.has(condition) }
   claim is_reduced(@broadest)
+  claim indexes_wanted(@wanted_index, @wanted)
+
+spec fn indexes_wanted(index: LazyIndex, wanted: Map<Condition, Int>) -> Bool {
+  every condition: Condition {
+    index.count(condition) == if wanted.has(condition) { 1 } else { 0 }
+  }
+}
 
 pub spec fn is_covered(condition: Condition, by: Set<Condition>) -> Bool {
   any broad in by { broad.covers(condition) }
@@ -48,7 +57,10 @@ pub fn Interest.add(edit self, condition: Condition) {
 
   claim notes_changes(old @broadest, old @touched, @broadest, @touched)
 
-  @wanted.get_or_insert(condition, 0) += 1
+  edit count = @wanted.get_or_insert(condition, 0)
+  count += 1
+  if count > 1 { return }
+  @wanted_index.add(condition)
   include(edit @broadest, edit @touched, condition)
 }
 
@@ -62,62 +74,127 @@ pub fn Interest.remove(edit self, conditions: Set<Condition>) {
   claim notes_changes(old @broadest, old @touched, @broadest, @touched)
 
   gone = conditions.filter(condition => @wanted[condition] == 1 and @broadest.has(condition))
-  count_down(edit @wanted, conditions)
+  count_down(edit @wanted, edit @wanted_index, conditions)
   if gone.is_empty() { return }
   discard(edit @broadest, gone)
   @touched.add_all(gone)
 
-  // What they hid comes to light, unless something else hides that too. The broadest go first,
-  // so that none comes to light only to be hidden again.
   prove every condition, _ in @wanted { is_covered(condition, old @broadest) }
   prove every condition, _ in @wanted {
     is_covered(condition, @broadest) or is_covered(condition, gone)
   }
 
-  hidden = covered_by(gone, @wanted)
-  for done, at in hidden {
-    invariant is_reduced(@broadest)
-    invariant notes_changes(old @broadest, old @touched, @broadest, @touched)
-    invariant every broad in @broadest { @wanted.has(broad) }
-    invariant every other in 0..@wanted.size {
-      is_covered(@wanted.key_at(other), @broadest) or hidden[done..].has(other)
-    }
+  // What they hid comes to light, unless something else hides that too. Of those that aren't yet
+  // indexed, the broadest often hides the rest, and then they needn't be.
+  hidden = covered_by(gone, @wanted_index.pending)
+  if hidden.first() is some(first) { include(edit @broadest, edit @touched, first) }
 
-    include(edit @broadest, edit @touched, @wanted.key_at(at))
+  exposed = hidden.filter(condition => not @broadest.any(broad => broad.covers(condition)))
+  prove every condition in hidden { is_covered(condition, @broadest) or exposed.has(condition) }
+  prove every broad in @broadest { @wanted.has(broad) }
+  @wanted_index.catch_up(exposed)
+  prove every condition: Condition {
+    if @wanted_index.indexed.has(condition) { @wanted.has(condition) }
   }
+
+  prove every condition, _ in @wanted {
+    is_covered(condition, @broadest)
+      or (@wanted_index.indexed.has(condition) and is_covered(condition, gone))
+  }
+
+  uncover(edit @broadest, edit @touched, gone, @wanted_index.indexed)
 }
 
-fn count_down(edit wanted: Map<Condition, Int>, conditions: Set<Condition>) {
-  proved require every _, count in wanted { count >= 1 }
-  claim every _, count in wanted { count >= 1 }
+fn count_down(edit wanted: Map<Condition, Int>, edit index: LazyIndex, conditions: Set<Condition>) {
+  proved require (every _, count in wanted { count >= 1 }) and indexes_wanted(index, wanted)
+  claim (every _, count in wanted { count >= 1 }) and indexes_wanted(index, wanted)
   claim every other: Condition {
     (wanted.get(other) else 0)
       == ((old wanted).get(other) else 0) - if conditions.has(other) { 1 } else { 0 }
   }
 
   for condition in conditions {
-    invariant every _, count in wanted { count >= 1 }
+    invariant (every _, count in wanted { count >= 1 }) and indexes_wanted(index, wanted)
 
-    if wanted[condition] > 1 { wanted[condition] -= 1 } else { wanted.swap_remove(condition) }
+    if wanted[condition] > 1 {
+      wanted[condition] -= 1
+    } else {
+      wanted.swap_remove(condition)
+      index.remove(condition)
+    }
   }
 }
 
-// Returns the positions in `wanted` of the conditions that any of `broad` covers, broadest first.
-fn covered_by(broad: Set<Condition>, wanted: Map<Condition, Int>) -> List<Size> {
-  claim every at in result { at < wanted.size }
-  claim every at in 0..wanted.size { result.has(at) == is_covered(wanted.key_at(at), broad) }
-
-  var positions = List<Size>()
-  for at in 0..wanted.size {
-    invariant every other: Size {
-      positions.has(other) == (other < at and is_covered(wanted.key_at(other), broad))
-    }
-
-    if broad.any(condition => condition.covers(wanted.key_at(at))) { positions.push(at) }
+// Returns the conditions that any of `gone` covers, beginning with one that no other of them does.
+fn covered_by(gone: Set<Condition>, conditions: Set<Condition>) -> List<Condition> {
+  claim every condition: Condition {
+    result.has(condition) == (conditions.has(condition) and is_covered(condition, gone))
   }
 
-  positions.sort_with((a, b) => wanted.key_at(a).precedes(wanted.key_at(b)))
-  positions
+  var found = List<Condition>()
+  for condition in conditions {
+    if not gone.any(broad => broad.covers(condition)) { continue }
+    found.push(condition)
+    if condition.precedes(found[0]) { found.swap(0, found.size - 1) }
+  }
+
+  found
+}
+
+// Makes the broadest cover all that `gone` did of `wanted`. That has the broadest first, so none
+// comes to light only to be hidden again, and whole sections are soon seen to be covered.
+fn uncover(
+  edit broadest: Set<Condition>,
+  edit touched: Set<Condition>,
+  gone: Set<Condition>,
+  wanted: Index,
+) {
+  proved require is_reduced(broadest)
+  claim is_reduced(broadest)
+  claim notes_changes(old broadest, old touched, broadest, touched)
+  claim every broad in broadest { wanted.has(broad) or (old broadest).has(broad) }
+  claim every other: Condition {
+    if is_covered(other, old broadest) or (wanted.has(other) and is_covered(other, gone)) {
+      is_covered(other, broadest)
+    }
+  }
+
+  match wanted {
+    :leaf(conditions) => for at, condition in conditions {
+      invariant every other: Condition {
+        if is_covered(other, old broadest)
+            or (conditions[..at].has(other) and is_covered(other, gone)) {
+          is_covered(other, broadest)
+        }
+      }
+
+      if gone.any(broad => broad.covers(condition)) {
+        include(edit broadest, edit touched, condition)
+      }
+    }
+    :branch(sections) => for at, section in sections {
+      invariant every other: Condition {
+        if is_covered(other, old broadest) { is_covered(other, broadest) }
+      }
+
+      invariant every done in 0..at {
+        every other: Condition {
+          if sections[done].index.has(other) and is_covered(other, gone) {
+            is_covered(other, broadest)
+          }
+        }
+      }
+
+      if section.outline is some(outline)
+          and (not gone.any(broad => outline.may_be_covered_by(broad))
+            or broadest.any(broad => broad.covers(outline.hull))) {
+        proof covering_the_hull_is_enough(outline, broadest)
+        continue
+      }
+
+      uncover(edit broadest, edit touched, gone, section.index)
+    }
+  }
 }
 
 pub fn Interest.take_touched(edit self) -> Set<Condition> { replace(edit @touched, Set()) }
@@ -165,4 +242,14 @@ pub proof fn covering_carries_over(inner: Set<Condition>, outer: Set<Condition>)
   claim every condition: Condition {
     if is_covered(condition, inner) { is_covered(condition, outer) }
   }
+}
+
+proof fn covering_the_hull_is_enough(outline: Outline, by: Set<Condition>) {
+  claim if is_covered(outline.hull, by) {
+    every condition: Condition {
+      if outline.fits(condition) { is_covered(condition, by) }
+    }
+  }
+
+  hull_covers_all(outline)
 }

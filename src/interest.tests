@@ -1,4 +1,5 @@
-import ./samples { Wish, broadest, prices }
+import random
+import ./samples { Wish, broadest, draw_condition, prices }
 
 test "a broad condition hides narrow ones until the last who wants it leaves" {
   var interest = Interest.new()
@@ -58,4 +59,29 @@ test "when several go at once, the broadest of the rest come to light" (
 
   interest.remove(going)
   expect interest.broadest == broadest(staying)
+}
+
+// Wishes are too few to fill an index.
+test "the broadest of hundreds of conditions are those that no other covers" (seed: Int) {
+  var rng = random.new(seed), interest = Interest.new(), model = List<Condition>()
+  for _ in 0..4 {
+    for _ in 0..100 {
+      condition = if rng.chance(0.02) { Condition.everything() } else { draw_condition(edit rng) }
+      model.push(condition)
+      interest.add(condition)
+    }
+
+    for _ in 0..15 {
+      var going = interest.broadest.filter(_ => rng.chance(0.1))
+      if rng.choice(model) is some(condition) { going.add(condition) }
+      for condition in going {
+        _ = model.remove(model.find(condition) else panic("it's wanted"))
+      }
+
+      interest.remove(going)
+    }
+
+    expect interest.broadest
+      == Set.of(model.filter(a => not model.any(b => b != a and b.covers(a))))
+  }
 }
