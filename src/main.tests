@@ -1012,3 +1012,90 @@ test "each cancel or change brings just the next broadest to light" with scenari
     expect run_command("--trace", input: input) == CommandResult { stdout }
   })
 }
+
+test "each count of waiting events follows the changes, and the events, since the last"
+    with scenarios {
+  input = """
+    broker hub
+    subscribe ann at hub where price < 20
+    pause ann
+    publish lamp at hub with price = 12
+    publish mug at hub with price = 5
+    tables
+    change ann where price < 10
+    tables
+    publish pen at hub with price = 1
+    publish vase at hub with price = 15
+    tables
+    change ann where price < 20
+    tables
+    change ann where price > 2
+    resume ann
+    pause ann
+    """
+  stdout = """
+    [0] tables
+      hub
+        for ann: price < 20
+        for ann: (paused, 2 events waiting)
+    [0] tables
+      hub
+        for ann: price < 10
+        for ann: (paused, 1 event waiting)
+    [0] tables
+      hub
+        for ann: price < 10
+        for ann: (paused, 2 events waiting)
+    [0] tables
+      hub
+        for ann: price < 20
+        for ann: (paused, 3 events waiting)
+    [0] ann receives lamp with price = 12
+    [0] ann receives mug with price = 5
+    [0] tables
+      hub
+        for ann: price > 2
+        for ann: (paused, 0 events waiting)
+
+    """
+  with_tool(() => {
+    expect run_command("", input: input) == CommandResult { stdout }
+  })
+}
+
+test "a resume at a broker that's down drops nothing until the restart" with scenarios {
+  input = """
+    broker hub
+    subscribe ann at hub where price < 20
+    pause ann
+    publish lamp at hub with price = 12
+    publish mug at hub with price = 5
+    tables
+    crash hub
+    change ann where price < 10
+    resume ann
+    tables
+    wait 5
+    change ann where price > 10
+    restart hub
+    change ann
+    pause ann
+    """
+  stdout = """
+    [0] tables
+      hub
+        for ann: price < 20
+        for ann: (paused, 2 events waiting)
+    [0] tables, not settled
+      hub is down, with 1 event waiting
+    [5] ann receives lamp with price = 12
+    [5] tables
+      hub
+        for ann: everything
+        for ann: (paused, 0 events waiting)
+
+    """
+  with_tool(() => {
+    expect run_command("", input: input) == CommandResult { stdout }
+  })
+}
