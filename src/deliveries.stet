@@ -78,7 +78,9 @@ spec fn is_asked_for(delivery: Delivery, nodes: [Node], node: Size) -> Bool {
     and subscription.matches(delivery.publication.event)
 }
 
-spec fn Network.backlog(self, consumer: Str) -> [Publication] { @backlogs.get(consumer) else [] }
+spec fn Network.backlog(self, consumer: Str) -> [Publication] {
+  if @backlogs.get(consumer) is some(backlog) { backlog.events } else { [] }
+}
 
 // The consumer has received the event, now or before, or else it's paused and the event is waiting.
 spec fn Network.has_reached(self, consumer: Str, publication: Publication) -> Bool {

@@ -1,5 +1,6 @@
 // A simulated tree of brokers. Its links lose, repeat and reorder messages, as a seed decides.
 import random
+import ./backlogs { Backlog, count_matching }
 import ./broker { Broker, Delivery, Disk, Packet, Reaction, restart }
 import ./conditions { Condition, Event, Publication }
 import ./forwarding { Changes }
@@ -77,7 +78,7 @@ pub type Network {
   // that broker's disk. Both of these are kept apart from `nodes`, so that routing can't see a
   // pause.
   pub readonly paused: Set<Text> = Set(),
-  backlogs: Map<Text, List<Publication>> = Map(),
+  backlogs: Map<Text, Backlog> = Map(),
 
   log: List<Entry> = [],
   taken: ProofOnly<List<Entry>> = proof_only([]),  // All that has left the log.
@@ -107,7 +108,7 @@ pub type Network {
     if due.task is :arrival(packet) { carries_only(packet, @published) }
   }
   claim every _, backlog in @backlogs {
-    every publication in backlog { was_published(publication, @published) }
+    every publication in backlog.events { was_published(publication, @published) }
   }
   claim delivers_only(@taken, @published) and delivers_only(@log, @published)
 
@@ -149,8 +150,7 @@ pub type Network {
   // Nobody else's backlog grows, and only these methods take anything from it.
   claim every method except [cancel, resume, restart, deliver_backlog, deliver_backlogs] {
     every consumer: Text {
-      (old @paused).has(consumer)
-        or identical(@backlogs.get(consumer), (old @backlogs).get(consumer))
+      (old @paused).has(consumer) or identical(@backlog(consumer), (old self).backlog(consumer))
     }
   }
 
@@ -248,14 +248,37 @@ pub fn Network.resume<E>(edit self, node: Size, consumer: Str, report: fn([Entry
 // Leaves out the events that a change has since ruled out, as rule 1 requires.
 pub fn Network.waiting_for(self, node: Size, consumer: Str) -> List<Publication> {
   backlog = @backlogs.get(consumer) else return []
-  subscription = @nodes[node].subscription_of(consumer) else panic("the consumer has subscribed")
-  backlog.filter(publication => subscription.matches(publication.event))
+  subscription =
+    @nodes[node].subscriptions().get(consumer) else panic("the consumer has subscribed")
+  backlog.events.filter(publication => subscription.matches(publication.event))
 }
 
-fn Node.subscription_of(self, consumer: Str) -> read Subscription? {
+// Returns how many events `waiting_for` would, for each of the node's consumers who has a backlog.
+pub fn Network.count_waiting(edit self, node: Size) -> Map<Text, Int> {
+  claim every consumer, subscription in @nodes[node].consumers() {
+    (result.get(consumer) else 0) == count_matching(@backlog(consumer), subscription)
+  }
+
+  claim every consumer, _ in result { @nodes[node].consumers().has(consumer) }
+
+  // Counting changes nothing but the backlogs' tallies.
+  claim identical(self, Network { ..old self, backlogs: @backlogs })
+  claim every consumer: Text { identical(@backlog(consumer), (old self).backlog(consumer)) }
+
+  var counts = Map<Text, Int>()
+  for consumer, subscription in @nodes[node].subscriptions() {
+    if edit @backlogs.get(consumer) is some(backlog) {
+      counts[consumer] = backlog.count(subscription)
+    }
+  }
+
+  counts
+}
+
+fn Node.subscriptions(self) -> read Map<Text, Subscription> {
   match @state {
-    :up(broker) => broker.consumers.get(consumer)
-    :down(outage) => outage.consumers.get(consumer)
+    :up(broker) => broker.consumers
+    :down(outage) => outage.consumers
   }
 }
 
@@ -496,7 +519,7 @@ fn Network.deliver(edit self, node: Size, take delivery: Delivery) {
   if not @paused.has(delivery.consumer) {
     @record(node, :delivered(delivery))
   } else if not @receipts.has(delivery.consumer, delivery.publication.id) {
-    @backlogs.get_or_insert(delivery.consumer, []).push(delivery.publication)
+    @backlogs.get_or_insert(delivery.consumer, Backlog.new()).push(delivery.publication)
   }
 }
 

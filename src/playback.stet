@@ -31,7 +31,7 @@ fn Playback.run<E>(edit self, command: Command, print: fn(Str) fails E) {
     :restart(node) => @network.restart(node, log => print_entries(log, @names, @is_tracing, print))
     :wait(ticks) => @advance(@network.now + ticks, print)
     :settle => @advance(none, print)
-    :tables => for line in table_lines(@network, @names) { print(line) }
+    :tables => for line in table_lines(edit @network, @names) { print(line) }
   }
 
   @print_log(print)

@@ -54,20 +54,22 @@ fn write_sorted(conditions: Set<Condition>) -> List<Text> {
   conditions.map(write_condition).sorted()
 }
 
-pub fn table_lines(network: Network, names: [Text]) -> List<Text> {
+pub fn table_lines(edit network: Network, names: [Text]) -> List<Text> {
   remark = if network.is_settled() { "" } else { ", not settled" }
   var lines: List<Text> = ["[{network.now}] tables{remark}"]
-  for at, node in network.nodes {
+  for at in 0..network.nodes.size {
+    backlogs = network.count_waiting(at)
+    node = network.nodes[at]
     match node.state {
       :up(broker) => {
         lines.push("  {names[at]}")
-        lines.append(consumer_lines(network, at, broker))
+        lines.append(consumer_lines(broker, network.paused, backlogs))
         lines.append(link_lines(broker, node.peers, names))
       }
       :down(outage) => {
         waiting = outage.events.size
           + outage.disk.links.sum(link => link.outbox.events.size)
-          + outage.consumers.keys().sum(consumer => network.waiting_for(at, consumer).size)
+          + backlogs.values().sum()
         lines.push("  {names[at]} is down, with {write_waiting(waiting)}")
       }
     }
@@ -78,15 +80,15 @@ pub fn table_lines(network: Network, names: [Text]) -> List<Text> {
 
 fn write_waiting(count: Int) -> Text { "{count.with_noun("event", "events")} waiting" }
 
-fn consumer_lines(network: Network, node: Size, broker: Broker) -> List<Text> {
+fn consumer_lines(broker: Broker, paused: Set<Text>, backlogs: Map<Text, Int>) -> List<Text> {
   var lines = List<Text>(), pauses = List<Text>()
   for consumer, subscription in broker.consumers {
     for alternative in subscription.alternatives {
       lines.push("    for {consumer}: {write_condition(alternative)}")
     }
 
-    if network.paused.has(consumer) {
-      waiting = network.waiting_for(node, consumer).size
+    if paused.has(consumer) {
+      waiting = backlogs.get(consumer) else 0
       pauses.push("    for {consumer}: (paused, {write_waiting(waiting)})")
     }
   }

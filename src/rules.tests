@@ -170,6 +170,11 @@ fn Audit.settle(edit self) {
     }
   }
 
+  for name, consumer in @consumers {
+    counts = @network.count_waiting(consumer.node)
+    expect (counts.get(name) else 0) == @network.waiting_for(consumer.node, name).size
+  }
+
   if @network.nodes.any(node => node.state is :down(_)) { return }
   expect @is_settled()
   for at, parent in @parents {

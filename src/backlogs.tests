@@ -1,0 +1,21 @@
+import ./samples { Offer, Price, for_prices }
+
+type Step = push(Price) | count(highest: Price)
+
+test "each count is that of all the events, whatever was counted before" (steps: List<Step>) {
+  var backlog = Backlog.new(), model = List<Price>()
+  for step in steps {
+    match step {
+      :push(price) => {
+        backlog.push(Publication {
+          id: model.size,
+          event: Frozen.of(Offer { price, region: none }.event("e")),
+        })
+
+        model.push(price)
+      }
+      :count(highest) =>
+        expect backlog.count(for_prices(0, highest)) == model.count(price => price <= highest)
+    }
+  }
+}
