@@ -1099,3 +1099,48 @@ test "a resume at a broker that's down drops nothing until the restart" with sce
     expect run_command("", input: input) == CommandResult { stdout }
   })
 }
+
+test "changes beside a broker that's down lose nothing that its consumers asked for"
+    with scenarios {
+  input = """
+    broker hub
+    broker edge under hub
+    broker dead under edge
+    subscribe bo at dead where id = 1
+    subscribe ann at edge where id = 0
+    settle
+    crash dead
+    crash edge
+    restart edge
+    settle
+    change ann where id = 1
+    settle
+    change ann where id = 2
+    settle
+    change ann where id = 3
+    settle
+    publish one at hub with id = 1
+    publish three at hub with id = 3
+    settle
+    restart dead
+    """
+  stdout = """
+    [19] ann receives three with id = 3
+    [25] bo receives one with id = 1
+    [27] tables
+      hub
+        to edge: id = 1
+        to edge: id = 3
+      edge
+        for ann: id = 3
+        to hub: nothing
+        to dead: id = 1
+      dead
+        for bo: id = 1
+        to edge: id = 3
+
+    """
+  with_tool(() => {
+    expect run_command("", input: input) == CommandResult { stdout }
+  })
+}
