@@ -61,7 +61,10 @@ test "an outline of texts rules out those before the first or after the last" {
   outline = outline_of([in_region("eu-m"), in_region("eu-f")]) else panic("they're alike")
   expect outline.hull == and_also(Condition.everything(), "region", :prefix("eu-"))
   expect outline.may_be_covered_by(in_region("eu-f")) and outline.may_be_covered_by(outline.hull)
-  expect not outline.may_be_covered_by(in_region(each("eu-e", "eu-n")))
+  expect outline.may_cover(in_region("eu-m"))
+
+  outside = in_region(each("eu-e", "eu-n"))
+  expect not outline.may_be_covered_by(outside) and not outline.may_cover(outside)
 }
 
 test "conditions with other fields, or other kinds of test, have no outline" {

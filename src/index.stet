@@ -118,6 +118,50 @@ fn Section.remove(edit self, condition: Condition) {
   @outline = @index.outline()
 }
 
+// Returns whether any of the conditions covers `narrow`.
+pub fn Index.covers(self, narrow: Condition) -> Bool {
+  claim result == any broad: Condition { @has(broad) and broad.covers(narrow) }
+
+  match self {
+    :leaf(conditions) => conditions.any(broad => broad.covers(narrow))
+    :branch(sections) => {
+      for at, section in sections {
+        invariant every done in 0..at {
+          every broad: Condition {
+            not (sections[done].index.has(broad) and broad.covers(narrow))
+          }
+        }
+
+        if section.outline is some(outline) and not outline.may_cover(narrow) { continue }
+        if section.index.covers(narrow) { return true }
+      }
+
+      false
+    }
+  }
+}
+
+// Adds the conditions that `broad` covers to `found`.
+pub fn Index.find_covered(self, broad: Condition, edit found: Set<Condition>) {
+  claim every narrow: Condition {
+    found.has(narrow) == ((old found).has(narrow) or (@has(narrow) and broad.covers(narrow)))
+  }
+
+  match self {
+    :leaf(conditions) => found.extend(conditions.filter(narrow => broad.covers(narrow)))
+    :branch(sections) => for at, section in sections {
+      invariant every narrow: Condition {
+        found.has(narrow)
+          == ((old found).has(narrow)
+            or (broad.covers(narrow) and any done in 0..at { sections[done].index.has(narrow) }))
+      }
+
+      if section.outline is some(outline) and not outline.may_be_covered_by(broad) { continue }
+      section.index.find_covered(broad, edit found)
+    }
+  }
+}
+
 fn place_of(condition: Condition, sections: [Section]) -> Size {
   sections[1..].partition_point(section => not condition.precedes(section.start))
 }

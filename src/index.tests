@@ -49,6 +49,20 @@ test "an index has just its conditions, in order, in small sections with close o
   })
 }
 
+test "a search finds just what comparing with every condition does" (seed: Int) {
+  var rng = random.new(~seed)
+  with_changing_index(seed, (index, model) => {
+    for _ in 0..10 {
+      condition = draw_condition(edit rng)
+      expect index.covers(condition) == model.any(broad => broad.covers(condition))
+
+      var found = Set<Condition>()
+      index.find_covered(condition, edit found)
+      expect found == model.filter(narrow => condition.covers(narrow))
+    }
+  })
+}
+
 test "conditions may come and go in order, from either end" {
   ladder = List.filled_by(1000, high => prices(0, high))
   var index = Index.new()

@@ -9,16 +9,24 @@ pub type Interest {
   pub readonly broadest: Set<Condition>,
   pub readonly touched: Set<Condition>,
   wanted_index: LazyIndex = LazyIndex.new(),
+  broadest_index: Index = Index.new(),
 }
   claim every _, count in @wanted { count >= 1 }
   claim every condition, _ in @wanted { is_covered(condition, @broadest) }
   claim every condition in @broadest { @wanted.has(condition) }
   claim is_reduced(@broadest)
   claim indexes_wanted(@wanted_index, @wanted)
+  claim indexes(@broadest_index, @broadest)
 
 spec fn indexes_wanted(index: LazyIndex, wanted: Map<Condition, Int>) -> Bool {
   every condition: Condition {
     index.count(condition) == if wanted.has(condition) { 1 } else { 0 }
+  }
+}
+
+spec fn indexes(index: Index, set: Set<Condition>) -> Bool {
+  every condition: Condition {
+    index.count(condition) == if set.has(condition) { 1 } else { 0 }
   }
 }
 
@@ -61,7 +69,7 @@ pub fn Interest.add(edit self, condition: Condition) {
   count += 1
   if count > 1 { return }
   @wanted_index.add(condition)
-  include(edit @broadest, edit @touched, condition)
+  include(edit @broadest, edit @broadest_index, edit @touched, condition)
 }
 
 // They go together, so that what several of them hid is only looked at once.
@@ -76,8 +84,7 @@ pub fn Interest.remove(edit self, conditions: Set<Condition>) {
   gone = conditions.filter(condition => @wanted[condition] == 1 and @broadest.has(condition))
   count_down(edit @wanted, edit @wanted_index, conditions)
   if gone.is_empty() { return }
-  discard(edit @broadest, gone)
-  @touched.add_all(gone)
+  retire(edit @broadest, edit @broadest_index, edit @touched, gone)
 
   prove every condition, _ in @wanted { is_covered(condition, old @broadest) }
   prove every condition, _ in @wanted {
@@ -87,9 +94,11 @@ pub fn Interest.remove(edit self, conditions: Set<Condition>) {
   // What they hid comes to light, unless something else hides that too. Of those that aren't yet
   // indexed, the broadest often hides the rest, and then they needn't be.
   hidden = covered_by(gone, @wanted_index.pending)
-  if hidden.first() is some(first) { include(edit @broadest, edit @touched, first) }
+  if hidden.first() is some(first) {
+    include(edit @broadest, edit @broadest_index, edit @touched, first)
+  }
 
-  exposed = hidden.filter(condition => not @broadest.any(broad => broad.covers(condition)))
+  exposed = hidden.filter(condition => not @broadest_index.covers(condition))
   prove every condition in hidden { is_covered(condition, @broadest) or exposed.has(condition) }
   prove every broad in @broadest { @wanted.has(broad) }
   @wanted_index.catch_up(exposed)
@@ -102,7 +111,7 @@ pub fn Interest.remove(edit self, conditions: Set<Condition>) {
       or (@wanted_index.indexed.has(condition) and is_covered(condition, gone))
   }
 
-  uncover(edit @broadest, edit @touched, gone, @wanted_index.indexed)
+  uncover(edit @broadest, edit @broadest_index, edit @touched, gone, @wanted_index.indexed)
 }
 
 fn count_down(edit wanted: Map<Condition, Int>, edit index: LazyIndex, conditions: Set<Condition>) {
@@ -145,12 +154,13 @@ fn covered_by(gone: Set<Condition>, conditions: Set<Condition>) -> List<Conditio
 // comes to light only to be hidden again, and whole sections are soon seen to be covered.
 fn uncover(
   edit broadest: Set<Condition>,
+  edit index: Index,
   edit touched: Set<Condition>,
   gone: Set<Condition>,
   wanted: Index,
 ) {
-  proved require is_reduced(broadest)
-  claim is_reduced(broadest)
+  proved require is_reduced(broadest) and indexes(index, broadest)
+  claim is_reduced(broadest) and indexes(index, broadest)
   claim notes_changes(old broadest, old touched, broadest, touched)
   claim every broad in broadest { wanted.has(broad) or (old broadest).has(broad) }
   claim every other: Condition {
@@ -169,7 +179,7 @@ fn uncover(
       }
 
       if gone.any(broad => broad.covers(condition)) {
-        include(edit broadest, edit touched, condition)
+        include(edit broadest, edit index, edit touched, condition)
       }
     }
     :branch(sections) => for at, section in sections {
@@ -187,12 +197,12 @@ fn uncover(
 
       if section.outline is some(outline)
           and (not gone.any(broad => outline.may_be_covered_by(broad))
-            or broadest.any(broad => broad.covers(outline.hull))) {
+            or index.covers(outline.hull)) {
         proof covering_the_hull_is_enough(outline, broadest)
         continue
       }
 
-      uncover(edit broadest, edit touched, gone, section.index)
+      uncover(edit broadest, edit index, edit touched, gone, section.index)
     }
   }
 }
@@ -200,9 +210,14 @@ fn uncover(
 pub fn Interest.take_touched(edit self) -> Set<Condition> { replace(edit @touched, Set()) }
 
 // Makes a reduced set cover one more condition.
-fn include(edit broadest: Set<Condition>, edit touched: Set<Condition>, condition: Condition) {
-  proved require is_reduced(broadest)
-  claim is_reduced(broadest)
+fn include(
+  edit broadest: Set<Condition>,
+  edit index: Index,
+  edit touched: Set<Condition>,
+  condition: Condition,
+) {
+  proved require is_reduced(broadest) and indexes(index, broadest)
+  claim is_reduced(broadest) and indexes(index, broadest)
   claim is_covered(condition, broadest)
   claim notes_changes(old broadest, old touched, broadest, touched)
   claim every other: Condition {
@@ -220,12 +235,33 @@ fn include(edit broadest: Set<Condition>, edit touched: Set<Condition>, conditio
   claim every broad in broadest { broad == condition or (old broadest).has(broad) }
 
   proof covers_itself(condition)
-  if broadest.any(broad => broad.covers(condition)) { return }
-  hidden = broadest.filter(narrow => condition.covers(narrow))
-  discard(edit broadest, hidden)
+  if index.covers(condition) { return }
+  var hidden = Set<Condition>()
+  index.find_covered(condition, edit hidden)
+  retire(edit broadest, edit index, edit touched, hidden)
   broadest.add(condition)
-  touched.add_all(hidden)
+  index.add(condition)
   touched.add(condition)
+}
+
+// Takes some conditions out of the broadest.
+fn retire(
+  edit broadest: Set<Condition>,
+  edit index: Index,
+  edit touched: Set<Condition>,
+  conditions: Set<Condition>,
+) {
+  claim every condition: Condition {
+    broadest.has(condition) == ((old broadest).has(condition) and not conditions.has(condition))
+      and index.count(condition)
+        == (old index).count(condition) - (if conditions.has(condition) { 1 } else { 0 })
+  }
+
+  claim notes_changes(old broadest, old touched, broadest, touched)
+
+  discard(edit broadest, conditions)
+  for condition in conditions { index.remove(condition) }
+  touched.add_all(conditions)
 }
 
 // Like `remove_all`, but it only visits the conditions that go, which are usually few.

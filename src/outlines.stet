@@ -126,6 +126,25 @@ fn Test.widen(edit self, other: Test) -> Bool {
   true
 }
 
+// Returns false only if none of the conditions covers `narrow`.
+pub fn Outline.may_cover(self, narrow: Condition) -> Bool {
+  claim every broad: Condition {
+    if @fits(broad) and broad.covers(narrow) { result }
+  }
+
+  for at, hull in @hull.clauses {
+    spread = @spreads[at]
+    if not narrow.clauses.any(clause => hull.includes(clause) and spread.may_include(clause.test)) {
+      return false
+    }
+  }
+
+  true
+}
+
+// The hull of some texts is only what they all begin with, which rules out too little.
+fn Spread.may_include(self, test: Test) -> Bool { self is not :texts(_, _) or @fits(test) }
+
 // Returns false only if `broad` covers none of the conditions.
 pub fn Outline.may_be_covered_by(self, broad: Condition) -> Bool {
   claim every narrow: Condition {
