@@ -1144,3 +1144,69 @@ test "changes beside a broker that's down lose nothing that its consumers asked 
     expect run_command("", input: input) == CommandResult { stdout }
   })
 }
+
+test "subscriptions work at a hub that has restarted beside a broker that's down" with scenarios {
+  input = """
+    broker hub
+    broker paris under hub
+    broker ny under hub
+    broker rome under hub
+    subscribe cy at rome where id = 9
+    settle
+    crash rome
+    crash hub
+    restart hub
+    settle
+    subscribe ann at paris where id = 1
+    settle
+    subscribe bo at ny where id = 2
+    settle
+    publish one at ny with id = 1
+    publish two at paris with id = 2
+    publish nine at paris with id = 9
+    settle
+    tables
+    restart rome
+    """
+  stdout = """
+    [18] ann receives one with id = 1
+    [18] bo receives two with id = 2
+    [20] tables, not settled
+      hub
+        to paris: id = 1
+        to ny: id = 2
+        to rome: (still recovering)
+        to rome: (3 events waiting)
+      paris
+        for ann: id = 1
+        to hub: id = 2
+        to hub: id = 9
+      ny
+        for bo: id = 2
+        to hub: id = 1
+        to hub: id = 9
+      rome is down, with 0 events waiting
+    [24] cy receives nine with id = 9
+    [26] tables
+      hub
+        to paris: id = 1
+        to ny: id = 2
+        to rome: id = 9
+      paris
+        for ann: id = 1
+        to hub: id = 2
+        to hub: id = 9
+      ny
+        for bo: id = 2
+        to hub: id = 1
+        to hub: id = 9
+      rome
+        for cy: id = 9
+        to hub: id = 1
+        to hub: id = 2
+
+    """
+  with_tool(() => {
+    expect run_command("", input: input) == CommandResult { stdout }
+  })
+}

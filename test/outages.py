@@ -15,6 +15,15 @@ lines = compare(
 )
 assert lines.count("    to hub: id = 9999") == 50
 
+subscriptions = [f"subscribe c{n} at b{1 + n % 49} where id = {n}\nsettle" for n in range(3000)]
+lines = compare(
+    "subscriptions during an outage",
+    star(50) + ["crash b0", "crash hub", "restart hub"] + subscriptions,
+    star(50) + ["crash b0"] + subscriptions,
+    max_slowdown=3,
+)
+assert sum(line.startswith("    to hub: id = ") for line in lines) == 48 * 3000
+
 # However many entries the tables have, the work is in step with the script's length. In each of
 # these series, no condition covers another.
 SERIES = {
