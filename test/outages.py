@@ -52,3 +52,13 @@ for series, step in itertools.product(SERIES, STEPS):
         lambda size: outage(SERIES[series], STEPS[step], size),
         size=32_000,
     )
+
+# Whoever is down or has restarted, the same steps take about as long as when nobody has crashed.
+TREE = star(6) + ["broker edge under hub", "broker dead under edge"]
+HOMES = ["hub", "edge", "b1", "b2"]
+traffic = [f"subscribe c{n} at {HOMES[n % 4]} where id = {n}\nsettle" for n in range(6000)]
+traffic += [f"change c{n} where id = {-n}\nsettle" for n in range(0, 6000, 3)]
+traffic += [f"cancel c{n}\nsettle" for n in range(0, 6000, 2)]
+for fates in itertools.product([[], ["crash"], ["crash", "restart"]], repeat=3):
+    crashes = [f"{command} {broker}" for broker, fate in zip(["hub", "edge", "dead"], fates) for command in fate]
+    compare(f"steps after {crashes}", TREE + crashes + traffic, TREE + traffic, max_slowdown=3)
