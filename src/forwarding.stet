@@ -88,6 +88,15 @@ pub type Announcer {
     }
   }
 
+  // And after a crash, only the first update and the whole one have to look at more.
+  claim if not @is_exact {
+    if @version == 0 {
+      @told.is_empty()
+    } else {
+      every entry in @interest.broadest { @interest.touched.has(entry) or @told.has(entry) }
+    }
+  }
+
 // Nothing is due, unless it has to wait for an acknowledgment.
 pub spec fn Announcer.has_said_all(self, knows_all: Bool) -> Bool {
   @unacknowledged is not none
@@ -156,17 +165,17 @@ pub fn Announcer.announce(edit self, knows_all: Bool) -> Update? {
   is_whole = knows_all and not @is_exact
   if is_whole { @told = Set() }
 
-  var install = Set<Condition>(), withdraw = Set<Condition>()
-  if @is_exact {
-    install = touched.filter(entry => @interest.broadest.has(entry) and not @told.has(entry))
-    withdraw = touched.filter(entry => @told.has(entry) and not @interest.broadest.has(entry))
-  } else {
-    install = @interest.broadest.difference(@told)
-  }
-
   // The first update after a crash goes even if it's empty, so that the neighbor hears of the
   // crash.
   is_greeting = @version == 0 and not @is_exact
+  install = if is_whole or is_greeting {
+    copy @interest.broadest
+  } else {
+    touched.filter(entry => @interest.broadest.has(entry) and not @told.has(entry))
+  }
+
+  withdraw =
+    touched.filter(entry => @is_exact and @told.has(entry) and not @interest.broadest.has(entry))
   if install.is_empty() and withdraw.is_empty() and not is_whole and not is_greeting { return none }
 
   @told.add_all(install)
