@@ -73,6 +73,7 @@ pub fn Interest.add(edit self, condition: Condition) {
 }
 
 // They go together, so that what several of them hid is only looked at once.
+// allow(slow-guard): it goes through the same conditions anyway.
 pub fn Interest.remove(edit self, conditions: Set<Condition>) {
   require conditions.all(condition => @wanted.has(condition))
   claim every other: Condition {
