@@ -1,5 +1,5 @@
 // The conditions that are wanted on one side of a link, and the broadest of them.
-import ./conditions { Condition, Outline, covering_is_transitive, covers_itself, hull_covers_all }
+import ./conditions { Condition, Outline, covering_is_transitive, covers_itself }
 import ./index { Index, LazyIndex }
 
 // `wanted` counts the consumers and neighbors that ask for each condition. `touched` has every
@@ -184,10 +184,6 @@ fn uncover(
       }
     }
     :branch(sections) => for at, section in sections {
-      invariant every other: Condition {
-        if is_covered(other, old broadest) { is_covered(other, broadest) }
-      }
-
       invariant every done in 0..at {
         every other: Condition {
           if sections[done].index.has(other) and is_covered(other, gone) {
@@ -287,6 +283,4 @@ proof fn covering_the_hull_is_enough(outline: Outline, by: Set<Condition>) {
       if outline.fits(condition) { is_covered(condition, by) }
     }
   }
-
-  hull_covers_all(outline)
 }

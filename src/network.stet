@@ -397,6 +397,7 @@ pub fn Network.restart<E>(edit self, node: Size, report: fn([Entry]) fails E) {
       }
     }
 
+    // These events don't wait for those who have resumed, so they stay caught up.
     invariant every consumer, _ in @nodes[node].consumers() {
       @paused.has(consumer) or @has_caught_up(node, consumer, (old self).backlog(consumer))
     }

@@ -51,7 +51,6 @@ pub fn Outline.widen(edit self, other: Outline) -> Bool {
 
   if @spreads.size != other.spreads.size { return false }
   for at, edit spread in @spreads {
-    invariant every later in at..@spreads.size { @spreads[later] == (old @spreads)[later] }
     invariant every done in 0..at {
       every test: Test {
         if (old @spreads)[done].fits(test) or other.spreads[done].fits(test) {
@@ -166,10 +165,4 @@ fn Outline.may_be_included_by(self, broad: Clause) -> Bool {
   }
 
   false
-}
-
-pub proof fn hull_covers_all(outline: Outline) {
-  claim every condition: Condition {
-    if outline.fits(condition) { outline.hull.covers(condition) }
-  }
 }
