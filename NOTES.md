@@ -24,6 +24,7 @@ None.
 9. A consumer receives nothing while it's paused.
 10. A pause changes nothing that any other consumer receives, and no message between brokers, for
     any seed.
+11. A number with a thousands comma is never read as several values.
 
 ## Other rules
 - A crash destroys a broker's forwarding tables, and all that it has told its neighbors. Its disk

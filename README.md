@@ -62,7 +62,8 @@ and if the broker is down at the `resume`, they're delivered when it restarts. O
 since ruled out isn't counted or delivered.
 
 ## How it works
-- `conditions` and `interest` work out what covers what, and keep the broadest.
+- `conditions` and `interest` work out what covers what, and keep the broadest. They search an `index`,
+  a tree whose `outlines` let a search pass over many conditions at once.
 - `formulas` counts the alternatives of conditions as they're written, and multiplies them out.
   `subscriptions` keeps a consumer's broadest. On links, each alternative stands by itself.
 - `forwarding` sends changes in numbered updates, one at a time. A withdrawal travels in the same
@@ -74,20 +75,22 @@ since ruled out isn't counted or delivered.
 - `receipts` is each consumer's own memory of what it has received. One that moves can meet an event
   again at another broker, and knows it by the id that it was given when it was published.
 - `network` is the simulation. It also keeps the events that wait for paused consumers, where routing
-  can't see them. `script`, `notation`, `playback` and `report` are the command.
+  can't see them, in `backlogs`. `script`, `notation`, `playback` and `report` are the command.
 - `in_step`, `whole_tree` and `deliveries` have only proofs, and the terms that claims use.
 
-Work grows with the number of brokers times the square of the number of alternatives that don't
-cover each other. 100 brokers with 10,000 subscriptions and 10,000 events take 15 to 35 seconds.
-If none of them covers another, and 3,000 then cancel, that's over two minutes.
-A cancel that brings many subscriptions to light compares them all with each other again, so making
-and canceling one that hides 1,000 others, 1,000 times over, takes about 10 seconds.
-An edit to a list of 1,000 values takes about 5 ms, but 20 such lists count as 20,000 subscriptions.
+Each alternative takes a few microseconds for each link that it reaches, so long as the conditions
+test a few sets of fields. Those that each test other fields, or limit many fields at once, may still
+be compared with each other, and then the work grows with the square of their number.
+Each event is compared with a broker's consumers and table entries one by one. 100 brokers with 10,000
+subscriptions and 10,000 events take 8 to 18 seconds.
+A cancel takes time for each subscription that it brings to light, so making and canceling one that
+hides 1,000 others, 1,000 times over, takes about 3 seconds.
 Comparing two alternatives can take the square of their number of fields. On three brokers, 1,000 that
-share 10 fields take under a second, and 1,000 that share 100 take about 40 seconds.
+share 100 fields take under a second.
 Receipts are kept for the whole run. They take under a byte for each delivery to a consumer who
 receives every event, and about 50 bytes for one who receives few.
-A waiting event takes about 20 bytes for each consumer, and each `tables` goes through them all.
+A waiting event takes about 20 bytes for each consumer. `tables` only goes through those that are new
+since the last, or through all of a consumer's if its conditions have changed since then.
 
 ## What's proved
 The rules are numbered as in [NOTES.md](NOTES.md). The proofs hold for any tree, whatever is lost,
@@ -105,6 +108,8 @@ update is acknowledged. The `settle` command doesn't get it there while a broker
 - **Alternatives.** An event meets one of a subscription's alternatives just when it meets the `and`s,
   `or`s and lists as they were read. A subscription is only refused as impossible if no event could
   meet it. None of its alternatives covers another.
+- **Searching.** An index finds just the conditions that comparing with each of them would. That a
+  condition which is taken out of one is where it was put is checked on every call.
 - **One update for each change.** For a `subscribe`, `change` or `cancel`, a broker sends at most one
   update on each link, and nothing else. Unless the link is recovering from a crash, the update has
   just the difference between its broadest conditions and what the neighbor was told, and there's
@@ -140,7 +145,9 @@ update is acknowledged. The `settle` command doesn't get it there while a broker
   begins or ends a pause, and each sets just that consumer's. While it lasts, each event waits behind
   the earlier ones, and none is lost or reordered, even in a crash. After a `resume` at a running
   broker, the consumer has received each one that meets its present conditions, and none is left. A
-  restart does the same for its consumers who aren't paused. A `cancel` leaves none waiting.
+  restart does the same for its consumers who aren't paused. A `cancel` leaves none waiting. A
+  consumer's count of waiting events is just those that meet its present conditions, whatever was
+  counted before, and counting loses none.
 - **A pause affects nobody else (rule 10), one step at a time.** Pausing, resuming and making an event
   wait take no time, send nothing, and change no broker and none of the seed's faults. They change
   nothing that another consumer has received or has waiting.
@@ -167,12 +174,16 @@ update is acknowledged. The `settle` command doesn't get it there while a broker
 - That the alternatives are just those of multiplying out, with none merged, and the limits on their
   number and on nesting. `src/meaning.tests` has a model of the first, and `test/limits.py` runs the
   largest subscriptions, and ones far too large, through the built program.
+- That no number with a thousands comma is read as several values (rule 11), and that no other comma
+  between a list's values is refused. `src/notation.tests` draws such numbers, and tries pairs of values.
 - Reading scripts, building the tree that a script declares, handing each command to the right broker,
-  drawing faults, and printing the log and the tables, with their counts of waiting events.
+  drawing faults, and printing the log and the tables, which add up a down broker's waiting events.
   `src/playback.tests` compares the whole trace of random scripts, where consumers move and events
   look alike, with a model's.
 - Time and memory. `test/growth.py` limits how much outages, nested subscriptions and overlapping
   alternatives slow a run, and `src/rules.tests` checks that the log only has to hold one event's
-  deliveries at a time.
+  deliveries at a time. `test/nesting.py`, `test/backlogs.py` and `test/outages.py` check that the work
+  stays in step with the script's length while nested subscriptions are given up, a backlog is watched
+  or old entries pile up, and that a restart beside a broker that's down doesn't slow each step.
 
-Indexes, counters and `require` lines that the compiler can't prove are checked at run time.
+Positions in lists, counters and `require` lines that the compiler can't prove are checked at run time.
