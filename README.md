@@ -184,6 +184,6 @@ update is acknowledged. The `settle` command doesn't get it there while a broker
   alternatives slow a run, and `src/rules.tests` checks that the log only has to hold one event's
   deliveries at a time. `test/nesting.py`, `test/backlogs.py` and `test/outages.py` check that the work
   stays in step with the script's length while nested subscriptions are given up, a backlog is watched
-  or old entries pile up, and that a restart beside a broker that's down doesn't slow each step.
+  or old entries pile up. `test/restarts.py` checks that no outage makes the same steps much slower.
 
 Positions in lists, counters and `require` lines that the compiler can't prove are checked at run time.
