@@ -27,65 +27,60 @@ None.
 11. A number with a thousands comma is never read as several values.
 
 ## Other rules
-- A crash destroys a broker's forwarding tables, and all that it has told its neighbors. Its disk
-  keeps the events that it has yet to pass on, to neighbors or to consumers who paused, which ones it
-  has seen, and how often it has restarted.
-- A subscription is multiplied out into alternatives, each a condition with only `and`. Those that no
-  event could meet, or that another of them covers, are dropped, and equal ones count once.
+These are the ones that neither SPEC.md nor README.md gives.
+
+### Tables and updates
 - Only a single alternative covers another, whoever they belong to, so part of a subscription may be
   withheld. Alternatives are never merged: prices 0 to 10 and 10 to 20 don't hide prices 5 to 15.
-- A `subscribe`, `change` or `cancel` is one step, and sends at most one update on each link, with
-  only the difference in the link's broadest conditions. If an earlier update is unacknowledged, it
-  waits for that, and goes together with whatever else has changed by then.
-- A change replaces all of a consumer's conditions at once, even for events that are on their way.
-  The consumer keeps its broker, and its place in the order of that broker's deliveries. An event
-  that only the new conditions ask for may be missed until the change has settled.
-- Events may arrive out of order: a later one may overtake an earlier one.
-- Subscriptions haven't settled while a broker is down. A cancellation may wait for it, and so may
-  what a change gives up: they can't get past it, and a neighbor that restarts meanwhile can't tell
-  which entries were for it, so withdraws none. An unwanted event may then cross a link, since the
-  only other choice is to lose a wanted one. New subscriptions, and what a change adds, still work
-  among the brokers that can reach each other.
-- A narrow subscription may be installed in the same step that withdraws the broad one. They travel
-  in one message, and no event is routed between the two.
+- A link has one update on its way at a time. Whatever changes before that's acknowledged goes
+  together in the next. No event is routed between an update's installs and its withdrawals.
+- A count of waiting events has commas, as in `1,200 events`.
+
+### Deliveries
 - A consumer is known by its name. It has one subscription at a time, and may subscribe again,
-  anywhere, after it cancels.
+  anywhere, after it cancels. A `change` keeps its broker, and its place in the order of deliveries.
 - Each `publish` is an event of its own, even if another has the same name, fields and broker.
-- A consumer ignores an event that it has already received. That prints nothing, even under
-  `--trace`, and changes no message between brokers.
+- A consumer ignores an event that it has already received, and not even `--trace` shows that.
+- Events may arrive out of order: a later one may overtake an earlier one.
+- An event that's published before a subscription has settled, or is still on its way when the
+  subscription is made, may or may not be delivered to it. The same goes for what a `change` adds.
 - An event waits for a paused consumer if it meets the conditions when it reaches the broker, and the
   consumer hasn't already received it. Waiting isn't receiving, so one that's dropped may still be
   received at another broker, after a move.
-- A `change` doesn't end a pause. A waiting event that a `change` has ruled out isn't delivered, or
-  counted in the tables. It's dropped when the `resume` takes effect, and not before, so a change
-  that's undone by then loses none that were waiting.
-- A consumer may pause or resume while its broker is down. Such a `resume` takes effect at the restart.
-  Only then is what's waiting delivered, or dropped as ruled out.
+- A waiting event that a `change` has ruled out is dropped when the `resume` takes effect, and not
+  before, so a change that's undone by then loses none.
+- The same script, options and seed always give the same output.
+
+### Crashes
+- A crashed broker forgets what it has told its neighbors. Besides the events that it has yet to pass
+  on, its disk keeps which ones it has seen, and how often it has restarted.
+- Clients wait for a broker that's down, so a `resume` there takes effect at the restart. The broker
+  first takes its consumers' subscriptions and pauses as they are by then. Next it delivers what's
+  waiting for those who have resumed, one consumer at a time in its order of deliveries, and then it
+  takes the events that were published to it meanwhile.
 - A broker that's down has no `for` lines, so its own count of waiting events includes its consumers',
   once for each consumer.
-- A count of waiting events has commas, as in `1,200 events`.
+- A cancellation may wait for a broker that's down, and so may what a change gives up. They can't get
+  past it, and a neighbor that restarts meanwhile can't tell which entries were for it, so withdraws
+  none. An unwanted event may then cross a link, since the only other choice is to lose a wanted one.
+  New subscriptions, and what a change adds, still work among the brokers that can reach each other.
+
+### Scripts
+- Every declared broker is running from tick 0, wherever in the script it's declared.
+- A line ends with LF or CR LF. A CR alone doesn't end one, so it doesn't end a comment.
+- Names are made of ASCII letters, digits, `_`, `-` and `.`. No word is reserved, not even `or` or `in`.
 - An event fails a test on a field that it lacks, or that has the other kind of value.
 - Text is compared byte by byte, so case matters. It can't have control characters, line or paragraph
   separators, or marks that change its direction.
-- A number may also be written as `+5`, `.5`, `5.` or `1e3`. It's never rounded.
-- Any number from -9223372036854.775808 to 9223372036854.775807 is accepted, though the message for a
-  bad one says 12 digits before the point. So `p <= 999999999999.999999` doesn't cover `p > 5`.
-- A line ends with LF or CR LF. A CR alone doesn't end one, so it doesn't end a comment.
-- Names are made of ASCII letters, digits, `_`, `-` and `.`. No word is reserved, not even `or` or `in`.
-- A subscription or change with no alternative that an event could meet is a mistake in the script,
-  which is reported at the test that ruled out the last of them. So is changing, canceling, pausing
-  or resuming a consumer who has no subscription, pausing one who's paused, resuming one who isn't,
-  crashing a broker that's down, or restarting one that's up. A script with a mistake isn't run at all.
-- More than 1,000 alternatives are a mistake, which is reported where the conditions begin, before
-  any is worked out. They're counted before any is dropped: `or` adds, `and` multiplies, and a list
-  counts its values.
-- An empty list, empty or unmatched parentheses, and groups nested more than 50 deep are mistakes. A
-  list's parentheses aren't a group.
-- Every declared broker is running from tick 0, wherever in the script it's declared.
-- An event that's published before a subscription has settled, or is still on its way when the
-  subscription is made, may or may not be delivered to it.
-- Clients wait for a broker that's down. When it restarts, it first takes its consumers'
-  subscriptions and pauses as they are by then. Next it delivers what's waiting for those who have
-  resumed, one consumer at a time in its order of deliveries, and then it takes the events that were
-  published to it meanwhile.
-- The same script, options and seed always give the same output.
+- A number may also be written as `+5`, `.5`, `5.` or `1e3`, and is never rounded. Any from
+  -9223372036854.775808 to 9223372036854.775807 is accepted, though the message for a bad one says 12
+  digits before the point. So `p <= 999999999999.999999` doesn't cover `p > 5`.
+- A script with a mistake isn't run at all. These are mistakes too:
+  - Conditions that no event could meet, reported at the test that ruled out the last alternative.
+  - Too many alternatives, reported where the conditions begin. They're counted before any is worked
+    out or dropped: `or` adds, `and` multiplies, and a list counts its values.
+  - An empty list, empty or unmatched parentheses, or groups nested too deep. A list's parentheses
+    aren't a group.
+  - Changing, canceling, pausing or resuming a consumer who has no subscription, pausing one who's
+    paused, or resuming one who isn't.
+  - Crashing a broker that's down, or restarting one that's up.
