@@ -1,11 +1,20 @@
 // These run the real main on a simulated machine.
 import server/scenarios { CommandResult, run_command }
 
+with scenarios
+
 const example: [u8] = embed "../examples/prices.txt"
 const example_output: [u8] = embed "../examples/prices.out"
 
 fn with_tool(scene: fn()) {
   scenarios.run(main, autostart: false, files: [("prices.txt", example.utf8_lossy())], scene)
+}
+
+// Gives the script to the command as its standard input.
+pub fn run_script(script: Str, options: Str = "") -> CommandResult {
+  var ran = CommandResult {}
+  with_tool(() => { ran = run_command(options, input: script) })
+  ran
 }
 
 // The last tables without their heading, and all the deliveries without their times.
@@ -17,7 +26,7 @@ fn outcome(output: Str) -> (Text, List<Text>) {
   ("{output.cut_last(']').1 else ""}", deliveries.sorted())
 }
 
-test "plays the example, from a file or standard input" with scenarios {
+test "plays the example, from a file or standard input" {
   with_tool(() => {
     expected = CommandResult { stdout: example_output.utf8_lossy() }
     expect run_command("prices.txt") == expected
@@ -25,8 +34,7 @@ test "plays the example, from a file or standard input" with scenarios {
   })
 }
 
-test "faults change when things happen, but not what, and a seed repeats a run" (seed: u8)
-    with scenarios {
+test "faults change when things happen, but not what, and a seed repeats a run" (seed: u8) {
   with_tool(() => {
     arguments = "prices.txt --loss 40 --repeat 40 --delay 9 --seed {seed}"
     faulty = run_command(arguments)
@@ -36,8 +44,8 @@ test "faults change when things happen, but not what, and a seed repeats a run" 
   })
 }
 
-test "the tables show who's down, who's recovering and what's waiting" with scenarios {
-  input = """
+test "the tables show who's down, who's recovering and what's waiting" {
+  script = """
     broker a
     broker b under a
     subscribe ann at a
@@ -57,12 +65,10 @@ test "the tables show who's down, who's recovering and what's waiting" with scen
         to a: (2 events waiting)
 
     """
-  with_tool(() => {
-    expect run_command("", input: input) == CommandResult { stdout }
-  })
+  expect run_script(script) == CommandResult { stdout }
 }
 
-test "a mistake anywhere in the script stops it before it starts" with scenarios {
+test "a mistake anywhere in the script stops it before it starts" {
   with_tool(() => {
     expect run_command("", input: "broker a\ntables\ncrash b\n") == CommandResult {
       exit_code: 1,
@@ -78,7 +84,7 @@ test "a mistake anywhere in the script stops it before it starts" with scenarios
   })
 }
 
-test "a missing file or a wrong option exits with 2" with scenarios {
+test "a missing file or a wrong option exits with 2" {
   with_tool(() => {
     expect run_command("x")
       == CommandResult { exit_code: 2, stderr: "brokers: \"x\": no such file or folder\n" }
@@ -87,9 +93,8 @@ test "a missing file or a wrong option exits with 2" with scenarios {
   })
 }
 
-test "a trace shows the narrow subscription installed before the broad one is withdrawn"
-    with scenarios {
-  input = """
+test "a trace shows the narrow subscription installed before the broad one is withdrawn" {
+  script = """
     broker a
     broker b under a
     subscribe ann at b where x < 9
@@ -126,15 +131,13 @@ test "a trace shows the narrow subscription installed before the broad one is wi
         to a: nothing
 
     """
-  with_tool(() => {
-    expect run_command("--trace", input: input) == CommandResult { stdout }
-    faulty = run_command("--trace --loss 50 --repeat 100", input: input).stdout
-    expect faulty.contains(" (lost)\n") and faulty.contains(" (repeated)\n")
-  })
+  expect run_script(script, "--trace") == CommandResult { stdout }
+  faulty = run_script(script, "--trace --loss 50 --repeat 100").stdout
+  expect faulty.contains(" (lost)\n") and faulty.contains(" (repeated)\n")
 }
 
-test "a consumer who moves ahead of an event doesn't receive it again" with scenarios {
-  input = """
+test "a consumer who moves ahead of an event doesn't receive it again" {
+  script = """
     broker hub
     broker paris under hub
     subscribe ann at hub
@@ -156,13 +159,11 @@ test "a consumer who moves ahead of an event doesn't receive it again" with scen
         to hub: nothing
 
     """
-  with_tool(() => {
-    expect run_command("", input: input) == CommandResult { stdout }
-  })
+  expect run_script(script) == CommandResult { stdout }
 }
 
-test "an event isn't repeated after several moves, with other conditions each time" with scenarios {
-  input = """
+test "an event isn't repeated after several moves, with other conditions each time" {
+  script = """
     broker hub
     broker paris under hub
     broker lyon under paris
@@ -195,13 +196,11 @@ test "an event isn't repeated after several moves, with other conditions each ti
         to paris: nothing
 
     """
-  with_tool(() => {
-    expect run_command("", input: input) == CommandResult { stdout }
-  })
+  expect run_script(script) == CommandResult { stdout }
 }
 
-test "an event isn't repeated after a long wait and crashes of both brokers" with scenarios {
-  input = """
+test "an event isn't repeated after a long wait and crashes of both brokers" {
+  script = """
     broker hub
     broker paris under hub
     subscribe ann at hub
@@ -229,13 +228,11 @@ test "an event isn't repeated after a long wait and crashes of both brokers" wit
         to hub: nothing
 
     """
-  with_tool(() => {
-    expect run_command("", input: input) == CommandResult { stdout }
-  })
+  expect run_script(script) == CommandResult { stdout }
 }
 
-test "each publish is an event of its own, even if it looks like another" with scenarios {
-  input = """
+test "each publish is an event of its own, even if it looks like another" {
+  script = """
     broker hub
     broker paris under hub
     subscribe ann at hub
@@ -268,13 +265,11 @@ test "each publish is an event of its own, even if it looks like another" with s
         to hub: nothing
 
     """
-  with_tool(() => {
-    expect run_command("", input: input) == CommandResult { stdout }
-  })
+  expect run_script(script) == CommandResult { stdout }
 }
 
-test "a consumer who moves still receives an earlier event that it hasn't had" with scenarios {
-  input = """
+test "a consumer who moves still receives an earlier event that it hasn't had" {
+  script = """
     broker hub
     broker paris under hub
     subscribe ann at hub where price > 50
@@ -299,13 +294,11 @@ test "a consumer who moves still receives an earlier event that it hasn't had" w
         to hub: nothing
 
     """
-  with_tool(() => {
-    expect run_command("", input: input) == CommandResult { stdout }
-  })
+  expect run_script(script) == CommandResult { stdout }
 }
 
-test "a move on faulty links drops only the repeats, and the rest keep their ticks" with scenarios {
-  input = """
+test "a move on faulty links drops only the repeats, and the rest keep their ticks" {
+  script = """
     broker hub
     broker paris under hub
     subscribe ann at hub
@@ -333,14 +326,11 @@ test "a move on faulty links drops only the repeats, and the rest keep their tic
         to hub: nothing
 
     """
-  with_tool(() => {
-    expect run_command("--loss 30 --repeat 50 --delay 5 --seed 7", input: input)
-      == CommandResult { stdout }
-  })
+  expect run_script(script, "--loss 30 --repeat 50 --delay 5 --seed 7") == CommandResult { stdout }
 }
 
-test "a consumer receives an event once, however many of its alternatives it meets" with scenarios {
-  input = """
+test "a consumer receives an event once, however many of its alternatives it meets" {
+  script = """
     broker hub
     broker paris under hub
     subscribe ann at paris where price < 20 and (region starts_with "eu" or region in ("uk", "ch"))
@@ -371,14 +361,11 @@ test "a consumer receives an event once, however many of its alternatives it mee
         to hub: nothing
 
     """
-  with_tool(() => {
-    expect run_command("", input: input) == CommandResult { stdout }
-  })
+  expect run_script(script) == CommandResult { stdout }
 }
 
-test "only part of a subscription may be withheld, and ranges that touch aren't merged"
-    with scenarios {
-  input = """
+test "only part of a subscription may be withheld, and ranges that touch aren't merged" {
+  script = """
     broker hub
     broker paris under hub
     subscribe ann at paris where size in (1, 2, "large")
@@ -433,13 +420,11 @@ test "only part of a subscription may be withheld, and ranges that touch aren't 
         to hub: nothing
 
     """
-  with_tool(() => {
-    expect run_command("--trace", input: input) == CommandResult { stdout }
-  })
+  expect run_script(script, "--trace") == CommandResult { stdout }
 }
 
-test "1,000 alternatives are allowed, and `or` and `in` are still names" with scenarios {
-  input = """
+test "1,000 alternatives are allowed, and `or` and `in` are still names" {
+  script = """
     broker hub
     subscribe ann at hub where or in (1, 2, 3, 4, 5, 6, 7, 8, 9, 10) and or in (5, 6, 7, 8, 9, 10, 11, 12, 13, 14) and or in (9, 10, 11, 12, 13, 14, 15, 16, 17, 18)
     subscribe bo at hub where in in (1, 1.0) or in < 3 or (in > 5 and in < 4) or ((or = "x"))
@@ -457,26 +442,21 @@ test "1,000 alternatives are allowed, and `or` and `in` are still names" with sc
         for bo: or = "x"
 
     """
-  with_tool(() => {
-    expect run_command("", input: input) == CommandResult { stdout }
-  })
+  expect run_script(script) == CommandResult { stdout }
 }
 
-test "1,001 alternatives are a mistake, even if few would remain" with scenarios {
-  input = """
+test "1,001 alternatives are a mistake, even if few would remain" {
+  script = """
     broker hub
     publish lamp at hub
     subscribe ann at hub where n in (1, 2, 3, 4, 5, 6, 7, 8, 9, 10) and n in (5, 6, 7, 8, 9, 10, 11, 12, 13, 14) and n in (9, 10, 11, 12, 13, 14, 15, 16, 17, 18) or n = 0
     """
   stderr = "brokers: line 3, column 28: there are more than 1,000 alternatives\n"
-  with_tool(() => {
-    expect run_command("", input: input) == CommandResult { exit_code: 1, stderr }
-  })
+  expect run_script(script) == CommandResult { exit_code: 1, stderr }
 }
 
-test "a change applies at once to events on their way, and sends only the difference"
-    with scenarios {
-  input = """
+test "a change applies at once to events on their way, and sends only the difference" {
+  script = """
     broker hub
     broker paris under hub
     subscribe ann at paris where symbol in ("A", "B")
@@ -521,13 +501,11 @@ test "a change applies at once to events on their way, and sends only the differ
         to hub: nothing
 
     """
-  with_tool(() => {
-    expect run_command("--trace", input: input) == CommandResult { stdout }
-  })
+  expect run_script(script, "--trace") == CommandResult { stdout }
 }
 
-test "a broker that was down takes its consumer's latest conditions" with scenarios {
-  input = """
+test "a broker that was down takes its consumer's latest conditions" {
+  script = """
     broker hub
     broker paris under hub
     broker tokyo under hub
@@ -572,13 +550,11 @@ test "a broker that was down takes its consumer's latest conditions" with scenar
         to hub: everything
 
     """
-  with_tool(() => {
-    expect run_command("", input: input) == CommandResult { stdout }
-  })
+  expect run_script(script) == CommandResult { stdout }
 }
 
-test "changing a consumer who has canceled is a mistake" with scenarios {
-  input = """
+test "changing a consumer who has canceled is a mistake" {
+  script = """
     broker hub
     subscribe ann at hub
     publish lamp at hub
@@ -586,25 +562,21 @@ test "changing a consumer who has canceled is a mistake" with scenarios {
     change ann where price < 5
     """
   stderr = "brokers: line 5, column 8: ann has no subscription\n"
-  with_tool(() => {
-    expect run_command("", input: input) == CommandResult { exit_code: 1, stderr }
-  })
+  expect run_script(script) == CommandResult { exit_code: 1, stderr }
 }
 
-test "a change that no event could meet is a mistake" with scenarios {
-  input = """
+test "a change that no event could meet is a mistake" {
+  script = """
     broker hub
     subscribe ann at hub
     change ann where region in ("uk", "ch") and region starts_with "eu"
     """
   stderr = "brokers: line 3, column 45: no event could meet the conditions on region\n"
-  with_tool(() => {
-    expect run_command("", input: input) == CommandResult { exit_code: 1, stderr }
-  })
+  expect run_script(script) == CommandResult { exit_code: 1, stderr }
 }
 
-test "a paused consumer's events are counted, and delivered when it resumes" with scenarios {
-  input = """
+test "a paused consumer's events are counted, and delivered when it resumes" {
+  script = """
     broker hub
     broker paris under hub
     subscribe ann at paris where price < 20
@@ -643,13 +615,11 @@ test "a paused consumer's events are counted, and delivered when it resumes" wit
         to hub: nothing
 
     """
-  with_tool(() => {
-    expect run_command("", input: input) == CommandResult { stdout }
-  })
+  expect run_script(script) == CommandResult { stdout }
 }
 
-test "events that were on their way wait too, in the order in which they arrive" with scenarios {
-  input = """
+test "events that were on their way wait too, in the order in which they arrive" {
+  script = """
     broker hub
     broker paris under hub
     broker ny under hub
@@ -681,13 +651,11 @@ test "events that were on their way wait too, in the order in which they arrive"
         to hub: everything
 
     """
-  with_tool(() => {
-    expect run_command("", input: input) == CommandResult { stdout }
-  })
+  expect run_script(script) == CommandResult { stdout }
 }
 
-test "a script may end with consumers paused" with scenarios {
-  input = """
+test "a script may end with consumers paused" {
+  script = """
     broker hub
     broker paris under hub
     subscribe ann at paris where region in ("uk", "ch") or price < 5
@@ -722,13 +690,11 @@ test "a script may end with consumers paused" with scenarios {
         to hub: nothing
 
     """
-  with_tool(() => {
-    expect run_command("", input: input) == CommandResult { stdout }
-  })
+  expect run_script(script) == CommandResult { stdout }
 }
 
-test "pausing and resuming print nothing of their own, even in a trace" with scenarios {
-  input = """
+test "pausing and resuming print nothing of their own, even in a trace" {
+  script = """
     broker hub
     broker paris under hub
     subscribe ann at paris
@@ -770,13 +736,11 @@ test "pausing and resuming print nothing of their own, even in a trace" with sce
         to hub: nothing
 
     """
-  with_tool(() => {
-    expect run_command("--trace", input: input) == CommandResult { stdout }
-  })
+  expect run_script(script, "--trace") == CommandResult { stdout }
 }
 
-test "a cancel ends a pause, and drops what was waiting" with scenarios {
-  input = """
+test "a cancel ends a pause, and drops what was waiting" {
+  script = """
     broker hub
     broker paris under hub
     subscribe ann at paris where price < 20
@@ -810,13 +774,11 @@ test "a cancel ends a pause, and drops what was waiting" with scenarios {
         to hub: nothing
 
     """
-  with_tool(() => {
-    expect run_command("", input: input) == CommandResult { stdout }
-  })
+  expect run_script(script) == CommandResult { stdout }
 }
 
-test "pausing a consumer twice is a mistake" with scenarios {
-  input = """
+test "pausing a consumer twice is a mistake" {
+  script = """
     broker hub
     broker paris under hub
     subscribe ann at paris
@@ -824,13 +786,11 @@ test "pausing a consumer twice is a mistake" with scenarios {
     pause ann
     """
   stderr = "brokers: line 5, column 7: ann is already paused\n"
-  with_tool(() => {
-    expect run_command("", input: input) == CommandResult { exit_code: 1, stderr }
-  })
+  expect run_script(script) == CommandResult { exit_code: 1, stderr }
 }
 
-test "a new subscription isn't paused, so resuming it is a mistake" with scenarios {
-  input = """
+test "a new subscription isn't paused, so resuming it is a mistake" {
+  script = """
     broker hub
     broker paris under hub
     subscribe ann at paris
@@ -840,13 +800,11 @@ test "a new subscription isn't paused, so resuming it is a mistake" with scenari
     resume ann
     """
   stderr = "brokers: line 7, column 8: ann isn't paused\n"
-  with_tool(() => {
-    expect run_command("", input: input) == CommandResult { exit_code: 1, stderr }
-  })
+  expect run_script(script) == CommandResult { exit_code: 1, stderr }
 }
 
-test "pausing a consumer with no subscription is a mistake" with scenarios {
-  input = """
+test "pausing a consumer with no subscription is a mistake" {
+  script = """
     broker hub
     broker paris under hub
     subscribe ann at paris
@@ -854,14 +812,11 @@ test "pausing a consumer with no subscription is a mistake" with scenarios {
     pause bo
     """
   stderr = "brokers: line 5, column 7: bo has no subscription\n"
-  with_tool(() => {
-    expect run_command("", input: input) == CommandResult { exit_code: 1, stderr }
-  })
+  expect run_script(script) == CommandResult { exit_code: 1, stderr }
 }
 
-test "the tables count the waiting events that a resume would deliver, even at a broker that's down"
-    with scenarios {
-  input = """
+test "the tables count the waiting events that a resume would deliver, even at a broker that's down" {
+  script = """
     broker hub
     subscribe ann at hub where price < 20
     subscribe ann2 at hub where price < 10
@@ -894,38 +849,32 @@ test "the tables count the waiting events that a resume would deliver, even at a
         for ann: price > 10
 
     """
-  with_tool(() => {
-    expect run_command("", input: input) == CommandResult { stdout }
-  })
+  expect run_script(script) == CommandResult { stdout }
 }
 
-test "a thousands comma in a list is a mistake" with scenarios {
-  input = """
+test "a thousands comma in a list is a mistake" {
+  script = """
     broker hub
     subscribe ann at hub where qty in (1,000, 2,500)
     publish box at hub with qty = 1000
     """
   stderr = "brokers: line 2, column 37: leave the comma out of a number, or put a space after it\n"
-  with_tool(() => {
-    expect run_command("", input: input) == CommandResult { exit_code: 1, stderr }
-  })
+  expect run_script(script) == CommandResult { exit_code: 1, stderr }
 }
 
-test "a thousands comma is a mistake in a change too, wherever its list is" with scenarios {
-  input = """
+test "a thousands comma is a mistake in a change too, wherever its list is" {
+  script = """
     broker hub
     subscribe ann at hub
     publish box at hub
     change ann where kind = "toy" and (qty < 5 or price in (7,8, -12,500.25))
     """
   stderr = "brokers: line 4, column 65: leave the comma out of a number, or put a space after it\n"
-  with_tool(() => {
-    expect run_command("", input: input) == CommandResult { exit_code: 1, stderr }
-  })
+  expect run_script(script) == CommandResult { exit_code: 1, stderr }
 }
 
-test "other commas still part a list's values, or belong to text or a comment" with scenarios {
-  input = """
+test "other commas still part a list's values, or belong to text or a comment" {
+  script = """
     broker hub
     subscribe ann at hub where qty in (1,2,30, 100, 200,2000 ,400) or tag in ("1,000","x",500)  # not (1,000)
     publish box at hub with qty = 2000
@@ -949,13 +898,11 @@ test "other commas still part a list's values, or belong to text or a comment" w
         for ann: tag = 500
 
     """
-  with_tool(() => {
-    expect run_command("", input: input) == CommandResult { stdout }
-  })
+  expect run_script(script) == CommandResult { stdout }
 }
 
-test "each cancel or change brings just the next broadest to light" with scenarios {
-  input = """
+test "each cancel or change brings just the next broadest to light" {
+  script = """
     broker hub
     broker paris under hub
     subscribe ann at hub where price < 10
@@ -1008,14 +955,11 @@ test "each cancel or change brings just the next broadest to light" with scenari
         to hub: price > 22 and price < 25
 
     """
-  with_tool(() => {
-    expect run_command("--trace", input: input) == CommandResult { stdout }
-  })
+  expect run_script(script, "--trace") == CommandResult { stdout }
 }
 
-test "each count of waiting events follows the changes, and the events, since the last"
-    with scenarios {
-  input = """
+test "each count of waiting events follows the changes, and the events, since the last" {
+  script = """
     broker hub
     subscribe ann at hub where price < 20
     pause ann
@@ -1058,13 +1002,11 @@ test "each count of waiting events follows the changes, and the events, since th
         for ann: (paused, 0 events waiting)
 
     """
-  with_tool(() => {
-    expect run_command("", input: input) == CommandResult { stdout }
-  })
+  expect run_script(script) == CommandResult { stdout }
 }
 
-test "a resume at a broker that's down drops nothing until the restart" with scenarios {
-  input = """
+test "a resume at a broker that's down drops nothing until the restart" {
+  script = """
     broker hub
     subscribe ann at hub where price < 20
     pause ann
@@ -1095,14 +1037,11 @@ test "a resume at a broker that's down drops nothing until the restart" with sce
         for ann: (paused, 0 events waiting)
 
     """
-  with_tool(() => {
-    expect run_command("", input: input) == CommandResult { stdout }
-  })
+  expect run_script(script) == CommandResult { stdout }
 }
 
-test "changes beside a broker that's down lose nothing that its consumers asked for"
-    with scenarios {
-  input = """
+test "changes beside a broker that's down lose nothing that its consumers asked for" {
+  script = """
     broker hub
     broker edge under hub
     broker dead under edge
@@ -1140,13 +1079,11 @@ test "changes beside a broker that's down lose nothing that its consumers asked 
         to edge: id = 3
 
     """
-  with_tool(() => {
-    expect run_command("", input: input) == CommandResult { stdout }
-  })
+  expect run_script(script) == CommandResult { stdout }
 }
 
-test "subscriptions work at a hub that has restarted beside a broker that's down" with scenarios {
-  input = """
+test "subscriptions work at a hub that has restarted beside a broker that's down" {
+  script = """
     broker hub
     broker paris under hub
     broker ny under hub
@@ -1206,7 +1143,5 @@ test "subscriptions work at a hub that has restarted beside a broker that's down
         to hub: id = 2
 
     """
-  with_tool(() => {
-    expect run_command("", input: input) == CommandResult { stdout }
-  })
+  expect run_script(script) == CommandResult { stdout }
 }
