@@ -1,0 +1,135 @@
+// What goes on, and what the tables show, while a broker is down.
+import server/scenarios { CommandResult }
+import ../main { run_script }
+
+with scenarios
+
+test "the tables show who's down, who's recovering and what's waiting" {
+  script = """
+    broker a
+    broker b under a
+    subscribe ann at a
+    settle
+    crash a
+    crash b
+    restart b
+    publish first at a
+    publish second at b
+    publish third at b
+    """
+  stdout = """
+    [6] tables, not settled
+      a is down, with 1 event waiting
+      b
+        to a: (still recovering)
+        to a: (2 events waiting)
+
+    """
+  expect run_script(script) == CommandResult { stdout }
+}
+
+test "changes beside a broker that's down lose nothing that its consumers asked for" {
+  script = """
+    broker hub
+    broker edge under hub
+    broker dead under edge
+    subscribe bo at dead where id = 1
+    subscribe ann at edge where id = 0
+    settle
+    crash dead
+    crash edge
+    restart edge
+    settle
+    change ann where id = 1
+    settle
+    change ann where id = 2
+    settle
+    change ann where id = 3
+    settle
+    publish one at hub with id = 1
+    publish three at hub with id = 3
+    settle
+    restart dead
+    """
+  stdout = """
+    [19] ann receives three with id = 3
+    [25] bo receives one with id = 1
+    [27] tables
+      hub
+        to edge: id = 1
+        to edge: id = 3
+      edge
+        for ann: id = 3
+        to hub: nothing
+        to dead: id = 1
+      dead
+        for bo: id = 1
+        to edge: id = 3
+
+    """
+  expect run_script(script) == CommandResult { stdout }
+}
+
+test "subscriptions work at a hub that has restarted beside a broker that's down" {
+  script = """
+    broker hub
+    broker paris under hub
+    broker ny under hub
+    broker rome under hub
+    subscribe cy at rome where id = 9
+    settle
+    crash rome
+    crash hub
+    restart hub
+    settle
+    subscribe ann at paris where id = 1
+    settle
+    subscribe bo at ny where id = 2
+    settle
+    publish one at ny with id = 1
+    publish two at paris with id = 2
+    publish nine at paris with id = 9
+    settle
+    tables
+    restart rome
+    """
+  stdout = """
+    [18] ann receives one with id = 1
+    [18] bo receives two with id = 2
+    [20] tables, not settled
+      hub
+        to paris: id = 1
+        to ny: id = 2
+        to rome: (still recovering)
+        to rome: (3 events waiting)
+      paris
+        for ann: id = 1
+        to hub: id = 2
+        to hub: id = 9
+      ny
+        for bo: id = 2
+        to hub: id = 1
+        to hub: id = 9
+      rome is down, with 0 events waiting
+    [24] cy receives nine with id = 9
+    [26] tables
+      hub
+        to paris: id = 1
+        to ny: id = 2
+        to rome: id = 9
+      paris
+        for ann: id = 1
+        to hub: id = 2
+        to hub: id = 9
+      ny
+        for bo: id = 2
+        to hub: id = 1
+        to hub: id = 9
+      rome
+        for cy: id = 9
+        to hub: id = 1
+        to hub: id = 2
+
+    """
+  expect run_script(script) == CommandResult { stdout }
+}
