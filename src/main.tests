@@ -45,6 +45,64 @@ test "faults change when things happen, but not what, and a seed repeats a run" 
   })
 }
 
+test "messages that arrive twice are acknowledged twice, and take effect once" {
+  script = """
+    broker hub
+    broker paris under hub
+    subscribe ann at paris where price < 20
+    settle
+    publish lamp at hub with price = 12
+    """
+  stdout = """
+    [0] paris -> hub: update 1, +1 -0 (repeated)
+    [1] hub installs, to paris: price < 20
+    [1] hub -> paris: ack of update 1 (repeated)
+    [1] hub -> paris: ack of update 1 (repeated)
+    [3] hub -> paris: event 0, lamp (repeated)
+    [4] ann receives lamp with price = 12
+    [4] paris -> hub: ack of event 0 (repeated)
+    [4] paris -> hub: ack of event 0 (repeated)
+    [6] tables
+      hub
+        to paris: price < 20
+      paris
+        for ann: price < 20
+        to hub: nothing
+
+    """
+  expect run_script(script, "--repeat 100 --trace") == CommandResult { stdout }
+}
+
+test "a file may have CR LF, escapes in its text, and numbers in any form" {
+  script = [
+    `broker hub`,
+    `subscribe ann at hub where n >= .5 and n <= 1e3`,
+    `subscribe bo at hub where n in (+5, "7") or tag starts_with "a\"#\\"  # not a test`,
+    `publish one at hub with n = 5.`,
+    `publish two at hub with n = "5", tag = "a\"#\\b"`,
+    `publish three at hub with n = 1000.000001, tag = "A\"#\\"`,
+    `publish four at hub with n = 7`,
+  ]
+
+  output = [
+    `[0] ann receives one with n = 5`,
+    `[0] bo receives one with n = 5`,
+    `[0] bo receives two with n = "5", tag = "a\"#\\b"`,
+    `[0] ann receives four with n = 7`,
+    `[0] tables`,
+    `  hub`,
+    `    for ann: n >= 0.5 and n <= 1000`,
+    `    for bo: n = "7"`,
+    `    for bo: n = 5`,
+    `    for bo: tag starts_with "a\"#\\"`,
+  ]
+
+  with_tool(() => {
+    scenarios.write_file("feed.txt", script.join("\r\n") + "\r\n")
+    expect run_command("feed.txt") == CommandResult { stdout: output.join("\n") + "\n" }
+  })
+}
+
 test "a file that isn't UTF-8 is a mistake" {
   with_tool(() => {
     scenarios.write_file("binary", [u8(255)])
@@ -60,4 +118,9 @@ test "a missing file or a wrong option exits with 2" {
     expect run_command("prices.txt --loss 100").exit_code == 2
     expect run_command("prices.txt --delay 0").exit_code == 2
   })
+}
+
+test "a wrong option is named, and nothing is played" {
+  refused = run_script("broker hub\n", "--loss 100")
+  expect refused.exit_code == 2 and refused.stdout.is_empty() and refused.stderr.contains("loss")
 }

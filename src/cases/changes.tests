@@ -101,3 +101,36 @@ test "a broker that was down takes its consumer's latest conditions" {
     """
   expect run_script(script) == CommandResult { stdout }
 }
+
+test "a change keeps the order of deliveries, and a cancel gives its place to the last consumer" {
+  script = """
+    broker hub
+    subscribe ann at hub
+    subscribe bo at hub
+    subscribe cy at hub
+    subscribe di at hub
+    publish one at hub
+    cancel ann
+    change bo where n = 2
+    subscribe ann at hub
+    publish two at hub with n = 2
+    """
+  stdout = """
+    [0] ann receives one
+    [0] bo receives one
+    [0] cy receives one
+    [0] di receives one
+    [0] di receives two with n = 2
+    [0] bo receives two with n = 2
+    [0] cy receives two with n = 2
+    [0] ann receives two with n = 2
+    [0] tables
+      hub
+        for ann: everything
+        for bo: n = 2
+        for cy: everything
+        for di: everything
+
+    """
+  expect run_script(script) == CommandResult { stdout }
+}

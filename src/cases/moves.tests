@@ -196,3 +196,32 @@ test "a move on faulty links drops only the repeats, and the rest keep their tic
     """
   expect run_script(script, "--loss 30 --repeat 50 --delay 5 --seed 7") == CommandResult { stdout }
 }
+
+test "a move can lose an event that's on its way" {
+  script = """
+    broker hub
+    broker paris under hub
+    broker ny under hub
+    subscribe ann at paris
+    settle
+    publish lamp at hub
+    cancel ann
+    subscribe ann at ny
+    settle
+    publish mug at hub
+    """
+  stdout = """
+    [9] ann receives mug
+    [11] tables
+      hub
+        to paris: nothing
+        to ny: everything
+      paris
+        to hub: everything
+      ny
+        for ann: everything
+        to hub: nothing
+
+    """
+  expect run_script(script) == CommandResult { stdout }
+}

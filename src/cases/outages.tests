@@ -133,3 +133,50 @@ test "subscriptions work at a hub that has restarted beside a broker that's down
     """
   expect run_script(script) == CommandResult { stdout }
 }
+
+test "a broker that's down counts an event once for each link that hasn't acknowledged it" {
+  script = """
+    broker hub
+    broker paris under hub
+    broker ny under hub
+    subscribe ann at paris
+    subscribe bo at ny
+    subscribe cy at hub
+    pause cy
+    settle
+    publish lamp at hub
+    crash hub
+    publish mug at hub
+    settle
+    tables
+    restart hub
+    """
+  stdout = """
+    [4] ann receives lamp
+    [4] bo receives lamp
+    [6] tables, not settled
+      hub is down, with 4 events waiting
+      paris
+        for ann: everything
+        to hub: everything
+      ny
+        for bo: everything
+        to hub: everything
+    [9] ann receives mug
+    [9] bo receives mug
+    [11] tables
+      hub
+        for cy: everything
+        for cy: (paused, 2 events waiting)
+        to paris: everything
+        to ny: everything
+      paris
+        for ann: everything
+        to hub: everything
+      ny
+        for bo: everything
+        to hub: everything
+
+    """
+  expect run_script(script) == CommandResult { stdout }
+}

@@ -324,3 +324,114 @@ test "a resume at a broker that's down drops nothing until the restart" {
     """
   expect run_script(script) == CommandResult { stdout }
 }
+
+test "consumers are sorted by their names with the colon, and a pause is each one's last line" {
+  script = """
+    broker hub
+    subscribe ann_b at hub
+    subscribe ann at hub where z = 1 or a = "x:y"
+    subscribe ann2 at hub where z > 0
+    subscribe ann-b at hub where z = 2
+    subscribe Bo at hub where z < 0
+    subscribe ann.b at hub where z = 1
+    pause ann
+    pause ann-b
+    pause ann_b
+    pause Bo
+    publish one at hub with z = 1
+    publish two at hub with z = 2
+    """
+  stdout = """
+    [0] ann2 receives one with z = 1
+    [0] ann.b receives one with z = 1
+    [0] ann2 receives two with z = 2
+    [0] tables
+      hub
+        for Bo: z < 0
+        for Bo: (paused, 0 events waiting)
+        for ann-b: z = 2
+        for ann-b: (paused, 1 event waiting)
+        for ann.b: z = 1
+        for ann2: z > 0
+        for ann: a = "x:y"
+        for ann: z = 1
+        for ann: (paused, 1 event waiting)
+        for ann_b: everything
+        for ann_b: (paused, 2 events waiting)
+
+    """
+  expect run_script(script) == CommandResult { stdout }
+}
+
+test "a restart delivers the backlogs of those who resumed, and then what was published to it" {
+  script = """
+    broker hub
+    broker paris under hub
+    broker ny under hub
+    subscribe ann at hub where price < 20
+    subscribe bo at hub where price < 10
+    subscribe cy at ny where price > 3
+    settle
+    pause ann
+    pause bo
+    publish pen at hub with price = 1
+    publish cup at hub with price = 2
+    crash hub
+    publish lamp at hub with price = 15
+    resume bo
+    resume ann
+    wait 2
+    restart hub
+    """
+  stdout = """
+    [0] hub -> paris: update 1, +1 -0
+    [0] hub -> ny: update 1, +1 -0
+    [0] ny -> hub: update 1, +1 -0
+    [1] paris installs, to hub: price < 20
+    [1] paris -> hub: ack of update 1
+    [1] ny installs, to hub: price < 20
+    [1] ny -> hub: ack of update 1
+    [1] hub installs, to ny: price > 3
+    [1] hub -> ny: ack of update 1
+    [2] hub -> paris: update 2, +1 -0
+    [3] paris installs, to hub: price > 3
+    [3] paris -> hub: ack of update 2
+    [5] hub crashes
+    [7] hub restarts
+    [7] hub -> paris: update 1, +1 -0
+    [7] hub -> ny: update 1, +1 -0
+    [7] ann receives pen with price = 1
+    [7] ann receives cup with price = 2
+    [7] bo receives pen with price = 1
+    [7] bo receives cup with price = 2
+    [7] ann receives lamp with price = 15
+    [8] paris -> hub: update 1, a whole table of 0
+    [8] paris -> hub: ack of update 1
+    [8] ny -> hub: update 1, a whole table of 1
+    [8] ny -> hub: ack of update 1
+    [9] hub -> paris: ack of update 1
+    [9] hub installs, to ny: price > 3
+    [9] hub -> paris: update 2, a whole table of 2
+    [9] hub -> ny: ack of update 1
+    [9] hub -> ny: event 2, lamp
+    [9] hub -> ny: update 2, a whole table of 1
+    [10] paris -> hub: ack of update 2
+    [10] cy receives lamp with price = 15
+    [10] ny -> hub: ack of event 2
+    [10] ny -> hub: ack of update 2
+    [12] tables
+      hub
+        for ann: price < 20
+        for bo: price < 10
+        to paris: nothing
+        to ny: price > 3
+      paris
+        to hub: price < 20
+        to hub: price > 3
+      ny
+        for cy: price > 3
+        to hub: price < 20
+
+    """
+  expect run_script(script, "--trace") == CommandResult { stdout }
+}
