@@ -1,4 +1,4 @@
-import ./samples { Offer, Price, for_prices }
+import ./samples { Price, for_prices, priced }
 
 type Step = push(Price) | count(highest: Price)
 
@@ -7,11 +7,7 @@ test "each count is that of all the events, whatever was counted before" (steps:
   for step in steps {
     match step {
       :push(price) => {
-        backlog.push(Publication {
-          id: model.size,
-          event: Frozen.of(Offer { price, region: none }.event("e")),
-        })
-
+        backlog.push(Publication { id: model.size, event: priced(price) })
         model.push(price)
       }
       :count(highest) =>

@@ -1,12 +1,7 @@
 import ./forwarding { Update }
 import ./links { Parcel }
-import ./samples { Offer, Price, for_prices, prices }
+import ./samples { for_prices, prices, published }
 import ./sessions { Session }
-
-// A broker passes ids on without looking at them.
-fn priced(price: Price) -> Publication {
-  Publication { id: 0, event: Frozen.of(Offer { price, region: none }.event("e")) }
-}
 
 const first_session = Session { sender_boot: 0, receiver_boot: 0 }
 
@@ -36,17 +31,17 @@ test "an event goes to the consumers whose conditions it meets, until they cance
   var broker = Broker.new(0)
   _ = broker.subscribe("ann", for_prices(0, 2))
   _ = broker.subscribe("bo", for_prices(2, 4))
-  expect broker.publish(priced(2)).deliveries.map(delivery => delivery.consumer) == ["ann", "bo"]
-  expect broker.publish(priced(3)).deliveries.map(delivery => delivery.consumer) == ["bo"]
+  expect broker.publish(published(2)).deliveries.map(delivery => delivery.consumer) == ["ann", "bo"]
+  expect broker.publish(published(3)).deliveries.map(delivery => delivery.consumer) == ["bo"]
   _ = broker.cancel("bo")
-  expect broker.publish(priced(3)).deliveries.is_empty()
+  expect broker.publish(published(3)).deliveries.is_empty()
 }
 
 test "an event that meets several of a consumer's alternatives is delivered once" {
   var broker = Broker.new(0)
   _ = broker.subscribe("ann", Subscription.of([prices(0, 2), prices(2, 3)]))
   price = each(0..=4)
-  expect broker.publish(priced(price)).deliveries.size == if price <= 3 { 1 } else { 0 }
+  expect broker.publish(published(price)).deliveries.size == if price <= 3 { 1 } else { 0 }
 }
 
 test "only the alternatives that nothing covers are passed on, in one update" {
@@ -89,7 +84,7 @@ test "a consumer who changes keeps its place in the order of deliveries" {
   var broker = Broker.new(0)
   for name in ["ann", "bo", "cy"] { _ = broker.subscribe(name, for_prices(0, 2)) }
   _ = broker.change("ann", for_prices(2, 4))
-  expect broker.publish(priced(2)).deliveries.map(delivery => delivery.consumer)
+  expect broker.publish(published(2)).deliveries.map(delivery => delivery.consumer)
     == ["ann", "bo", "cy"]
 }
 
@@ -106,10 +101,10 @@ test "an event goes to the neighbors that asked for it, once, and never back" {
   var broker = Broker.new(3)
   _ = broker.receive(0, install(1, prices(0, 4)))
   _ = broker.receive(1, install(1, prices(0, 2)))
-  expect broker.publish(priced(1)).links_with_events() == [0, 1]
-  expect broker.publish(priced(3)).links_with_events() == [0]
+  expect broker.publish(published(1)).links_with_events() == [0, 1]
+  expect broker.publish(published(3)).links_with_events() == [0]
 
-  message = Message.event(Parcel { number: 0, floor: 0, publication: priced(1) })
+  message = Message.event(Parcel { number: 0, floor: 0, publication: published(1) })
   expect broker.receive(0, message).links_with_events() == [1]
   expect broker.receive(0, message).packets == [Packet { link: 0, message: :event_received(0) }]
 }
@@ -117,8 +112,8 @@ test "an event goes to the neighbors that asked for it, once, and never back" {
 test "an event is repeated until it's acknowledged, or no longer wanted" {
   var broker = Broker.new(1)
   _ = broker.receive(0, install(1, prices(0, 4)))
-  first = broker.publish(priced(1)).packets[0]
-  second = broker.publish(priced(2)).packets[0]
+  first = broker.publish(published(1)).packets[0]
+  second = broker.publish(published(2)).packets[0]
   expect broker.retry(first).packets == [first]
 
   _ = broker.receive(0, :event_received(0))
@@ -139,11 +134,11 @@ fn whole_table(conditions: [Condition]) -> Message {
 test "a restarted broker holds events until it knows who wants them" {
   var before = Broker.new(1)
   _ = before.receive(0, install(1, prices(0, 4)))
-  _ = before.publish(priced(1))
+  _ = before.publish(published(1))
 
   var broker = restart(before.disk(), Map()).0
-  expect broker.publish(priced(2)).packets.is_empty()
-  expect broker.publish(priced(3)).packets.is_empty()
+  expect broker.publish(published(2)).packets.is_empty()
+  expect broker.publish(published(3)).packets.is_empty()
   expect broker.receive(0, whole_table([prices(0, 2)])).links_with_events() == [0, 0]
   expect broker.links[0].outbox.events.keys().sorted() == [0, 1]
 }
@@ -151,7 +146,7 @@ test "a restarted broker holds events until it knows who wants them" {
 test "a restarted broker remembers the events it has seen" {
   var before = Broker.new(1)
   _ = before.subscribe("ann", for_prices(0, 4))
-  message = Message.event(Parcel { number: 0, floor: 0, publication: priced(1) })
+  message = Message.event(Parcel { number: 0, floor: 0, publication: published(1) })
   expect before.receive(0, message).deliveries.size == 1
 
   var broker = restart(before.disk(), before.consumers).0
@@ -169,7 +164,7 @@ test "a broker routes each event once, in any order and across crashes" (steps: 
   for step in steps {
     match step {
       :arrival(number, lag) => {
-        parcel = Parcel { number, floor: max(number - lag, 0), publication: priced(1) }
+        parcel = Parcel { number, floor: max(number - lag, 0), publication: published(1) }
         is_new = arrived.add(number) and number >= highest_floor
         highest_floor = max(highest_floor, parcel.floor)
         reaction = broker.receive(0, :event(parcel))

@@ -1,8 +1,4 @@
-import ./samples { Offer, Price, for_prices, prices }
-
-fn priced(price: Price) -> Frozen<Event> {
-  Frozen.of(Offer { price, region: none }.event("e{price}"))
-}
+import ./samples { bad_links, for_prices, priced, prices }
 
 // Returns all that happened, once nothing more can. No test here comes near the limit.
 fn Network.settle(edit self) -> List<Entry> {
@@ -165,7 +161,7 @@ test "a consumer who cancels during an outage gets nothing after it" {
 }
 
 test "20 changes during a feed of 1,000 events lose none that meets every version" (seed: Int) {
-  faults = each(Faults {}, Faults { loss: 30, repeat: 30, delay: 8, seed })
+  faults = each(Faults {}, bad_links(seed))
   var network = Network.new([0, 1, 2], faults)
   network.subscribe(3, "ann", for_prices(0, 2))
   _ = network.settle()
@@ -364,6 +360,6 @@ fn history_from(start: Int, faults: Faults) -> List<Entry> {
 }
 
 test "a run is the same however late it starts" (ticks_left: u32, delay: Delay, seed: Int) {
-  faults = Faults { loss: 30, repeat: 30, delay, seed }
+  faults = Faults { ..bad_links(seed), delay }
   expect history_from(Int.max_value() - ticks_left, faults) == history_from(0, faults)
 }

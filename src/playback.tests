@@ -3,6 +3,7 @@
 // that no name comes up twice. Its output is right once each consumer's repeats are left out.
 import random
 import ./conditions { Event }
+import ./samples { bad_links }
 import ./script { parse }
 import ./subscriptions { Subscription }
 
@@ -74,7 +75,7 @@ fn trace_of(lines: [Text], faults: Faults) -> List<Text> {
 test "a consumer receives each event the first time that it reaches any of its subscriptions" (
   seed: Int,
 ) {
-  faults = each(Faults {}, Faults { loss: 30, repeat: 30, delay: 8, seed })
+  faults = each(Faults {}, bad_links(seed))
   labeled = draw_labeled_script(seed)
   expected = without_repeats(trace_of(labeled, faults)).map(line => without_labels(line))
   expect trace_of(labeled.map(line => without_labels(line)), faults) == expected
@@ -103,7 +104,7 @@ fn with_pauses(labeled: [Text], seed: Int) -> List<Text> {
 test "a consumer's pauses change no message, and nothing that's printed about anyone else" (
   seed: Int,
 ) {
-  faults = each(Faults {}, Faults { loss: 30, repeat: 30, delay: 8, seed })
+  faults = each(Faults {}, bad_links(seed))
   script = with_pauses(draw_labeled_script(seed), seed).map(line => without_labels(line))
   unpaused = script.filter(line => line != "pause ann" and line != "resume ann")
   expect without_ann(trace_of(script, faults)) == without_ann(trace_of(unpaused, faults))
@@ -171,7 +172,7 @@ fn Delayer.catch_up(edit self, consumer: Str, subscription: Subscription) {
 test "a pause puts off what would have been received, through moves, changes and crashes" (
   seed: Int,
 ) {
-  faults = each(Faults {}, Faults { loss: 30, repeat: 30, delay: 8, seed })
+  faults = each(Faults {}, bad_links(seed))
   labeled = with_pauses(draw_labeled_script(seed), seed)
   script = parse(labeled.join("\n"))
   network = Network.new(script.parents, faults)

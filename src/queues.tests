@@ -1,19 +1,15 @@
-import ./conditions { Event }
-
-fn event() -> Publication {
-  Publication { id: 0, event: Frozen.of(Event { name: "e", fields: Map() }) }
-}
+import ./samples { published }
 
 test "the floor stays at the oldest event that's still waiting" {
   var outbox = Outbox.new()
-  for number in 0..3 { expect outbox.add(event()) == number }
+  for number in 0..3 { expect outbox.add(published(1)) == number }
   outbox.remove(1)
   expect outbox.floor == 0
   outbox.remove(0)
   expect outbox.floor == 2
   outbox.remove(2)
   outbox.remove(2)
-  expect outbox.floor == 3 and outbox.add(event()) == 3
+  expect outbox.floor == 3 and outbox.add(published(1)) == 3
 }
 
 test "events are accepted in any order, but only once" {

@@ -2,7 +2,7 @@
 import random
 import ./links { Link, Parcel }
 import ./network { Entry, Faults, Network, Tick }
-import ./samples { Offer, Region, RegionWish, Wish, broadest }
+import ./samples { Offer, Region, RegionWish, Wish, bad_links, broadest }
 import ./subscriptions { Subscription }
 
 // Brokers that never fall silent have to fail a test, and not just use up its time. The longest
@@ -329,11 +329,11 @@ fn play(seed: Int, faults: Faults, crash_rate: F64) {
 test "the rules hold on perfect links" (seed: Int) { play(seed, Faults {}, crash_rate: 0.0) }
 
 test "the rules hold on links that lose, repeat and reorder" (seed: Int) {
-  play(seed, Faults { loss: 30, repeat: 30, delay: 8, seed }, crash_rate: 0.0)
+  play(seed, bad_links(seed), crash_rate: 0.0)
 }
 
 test "the rules hold when brokers crash now and then" (seed: Int) {
-  play(seed, Faults { loss: 30, repeat: 30, delay: 8, seed }, crash_rate: 0.2)
+  play(seed, bad_links(seed), crash_rate: 0.2)
 }
 
 test "the rules hold when messages outlive several crashes" (seed: Int) {

@@ -1,6 +1,7 @@
-// Small conditions and events for tests to generate, with a plain model of what they mean.
+// Small conditions, events and faults for tests, with a plain model of what the conditions mean.
 import random
-import ./conditions { Clause, Condition, Event, Number, Range, Test, Value }
+import ./conditions { Clause, Condition, Event, Number, Publication, Range, Test, Value }
+import ./network { Faults }
 import ./subscriptions { Subscription }
 
 pub type Price = Int where 0 <= it <= 4
@@ -55,6 +56,16 @@ pub fn Offer.event(self, name: Str) -> Event {
   if @region is some(region) { fields["region"] = :text(region.text) }
   Event { name, fields }
 }
+
+// It's named for its price, as in `e3`.
+pub fn priced(price: Price) -> Frozen<Event> {
+  Frozen.of(Offer { price, region: none }.event("e{price}"))
+}
+
+// For brokers and queues, which pass ids on without looking at them.
+pub fn published(price: Price) -> Publication { Publication { id: 0, event: priced(price) } }
+
+pub fn bad_links(seed: Int) -> Faults { Faults { loss: 30, repeat: 30, delay: 8, seed } }
 
 fn Wish.allows(self, price: Int?, region: Str?) -> Bool {
   if @prices is some((a, b)) {
