@@ -74,8 +74,9 @@ since ruled out isn't counted or delivered.
   from one neighbor until it has heard from all the others, and holds the events that it can't route.
 - `receipts` is each consumer's own memory of what it has received. One that moves can meet an event
   again at another broker, and knows it by the id that it was given when it was published.
-- `network` is the simulation. It also keeps the events that wait for paused consumers, where routing
-  can't see them, in `backlogs`. `script`, `notation`, `playback` and `report` are the command.
+- `mailboxes` has the consumers' receipts, pauses and `backlogs`, where routing can't see them.
+- `network` is the simulation, and its part `handover` passes deliveries to the mailboxes. `script`,
+  `notation`, `playback` and `report` are the command.
 - `in_step`, `whole_tree` and `deliveries` have only proofs, and the terms that claims use.
 
 Each alternative takes a few microseconds for each link that it reaches, so long as the conditions

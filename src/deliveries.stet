@@ -78,14 +78,21 @@ spec fn is_asked_for(delivery: Delivery, nodes: [Node], node: Size) -> Bool {
     and subscription.matches(delivery.publication.event)
 }
 
-spec fn Network.backlog(self, consumer: Str) -> [Publication] {
-  if @backlogs.get(consumer) is some(backlog) { backlog.events } else { [] }
+spec fn times_received(entries: [Entry], consumer: Str, id: Size) -> Int {
+  entries.count(
+    entry => entry.happening is :delivered(delivery)
+      and delivery.consumer == consumer
+      and delivery.publication.id == id
+  )
 }
+
+spec fn Network.backlog(self, consumer: Str) -> [Publication] { @mailboxes.backlog(consumer) }
 
 // The consumer has received the event, now or before, or else it's paused and the event is waiting.
 spec fn Network.has_reached(self, consumer: Str, publication: Publication) -> Bool {
-  @receipts.has(consumer, publication.id)
-    or (@paused.has(consumer) and any kept in @backlog(consumer) { identical(kept, publication) })
+  @mailboxes.receipts.has(consumer, publication.id)
+    or (@mailboxes.paused.has(consumer)
+      and any kept in @backlog(consumer) { identical(kept, publication) })
 }
 
 spec fn Network.has_served(self, node: Size, publication: Publication) -> Bool {
@@ -114,11 +121,36 @@ spec fn keeps_backlog(before: [Publication], backlog: [Publication]) -> Bool {
     and every place, publication in before { identical(backlog[place], publication) }
 }
 
+// No receipt is dropped.
+spec fn keeps_receipts(before: Mailboxes, mailboxes: Mailboxes) -> Bool {
+  every consumer: Text, id: Size {
+    if before.receipts.has(consumer, id) { mailboxes.receipts.has(consumer, id) }
+  }
+}
+
+// A consumer who stays paused receives nothing, and nothing that waits for it is lost or reordered.
+spec fn keeps_pauses(before: Mailboxes, mailboxes: Mailboxes) -> Bool {
+  every consumer: Text {
+    if before.paused.has(consumer) and mailboxes.paused.has(consumer) {
+      keeps_backlog(before.backlog(consumer), mailboxes.backlog(consumer)) and every id: Size {
+        mailboxes.receipts.has(consumer, id) == before.receipts.has(consumer, id)
+      }
+    }
+  }
+}
+
+// The backlog of a consumer who wasn't paused neither grows nor shrinks.
+spec fn keeps_other_backlogs(before: Mailboxes, mailboxes: Mailboxes) -> Bool {
+  every consumer: Text {
+    before.paused.has(consumer) or identical(mailboxes.backlog(consumer), before.backlog(consumer))
+  }
+}
+
 // The consumer has received each event of its old backlog that it still asks for, and none is left.
 spec fn Network.has_caught_up(self, node: Size, consumer: Str, backlog: [Publication]) -> Bool {
   @backlog(consumer).is_empty() and every publication in backlog {
     if is_asked_for(Delivery { consumer, publication }, @nodes, node) {
-      @receipts.has(consumer, publication.id)
+      @mailboxes.receipts.has(consumer, publication.id)
     }
   }
 }
@@ -132,9 +164,11 @@ spec fn Network.affects_only(self, consumer: Str, before: Network) -> Bool {
     and @appointments_made == before.appointments_made
     and identical(@rng, before.rng)
     and (every other: Text {
-      other == consumer or identical(@backlogs.get(other), before.backlogs.get(other))
+      other == consumer
+        or identical(@mailboxes.backlogs.get(other), before.mailboxes.backlogs.get(other))
     })
     and every other: Text, id: Size {
-      other == consumer or @receipts.has(other, id) == before.receipts.has(other, id)
+      other == consumer
+        or @mailboxes.receipts.has(other, id) == before.mailboxes.receipts.has(other, id)
     }
 }

@@ -1,19 +1,19 @@
 // A simulated tree of brokers. Its links lose, repeat and reorder messages, as a seed decides.
 import random
-import ./backlogs { Backlog, count_matching }
+import ./backlogs { count_matching }
 import ./broker { Broker, Delivery, Disk, Packet, Reaction, restart }
 import ./conditions { Condition, Event, Publication }
 import ./forwarding { Changes }
 import ./interest { covering_carries_over, is_covered, is_reduced }
 import ./links { Message }
+import ./mailboxes { Mailboxes }
 import ./queues { Outbox }
-import ./receipts { Receipts }
 import ./sessions {
   Endpoint, are_in_step, quiet_ends_agree, settles_to_the_broadest, start_in_step,
 }
 import ./subscriptions { Subscription }
 
-part deliveries, whole_tree
+part handover, deliveries, whole_tree
 
 pub type Loss = Int where 0 <= it <= 99  // At 100 percent, nothing would ever settle.
 pub type Percent = Int where 0 <= it <= 100
@@ -57,6 +57,13 @@ pub data Outage {
   timers: List<(Size, Task)> = [],
 }
 
+pub fn Node.subscriptions(self) -> read Map<Text, Subscription> {
+  match @state {
+    :up(broker) => broker.consumers
+    :down(outage) => outage.consumers
+  }
+}
+
 // A timer's packet is one that the node sent, and an arrival's has the link that it came by.
 pub type Task = arrival(Packet) | timer(boot: Int, Packet)
 data Appointment { time: Tick, order: Int, node: Size, task: Task }
@@ -72,14 +79,7 @@ pub type Network {
   appointments_made: Int = 0,
   publications_made: Size = 0,
   published: ProofOnly<List<Frozen<Event>>> = proof_only([]),
-  receipts: Receipts = Receipts.new(),
-
-  // A consumer's backlog is what its broker has kept for it during a pause, oldest first. It's on
-  // that broker's disk. Both of these are kept apart from `nodes`, so that routing can't see a
-  // pause.
-  pub readonly paused: Set<Text> = Set(),
-  backlogs: Map<Text, Backlog> = Map(),
-
+  pub readonly mailboxes: Mailboxes = Mailboxes.new(),
   log: List<Entry> = [],
   taken: ProofOnly<List<Entry>> = proof_only([]),  // All that has left the log.
 }
@@ -107,60 +107,28 @@ pub type Network {
   claim every due in @agenda.items() {
     if due.task is :arrival(packet) { carries_only(packet, @published) }
   }
-  claim every _, backlog in @backlogs {
+  claim every _, backlog in @mailboxes.backlogs {
     every publication in backlog.events { was_published(publication, @published) }
   }
   claim delivers_only(@taken, @published) and delivers_only(@log, @published)
-
-  // No receipt is ever dropped.
-  claim every method {
-    every consumer: Text, id: Size {
-      if (old @receipts).has(consumer, id) { @receipts.has(consumer, id) }
-    }
-  }
 
   // In a whole run, no consumer receives an event twice, and it has a receipt for just those that
   // it has received.
   claim every consumer: Text, id: Size {
     times_received(@taken, consumer, id) + times_received(@log, consumer, id)
-      == if @receipts.has(consumer, id) { 1 } else { 0 }
+      == if @mailboxes.receipts.has(consumer, id) { 1 } else { 0 }
   }
 
   // Nothing else begins or ends a pause, not even a change or a crash.
-  claim every method except [pause, resume, cancel] { identical(@paused, old @paused) }
-
-  // Rule 9
-  claim every method {
-    every consumer: Text, id: Size {
-      if (old @paused).has(consumer) and @paused.has(consumer) {
-        @receipts.has(consumer, id) == (old @receipts).has(consumer, id)
-      }
-    }
+  claim every method except [pause, resume, cancel] {
+    identical(@mailboxes.paused, old @mailboxes.paused)
   }
 
-  // Nothing that waits for a consumer is lost or reordered while it stays paused.
-  claim every method {
-    every consumer: Text {
-      if (old @paused).has(consumer) and @paused.has(consumer) {
-        keeps_backlog((old self).backlog(consumer), @backlog(consumer))
-      }
-    }
-  }
-
-  // Nobody else's backlog grows, and only these methods take anything from it.
+  claim every method { keeps_receipts(old @mailboxes, @mailboxes) }
+  claim every method { keeps_pauses(old @mailboxes, @mailboxes) }  // Rule 9
   claim every method except [cancel, resume, restart, deliver_backlog, deliver_backlogs] {
-    every consumer: Text {
-      (old @paused).has(consumer) or identical(@backlog(consumer), (old self).backlog(consumer))
-    }
+    keeps_other_backlogs(old @mailboxes, @mailboxes)
   }
-
-spec fn times_received(entries: [Entry], consumer: Str, id: Size) -> Int {
-  entries.count(
-    entry => entry.happening is :delivered(delivery)
-      and delivery.consumer == consumer
-      and delivery.publication.id == id
-  )
-}
 
 // Node 0 is the root, and `parents` has the parent of each node after it.
 pub fn Network.new(parents: [Size], faults: Faults) -> Network {
@@ -209,118 +177,13 @@ pub fn Network.change(edit self, node: Size, consumer: Str, subscription: Subscr
 
 pub fn Network.cancel(edit self, node: Size, consumer: Str) {
   claim resubscribes(old @nodes, @nodes, node, consumer, none)
-  claim sets_pause(old @paused, @paused, consumer, false) and @backlog(consumer).is_empty()
+  claim sets_pause(old @mailboxes.paused, @mailboxes.paused, consumer, false)
+    and @backlog(consumer).is_empty()
 
-  @paused.swap_remove(consumer)
-  @backlogs.swap_remove(consumer)
+  @mailboxes.cancel(consumer)
   match edit @nodes[node].state {
     :up(broker) => @carry_out(node, broker.cancel(consumer))
     :down(outage) => _ = outage.consumers.swap_remove(consumer)
-  }
-}
-
-pub fn Network.pause(edit self, consumer: Str) {
-  require not @paused.has(consumer)
-  claim sets_pause(old @paused, @paused, consumer, true)
-  claim identical(self, Network { ..old self, paused: @paused })  // Rule 10
-
-  @paused.add(consumer)
-}
-
-// Any number of events may be waiting, so `report` is given the log after each one. If it fails,
-// the rest are lost, and the run can't go on.
-pub fn Network.resume<E>(edit self, node: Size, consumer: Str, report: fn([Entry]) fails E) {
-  require @paused.has(consumer)
-  claim sets_pause(old @paused, @paused, consumer, false)
-  claim @affects_only(consumer, old self)  // Rule 10
-  claim if @nodes[node].state is :up(_) {
-    if succeeds { @has_caught_up(node, consumer, (old self).backlog(consumer)) }
-  } else {
-    identical(@backlogs, old @backlogs)
-  }
-
-  @paused.swap_remove(consumer)
-
-  // A broker that's down delivers the backlog when it restarts.
-  if @nodes[node].state is :up(_) { @deliver_backlog(node, consumer, report) }
-}
-
-// Leaves out the events that a change has since ruled out, as rule 1 requires.
-pub fn Network.waiting_for(self, node: Size, consumer: Str) -> List<Publication> {
-  backlog = @backlogs.get(consumer) else return []
-  subscription =
-    @nodes[node].subscriptions().get(consumer) else panic("the consumer has subscribed")
-  backlog.events.filter(publication => subscription.matches(publication.event))
-}
-
-// Returns how many events `waiting_for` would, for each of the node's consumers who has a backlog.
-pub fn Network.count_waiting(edit self, node: Size) -> Map<Text, Int> {
-  claim every consumer, subscription in @nodes[node].consumers() {
-    (result.get(consumer) else 0) == count_matching(@backlog(consumer), subscription)
-  }
-
-  claim every consumer, _ in result { @nodes[node].consumers().has(consumer) }
-
-  // Counting changes nothing but the backlogs' tallies.
-  claim identical(self, Network { ..old self, backlogs: @backlogs })
-  claim every consumer: Text { identical(@backlog(consumer), (old self).backlog(consumer)) }
-
-  var counts = Map<Text, Int>()
-  for consumer, subscription in @nodes[node].subscriptions() {
-    if edit @backlogs.get(consumer) is some(backlog) {
-      counts[consumer] = backlog.count(subscription)
-    }
-  }
-
-  counts
-}
-
-fn Node.subscriptions(self) -> read Map<Text, Subscription> {
-  match @state {
-    :up(broker) => broker.consumers
-    :down(outage) => outage.consumers
-  }
-}
-
-fn Network.deliver_backlog<E>(edit self, node: Size, consumer: Str, report: fn([Entry]) fails E) {
-  proved require not @paused.has(consumer)
-  claim @affects_only(consumer, old self)
-  claim if succeeds { @has_caught_up(node, consumer, (old self).backlog(consumer)) }
-
-  waiting = @waiting_for(node, consumer)
-  @backlogs.swap_remove(consumer)
-  for publication in waiting {
-    @record(node, :delivered(Delivery { consumer, publication }))
-    report(@take_log())
-  }
-}
-
-fn Network.deliver_backlogs<E>(
-  edit self,
-  node: Size,
-  consumers: [Text],
-  report: fn([Entry]) fails E,
-) {
-  proved require every consumer in consumers { not @paused.has(consumer) }
-  claim identical(@nodes, old @nodes)
-  claim every name: Text {
-    consumers.has(name) or identical(@backlogs.get(name), (old @backlogs).get(name))
-  }
-
-  claim if succeeds {
-    every consumer in consumers { @has_caught_up(node, consumer, (old self).backlog(consumer)) }
-  }
-
-  for at, consumer in consumers {
-    invariant every name: Text {
-      if consumers[..at].has(name) {
-        @has_caught_up(node, name, (old self).backlog(name))
-      } else {
-        identical(@backlogs.get(name), (old @backlogs).get(name))
-      }
-    }
-
-    @deliver_backlog(node, consumer, report)
   }
 }
 
@@ -329,7 +192,10 @@ pub fn Network.publish(edit self, node: Size, event: Frozen<Event>) {
 
   // Its id is its own, so nobody can take it for a repeat.
   claim before Network.submit(_, _, publication) { publication.id == old @published.size }
-  claim every consumer: Text { not (old @receipts).has(consumer, old @publications_made) }
+  claim every consumer: Text {
+    not (old @mailboxes.receipts).has(consumer, old @publications_made)
+  }
+
   claim @has_taken(node, Publication { id: old @publications_made, event })
 
   publication = Publication { id: @publications_made, event }
@@ -368,21 +234,23 @@ pub fn Network.restart<E>(edit self, node: Size, report: fn([Entry]) fails E) {
   // Those who resumed during the outage get what was waiting for them.
   claim if succeeds {
     every consumer, _ in @nodes[node].consumers() {
-      @paused.has(consumer) or @has_caught_up(node, consumer, (old self).backlog(consumer))
+      @mailboxes.paused.has(consumer)
+        or @has_caught_up(node, consumer, (old self).backlog(consumer))
     }
   }
 
   :down(outage) = copy @nodes[node].state else panic("only a crashed broker can restart")
   spec timers = outage.timers
   spec events = outage.events
-  resumed =
-    outage.consumers.filter((name, _) => @backlogs.has(name) and not @paused.has(name)).keys()
+  resumed = @mailboxes.resumed(outage.consumers)
   (broker, reaction) = restart(outage.disk, outage.consumers)
   @nodes[node].state = :up(broker)
   @record(node, :restarted)
   @carry_out(node, reaction)
   prove every consumer, _ in @nodes[node].consumers() {
-    @paused.has(consumer) or not (old @backlogs).has(consumer) or resumed.has(consumer)
+    @mailboxes.paused.has(consumer)
+      or not (old @mailboxes.backlogs).has(consumer)
+      or resumed.has(consumer)
   }
 
   @deliver_backlogs(node, resumed, report)
@@ -392,14 +260,15 @@ pub fn Network.restart<E>(edit self, node: Size, report: fn([Entry]) fails E) {
     invariant uncovers_nothing(old @nodes, @nodes)
     invariant every earlier in 0..at { @has_served(node, events[earlier]) }
     invariant every consumer: Text {
-      if @paused.has(consumer) {
+      if @mailboxes.paused.has(consumer) {
         keeps_backlog((old self).backlog(consumer), @backlog(consumer))
       }
     }
 
     // These events don't wait for those who have resumed, so they stay caught up.
     invariant every consumer, _ in @nodes[node].consumers() {
-      @paused.has(consumer) or @has_caught_up(node, consumer, (old self).backlog(consumer))
+      @mailboxes.paused.has(consumer)
+        or @has_caught_up(node, consumer, (old self).backlog(consumer))
     }
 
     @submit(node, publication)
@@ -499,31 +368,6 @@ fn Network.carry_out(edit self, node: Size, take reaction: Reaction) {
   for packet in reaction.packets { @send(node, packet) }
 }
 
-// An event that waits gets no receipt, since it may yet be dropped. A repeat doesn't wait, since
-// the consumer would have ignored it.
-fn Network.deliver(edit self, node: Size, take delivery: Delivery) {
-  proved require is_asked_for(delivery, @nodes, node)
-  proved require was_published(delivery.publication, @published)
-  claim @affects_only(delivery.consumer, old self)  // Rule 10
-
-  // Only a paused consumer's event waits, behind the earlier ones.
-  claim identical(
-    @backlog(delivery.consumer),
-    if @paused.has(delivery.consumer)
-        and not (old @receipts).has(delivery.consumer, delivery.publication.id) {
-      (old self).backlog(delivery.consumer) + [delivery.publication]
-    } else {
-      (old self).backlog(delivery.consumer)
-    },
-  )
-
-  if not @paused.has(delivery.consumer) {
-    @record(node, :delivered(delivery))
-  } else if not @receipts.has(delivery.consumer, delivery.publication.id) {
-    @backlogs.get_or_insert(delivery.consumer, Backlog.new()).push(delivery.publication)
-  }
-}
-
 fn Network.send(edit self, node: Size, packet: Packet) {
   proved require may_send(@nodes, node, packet) and carries_only(packet, @published)
 
@@ -567,33 +411,10 @@ fn Network.schedule(edit self, delay: Int, node: Size, take task: Task) {
   @appointments_made += 1
 }
 
-// A consumer who moves can meet an event again at another broker, which can't know that it's had
-// it. The consumer ignores such a repeat, so it isn't logged.
+// Deliveries are logged by `deliver_unless_repeat`.
 fn Network.record(edit self, node: Size, take happening: Happening) {
-  // Rule 1
-  proved require if happening is :delivered(delivery) { is_asked_for(delivery, @nodes, node) }
-  proved require if happening is :delivered(delivery) {
-    was_published(delivery.publication, @published)
-  }
-
-  // Rule 9
-  proved require if happening is :delivered(delivery) { not @paused.has(delivery.consumer) }
-
-  // Only a repeat is left out.
-  claim identical(
-    @log,
-    if happening is :delivered(delivery)
-        and times_received(old @taken + old @log, delivery.consumer, delivery.publication.id) > 0 {
-      old @log
-    } else {
-      old @log + [Entry { time: @now, node, happening }]
-    },
-  )
-
-  if happening is :delivered(delivery)
-      and not @receipts.accept(delivery.consumer, delivery.publication.id) {
-    return
-  }
+  proved require happening is not :delivered(_)
+  claim identical(@log, old @log + [Entry { time: @now, node, happening }])
 
   @log.push(Entry { time: @now, node, happening })
 }

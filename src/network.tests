@@ -25,6 +25,10 @@ fn Network.come_back(edit self, node: Size, consumer: Str) -> List<Text> {
   deliveries(reported + @take_log())
 }
 
+pub fn waiting_for(network: Network, node: Size, consumer: Str) -> List<Publication> {
+  network.mailboxes.waiting_for(consumer, network.nodes[node].subscriptions())
+}
+
 fn Network.entries(self, node: Size, link: Size) -> List<Condition> {
   :up(broker) = @nodes[node].state else panic("the broker is down")
   broker.links[link].endpoint.table.entries.keys()
@@ -258,7 +262,7 @@ test "a resume delivers only the waiting events that meet the conditions as they
   network.pause("ann")
   for price in 0..=4 { network.publish(0, priced(price)) }
   network.change(0, "ann", for_prices(4, 4))
-  expect network.waiting_for(0, "ann").is_empty()
+  expect waiting_for(network, 0, "ann").is_empty()
 
   network.change(0, "ann", for_prices(1, 4))
   expect deliveries(network.settle()).is_empty()
@@ -300,7 +304,7 @@ test "an event that was received before a move doesn't wait at the new broker" {
   network.subscribe(1, "ann", for_prices(0, 2))
   network.pause("ann")
   expect deliveries(network.settle()) == ["e1 to ann", "e1 to bo"]
-  expect network.waiting_for(1, "ann").is_empty()
+  expect waiting_for(network, 1, "ann").is_empty()
 }
 
 // Ann and Bo are paused at node 1, which is down. Each has e0 waiting, and e1 is published to it.

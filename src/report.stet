@@ -63,7 +63,7 @@ pub fn table_lines(edit network: Network, names: [Text]) -> List<Text> {
     match node.state {
       :up(broker) => {
         lines.push("  {names[at]}")
-        lines.append(consumer_lines(broker, network.paused, backlogs))
+        lines.append(consumer_lines(broker, network.mailboxes.paused, backlogs))
         lines.append(link_lines(broker, node.peers, names))
       }
       :down(outage) => {

@@ -1,7 +1,7 @@
 // Plays random histories on random trees, and checks the rules in NOTES.md after every message.
 import random
 import ./links { Link, Parcel }
-import ./network { Entry, Faults, Network, Tick }
+import ./network { Entry, Faults, Network, Tick, waiting_for }
 import ./samples { Offer, Region, RegionWish, Wish, bad_links, broadest }
 import ./subscriptions { Subscription }
 
@@ -172,7 +172,7 @@ fn Audit.settle(edit self) {
 
   for name, consumer in @consumers {
     counts = @network.count_waiting(consumer.node)
-    expect (counts.get(name) else 0) == @network.waiting_for(consumer.node, name).size
+    expect (counts.get(name) else 0) == waiting_for(@network, consumer.node, name).size
   }
 
   if @network.nodes.any(node => node.state is :down(_)) { return }
@@ -192,7 +192,7 @@ fn Audit.settle(edit self) {
 
 fn Audit.is_waiting(self, event: Str, name: Str) -> Bool {
   @consumers[name].is_paused
-    and @network.waiting_for(@consumers[name].node, name).any(kept => kept.event.name == event)
+    and waiting_for(@network, @consumers[name].node, name).any(kept => kept.event.name == event)
 }
 
 // No outage elsewhere keeps a subscription from the brokers that can hear of it.
