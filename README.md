@@ -62,8 +62,8 @@ and if the broker is down at the `resume`, they're delivered when it restarts. O
 since ruled out isn't counted or delivered.
 
 ## How it works
-- `conditions` and `interest` work out what covers what, and keep the broadest. They search an `index`,
-  a tree whose `outlines` let a search pass over many conditions at once.
+- `conditions` works out what covers what. `interest` counts who wants each, and keeps the `broadest`.
+  They search an `index`, a tree whose `outlines` let a search pass over many conditions at once.
 - `formulas` counts the alternatives of conditions as they're written, and multiplies them out.
   `subscriptions` keeps a consumer's broadest. On links, each alternative stands by itself.
 - `forwarding` sends changes in numbered updates, one at a time. A withdrawal travels in the same

@@ -192,6 +192,15 @@ pub fn Condition.precedes(self, other: Condition) -> Bool {
   is_earlier
 }
 
+// Like `remove_all`, but it only visits the conditions that go, which are usually few.
+pub fn discard(edit set: Set<Condition>, unwanted: Set<Condition>) {
+  claim every condition: Condition {
+    set.has(condition) == ((old set).has(condition) and not unwanted.has(condition))
+  }
+
+  for condition in unwanted { set.swap_remove(condition) }
+}
+
 // Withholding a covered condition costs its consumer no event.
 pub proof fn covering_loses_nothing(broad: Condition, narrow: Condition, event: Event) {
   require broad.covers(narrow), narrow.matches(event)

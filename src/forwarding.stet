@@ -1,8 +1,8 @@
 // The two ends of a link's subscriptions. An Announcer says what its side of the tree wants, and
 // the neighbor keeps that in a Table. Only one update is on its way at a time, and it's repeated
 // until it's acknowledged, so the table goes through the announcer's versions in order.
-import ./conditions { Condition, Event }
-import ./interest { Interest, discard }
+import ./conditions { Condition, Event, discard }
+import ./interest { Interest }
 
 // A withdrawal travels in the same update as the conditions that it brings to light, so no loss or
 // delay can part them. An update that `is_whole` withdraws all that it doesn't install.
@@ -84,7 +84,7 @@ pub type Announcer {
   // So an ordinary update only has to look at what was touched.
   claim if @is_exact {
     every entry: Condition {
-      @interest.touched.has(entry) or @told.has(entry) == @interest.broadest.has(entry)
+      @interest.broadest.touched.has(entry) or @told.has(entry) == @interest.broadest.has(entry)
     }
   }
 
@@ -93,7 +93,9 @@ pub type Announcer {
     if @version == 0 {
       @told.is_empty()
     } else {
-      every entry in @interest.broadest { @interest.touched.has(entry) or @told.has(entry) }
+      every entry in @interest.broadest.conditions {
+        @interest.broadest.touched.has(entry) or @told.has(entry)
+      }
     }
   }
 
@@ -128,7 +130,7 @@ pub fn Announcer.remove(edit self, conditions: Set<Condition>) { @interest.remov
 // someone else's.
 pub fn Announcer.announce(edit self, knows_all: Bool) -> Update? {
   // Only the broadest conditions are ever sent.
-  claim if result is some(update) { @interest.broadest.has_all(update.install) }
+  claim if result is some(update) { @interest.broadest.conditions.has_all(update.install) }
 
   // The neighbor has been told all of them, unless this has to wait for an acknowledgment.
   claim if old @unacknowledged is none {
@@ -169,7 +171,7 @@ pub fn Announcer.announce(edit self, knows_all: Bool) -> Update? {
   // crash.
   is_greeting = @version == 0 and not @is_exact
   install = if is_whole or is_greeting {
-    copy @interest.broadest
+    copy @interest.broadest.conditions
   } else {
     touched.filter(entry => @interest.broadest.has(entry) and not @told.has(entry))
   }

@@ -1,5 +1,6 @@
 // A search tree of conditions, in the order of `precedes`. Each section of it has an outline, so
 // that a search can pass over the many conditions that have nothing to do with it.
+import ./broadest { Broadest, is_covered }
 import ./conditions { Condition, Outline }
 
 const max_width = 16
@@ -8,7 +9,7 @@ pub type Index = leaf(List<Condition>) | branch(List<Section>)
 
 // A section has the conditions from its `start` up to the next one's, and the first also has those
 // before its own. There's no outline if they have different fields or kinds of test.
-pub type Section { start: Condition, pub readonly outline: Outline?, pub readonly index: Index }
+pub type Section { start: Condition, outline: Outline?, index: Index }
   claim @index.fits(@outline)
 
 pub spec fn Index.count(self, condition: Condition) -> Int {
@@ -158,6 +159,57 @@ pub fn Index.find_covered(self, broad: Condition, edit found: Set<Condition>) {
 
       if section.outline is some(outline) and not outline.may_be_covered_by(broad) { continue }
       section.index.find_covered(broad, edit found)
+    }
+  }
+}
+
+// Makes `broadest` cover all that `gone` did of these conditions. They're in order, so none comes
+// to light only to be hidden again, and whole sections are soon seen to be covered.
+pub fn Index.uncover(self, gone: Set<Condition>, edit broadest: Broadest) {
+  claim broadest.notes_changes(old broadest)
+  claim every broad in broadest.conditions { @has(broad) or (old broadest.conditions).has(broad) }
+  claim every other: Condition {
+    if is_covered(other, old broadest.conditions) or (@has(other) and is_covered(other, gone)) {
+      is_covered(other, broadest.conditions)
+    }
+  }
+
+  match self {
+    :leaf(conditions) => for at, condition in conditions {
+      invariant every other: Condition {
+        if is_covered(other, old broadest.conditions)
+            or (conditions[..at].has(other) and is_covered(other, gone)) {
+          is_covered(other, broadest.conditions)
+        }
+      }
+
+      if gone.any(broad => broad.covers(condition)) { broadest.include(condition) }
+    }
+    :branch(sections) => for at, section in sections {
+      invariant every done in 0..at {
+        every other: Condition {
+          if sections[done].index.has(other) and is_covered(other, gone) {
+            is_covered(other, broadest.conditions)
+          }
+        }
+      }
+
+      if section.outline is some(outline)
+          and (not gone.any(broad => outline.may_be_covered_by(broad))
+            or broadest.covers(outline.hull)) {
+        proof covering_the_hull_is_enough(outline, broadest.conditions)
+        continue
+      }
+
+      section.index.uncover(gone, edit broadest)
+    }
+  }
+}
+
+proof fn covering_the_hull_is_enough(outline: Outline, by: Set<Condition>) {
+  claim if is_covered(outline.hull, by) {
+    every condition: Condition {
+      if outline.fits(condition) { is_covered(condition, by) }
     }
   }
 }

@@ -7,11 +7,11 @@ test "a broad condition hides narrow ones until the last who wants it leaves" {
     interest.add(condition)
   }
 
-  expect interest.broadest == Set.of([prices(0, 9)])
+  expect interest.broadest.conditions == Set.of([prices(0, 9)])
   interest.remove(Set.of([prices(0, 9)]))
-  expect interest.broadest == Set.of([prices(0, 9)])
+  expect interest.broadest.conditions == Set.of([prices(0, 9)])
   interest.remove(Set.of([prices(0, 9)]))
-  expect interest.broadest == Set.of([prices(1, 2), prices(4, 6)])
+  expect interest.broadest.conditions == Set.of([prices(1, 2), prices(4, 6)])
 }
 
 type Step = add(Wish) | remove(u8)
@@ -44,7 +44,7 @@ test "the broadest are those that no other wish strictly includes" (steps: List<
     }
 
     unhidden = model.filter(counted => counted.broader == 0)
-    expect interest.broadest == Set.of(unhidden.map(counted => counted.wish.condition()))
+    expect interest.broadest.conditions == Set.of(unhidden.map(counted => counted.wish.condition()))
   }
 }
 
@@ -58,7 +58,7 @@ test "when several go at once, the broadest of the rest come to light" (
   }
 
   interest.remove(going)
-  expect interest.broadest == broadest(staying)
+  expect interest.broadest.conditions == broadest(staying)
 }
 
 // Wishes are too few to fill an index.
@@ -72,7 +72,7 @@ test "the broadest of hundreds of conditions are those that no other covers" (se
     }
 
     for _ in 0..15 {
-      var going = interest.broadest.filter(_ => rng.chance(0.1))
+      var going = interest.broadest.conditions.filter(_ => rng.chance(0.1))
       if rng.choice(model) is some(condition) { going.add(condition) }
       for condition in going {
         _ = model.remove(model.find(condition) else panic("it's wanted"))
@@ -81,7 +81,7 @@ test "the broadest of hundreds of conditions are those that no other covers" (se
       interest.remove(going)
     }
 
-    expect interest.broadest
+    expect interest.broadest.conditions
       == Set.of(model.filter(a => not model.any(b => b != a and b.covers(a))))
   }
 }

@@ -1,10 +1,10 @@
 // A simulated tree of brokers. Its links lose, repeat and reorder messages, as a seed decides.
 import random
 import ./backlogs { count_matching }
+import ./broadest { covering_carries_over, is_covered, is_reduced }
 import ./broker { Broker, Delivery, Disk, Packet, Reaction, restart }
 import ./conditions { Condition, Event, Publication }
 import ./forwarding { Changes }
-import ./interest { covering_carries_over, is_covered, is_reduced }
 import ./links { Message }
 import ./mailboxes { Mailboxes }
 import ./queues { Outbox }

@@ -1,8 +1,8 @@
 // One end of a link's subscriptions, in both directions. Versions start again after a crash at
 // either end, so each update and acknowledgment says which session it belongs to.
+import ./broadest { is_covered }
 import ./conditions { Condition }
 import ./forwarding { Announcer, Changes, Table, Update }
-import ./interest { is_covered }
 
 part in_step
 

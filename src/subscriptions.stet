@@ -1,6 +1,6 @@
 // What one consumer asks for.
+import ./broadest { Broadest, is_covered }
 import ./conditions { Condition, Event }
-import ./interest { Interest }
 
 // An event has to meet any one of the alternatives. Each event is matched against every consumer's,
 // and a list is quicker to go through than a set.
@@ -21,14 +21,17 @@ pub fn Subscription.of(conditions: [Condition]) -> Subscription {
     result.matches(event) == any condition in conditions { condition.matches(event) }
   }
 
-  var interest = Interest.new()
-  for at, condition in conditions {
-    invariant every other: Condition { interest.wanted.has(other) == conditions[..at].has(other) }
+  // The set drops repeats more quickly than a search of the broadest would.
+  distinct = Set.of(conditions)
+  var broadest = Broadest.new()
+  for condition in distinct {
+    invariant every broad in broadest.conditions { distinct.has(broad) }
+    invariant every done in distinct { _rest.has(done) or is_covered(done, broadest.conditions) }
 
-    interest.add(condition)
+    broadest.include(condition)
   }
 
-  Subscription { alternatives: interest.broadest.keys() }
+  Subscription { alternatives: broadest.conditions.keys() }
 }
 
 pub fn Subscription.everything() -> Subscription {
