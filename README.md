@@ -77,7 +77,7 @@ since ruled out isn't counted or delivered.
 - `mailboxes` has the consumers' receipts, pauses and `backlogs`, where routing can't see them.
 - `network` is the simulation, and its part `handover` passes deliveries to the mailboxes. `script`,
   `notation`, `playback` and `report` are the command.
-- `in_step`, `whole_tree` and `deliveries` have only proofs, and the terms that claims use.
+- `in_step`, `one_broker`, `whole_tree` and `deliveries` have only proofs, and the terms that claims use.
 
 Each alternative takes a few microseconds for each link that it reaches, so long as the conditions
 test a few sets of fields. Those that each test other fields, or limit many fields at once, may still
