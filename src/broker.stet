@@ -106,51 +106,27 @@ pub fn restart(disk: Disk, take consumers: Map<Text, Subscription>) -> (Broker, 
 
 pub fn Broker.subscribe(edit self, consumer: Str, subscription: Subscription) -> Reaction {
   require not @consumers.has(consumer)
-  claim result.deliveries.is_empty() and identical(@consumers.get(consumer), some(subscription))
-  claim every other: Text {
-    other == consumer or identical(@consumers.get(other), (old @consumers).get(other))
-  }
-
-  claim sends_rightly(@links, result.packets) and updates_once(result.packets)
-  claim keeps_events(old @links, @links)
-  claim keeps_step(old @links, @links) and speaks_truly(@links, result.packets)
+  claim @has_resubscribed(old self, consumer, subscription, result)
 
   @consumers[consumer] = subscription
-  replace_in_all(edit @links, [], subscription.alternatives)
-  Reaction { packets: announce_all(edit @links) }
+  announce_replacement(edit @links, [], subscription.alternatives)
 }
 
-// The links hear only of the outcome, so no table is ever without what both versions ask for.
 pub fn Broker.change(edit self, consumer: Str, subscription: Subscription) -> Reaction {
   require @consumers.has(consumer)
-  claim result.deliveries.is_empty() and identical(@consumers.get(consumer), some(subscription))
-  claim every other: Text {
-    other == consumer or identical(@consumers.get(other), (old @consumers).get(other))
-  }
-
-  claim sends_rightly(@links, result.packets) and updates_once(result.packets)
-  claim keeps_events(old @links, @links)
-  claim keeps_step(old @links, @links) and speaks_truly(@links, result.packets)
+  claim @has_resubscribed(old self, consumer, subscription, result)
 
   before = replace(edit @consumers[consumer], subscription)
-  replace_in_all(edit @links, before.alternatives, subscription.alternatives)
-  Reaction { packets: announce_all(edit @links) }
+  announce_replacement(edit @links, before.alternatives, subscription.alternatives)
 }
 
+// The last consumer takes this one's place in the order of deliveries.
 pub fn Broker.cancel(edit self, consumer: Str) -> Reaction {
   require @consumers.has(consumer)
-  claim result.deliveries.is_empty() and not @consumers.has(consumer)
-  claim every other: Text {
-    other == consumer or identical(@consumers.get(other), (old @consumers).get(other))
-  }
+  claim @has_resubscribed(old self, consumer, none, result)
 
-  claim sends_rightly(@links, result.packets) and updates_once(result.packets)
-  claim keeps_events(old @links, @links)
-  claim keeps_step(old @links, @links) and speaks_truly(@links, result.packets)
-
-  subscription = @consumers.swap_remove(consumer) else panic("the consumer has subscribed")
-  replace_in_all(edit @links, subscription.alternatives, [])
-  Reaction { packets: announce_all(edit @links) }
+  before = @consumers.swap_remove(consumer) else panic("the consumer has subscribed")
+  announce_replacement(edit @links, before.alternatives, [])
 }
 
 pub fn Broker.publish(edit self, publication: Publication) -> Reaction {
@@ -306,6 +282,12 @@ fn Broker.route(edit self, publication: Publication, source: Size?) -> Reaction 
   reaction
 }
 
+// The links hear only of the outcome, so no table is ever without what both versions ask for.
+fn announce_replacement(edit links: [Link], before: [Condition], after: [Condition]) -> Reaction {
+  replace_in_all(edit links, before, after)
+  Reaction { packets: announce_all(edit links) }
+}
+
 // One consumer's alternatives were `before`, and are now `after`.
 fn replace_in_all(edit links: [Link], before: [Condition], after: [Condition]) {
   claim every condition: Condition {
@@ -373,6 +355,8 @@ fn count_incomplete(links: [Link]) -> Int {
   links.count(link => not link.endpoint.table.is_complete)
 }
 
+// A link may only withdraw entries after a crash once all the other tables are complete. The caller
+// counts those that aren't, so that `announce_all` needn't go through every link for each link.
 fn announce(edit links: [Link], at: Size, incomplete: Int) -> List<Packet> {
   proved require incomplete == links.count(link => not link.endpoint.table.is_complete)
   claim is_up_to_date(links, at)

@@ -142,6 +142,27 @@ spec fn updates_once(packets: [Packet]) -> Bool {
     and every link: Size { packets.count(packet => packet.link == link) <= 1 }
 }
 
+// The consumer's subscription is now `subscription`, and no other has changed. All that the broker
+// has done about it is to send at most one update on each link.
+pub spec fn Broker.has_resubscribed(
+  self,
+  before: Broker,
+  consumer: Str,
+  subscription: Subscription?,
+  reaction: Reaction,
+) -> Bool {
+  identical(@consumers.get(consumer), subscription)
+    and (every other: Text {
+      other == consumer or identical(@consumers.get(other), before.consumers.get(other))
+    })
+    and reaction.deliveries.is_empty()
+    and updates_once(reaction.packets)
+    and sends_rightly(@links, reaction.packets)
+    and speaks_truly(@links, reaction.packets)
+    and keeps_events(before.links, @links)
+    and keeps_step(before.links, @links)
+}
+
 pub proof fn Broker.is_quiet_once_settled(self, at: Size) {
   require at < @links.size and @links[at].endpoint.announcer.unacknowledged is none
   require every link in @links { link.endpoint.table.is_complete }
