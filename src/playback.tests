@@ -68,7 +68,10 @@ fn without_repeats(labeled_output: [Text]) -> List<Text> {
 
 fn trace_of(lines: [Text], faults: Faults) -> List<Text> {
   var output = List<Text>()
-  play(parse(lines.join("\n")), faults, is_tracing: true, line => output.push(line))
+  play(parse(lines.join("\n")), faults, is_tracing: true, text => {
+    for line in text.lines() { output.push(line) }
+  })
+
   output
 }
 

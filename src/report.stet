@@ -54,6 +54,7 @@ fn write_sorted(conditions: Set<Condition>) -> List<Text> {
   conditions.map(write_condition).sorted()
 }
 
+// An item may have several lines, with no line break after the last.
 pub fn table_lines(edit network: Network, names: [Text]) -> List<Text> {
   remark = if network.is_settled() { "" } else { ", not settled" }
   var lines: List<Text> = ["[{network.now}] tables{remark}"]
@@ -63,7 +64,7 @@ pub fn table_lines(edit network: Network, names: [Text]) -> List<Text> {
     match node.state {
       :up(broker) => {
         lines.push("  {names[at]}")
-        lines.append(consumer_lines(broker, network.mailboxes.paused, backlogs))
+        lines.append(consumer_blocks(broker, network.mailboxes.paused, backlogs))
         lines.append(link_lines(broker, node.peers, names))
       }
       :down(outage) => {
@@ -80,25 +81,37 @@ pub fn table_lines(edit network: Network, names: [Text]) -> List<Text> {
 
 fn write_waiting(count: Int) -> Text { "{count.with_noun("event", "events")} waiting" }
 
-fn consumer_lines(broker: Broker, paused: Set<Text>, backlogs: Map<Text, Int>) -> List<Text> {
-  var lines = List<Text>(), pauses = List<Text>()
-  for consumer, subscription in broker.consumers {
-    for alternative in subscription.alternatives {
-      lines.push("    for {consumer}: {write_condition(alternative)}")
-    }
+// Each item has all the lines of one consumer. They're sorted as they're printed, colon and all, so
+// `for ann2:` comes before `for ann:`.
+fn consumer_blocks(broker: Broker, paused: Set<Text>, backlogs: Map<Text, Int>) -> List<Text> {
+  var blocks = broker.consumers.map((consumer, subscription) => {
+    waiting = if paused.has(consumer) { some(backlogs.get(consumer) else 0) } else { none }
+    write_consumer(consumer, subscription.alternatives, waiting)
+  })
 
-    if paused.has(consumer) {
-      waiting = backlogs.get(consumer) else 0
-      pauses.push("    for {consumer}: (paused, {write_waiting(waiting)})")
-    }
+  blocks.sort()
+  blocks
+}
+
+// The alternatives come in order, and then the pause. `waiting` is none unless there is one.
+fn write_consumer(consumer: Str, alternatives: [Condition], waiting: Int?) -> Text {
+  // Most consumers have a single line, which needs no sorting.
+  if alternatives is [only] and waiting is none {
+    return "    for {consumer}: {write_condition(only)}"
   }
 
-  lines.sort()
-  if pauses.is_empty() { return lines }
+  var entries = alternatives.map(write_condition)
+  entries.sort()
+  if waiting is some(count) { entries.push("(paused, {write_waiting(count)})") }
 
-  // This sort is stable, so each pause follows its consumer's other lines. The key keeps its colon,
-  // or `ann` would move ahead of `ann2`.
-  (lines + pauses).sorted_by(line => line[..line.find_or_end(':') + 1])
+  var block = ""
+  block.reserve(64 * entries.size)  // Most lines fit, so the text seldom has to grow.
+  for at, entry in entries {
+    if at > 0 { block.push('\n') }
+    block.add("    for {consumer}: {entry}")
+  }
+
+  block
 }
 
 fn link_lines(broker: Broker, peers: [Peer], names: [Text]) -> List<Text> {
