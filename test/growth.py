@@ -4,18 +4,16 @@ compared with a plain one of the same size, by processor time, so a slow machine
 import itertools
 import random
 
-from timing import run
+from program import CHAIN, listed, run
 
 SIZE = 1000
 
 # At this size, work that grows with the square is up to 25 times slower, and with the cube over 130.
 MAX_SLOWDOWN = 75
 
-TREE = ["broker a", "broker b under a", "broker c under b"]
-
 
 def seconds_for(script):
-    return run(TREE + script)[0]
+    return run(CHAIN + script).seconds
 
 
 def events_then_subscriptions(publisher, home):
@@ -74,20 +72,15 @@ for ladder, coming, going in itertools.product(LADDERS, ORDERS, ORDERS):
         ORDERS[coming](broad + hidden) + ORDERS[going](cancels),
     )
 
-
 # One step can give up many alternatives, which may all hide the same ones.
-def listed(values):
-    return f"price in ({', '.join(map(str, values))})"
-
-
 windows = " or ".join(f"price >= {n} and price <= {n + 2 * SIZE}" for n in range(SIZE))
-for ending in ["cancel broad", f"change broad where {listed(range(5 * SIZE, 6 * SIZE))}"]:
+for ending in ["cancel broad", f"change broad where {listed('price', range(5 * SIZE, 6 * SIZE))}"]:
     check(
         f"overlapping alternatives that go in one {ending.split()[0]}",
         [
-            f"subscribe apart at b where {listed(range(-SIZE, 0))}",
+            f"subscribe apart at b where {listed('price', range(-SIZE, 0))}",
             f"subscribe broad at b where {windows}",
-            f"subscribe narrow at b where {listed(range(SIZE, 2 * SIZE))}",
+            f"subscribe narrow at b where {listed('price', range(SIZE, 2 * SIZE))}",
             "settle",
             ending,
         ],

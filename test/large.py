@@ -2,10 +2,10 @@
 """Plays a large script through the built program, with faults, crashes, moves and changes, and
 compares its deliveries and tables with ones that are worked out here without any routing."""
 import itertools
-import os
 import random
-import subprocess
 from collections import namedtuple
+
+from program import run
 
 BROKERS, CONSUMERS, MOVERS, EDITORS, EVENTS = 60, 2000, 200, 200, 3000
 REGIONS = ["", "eu", "eu-west", "eu-east", "us", "us-east"]
@@ -111,13 +111,8 @@ for child, above in parent.items():
         entries = [written(wish) for wish in broadest(beyond)] or ["nothing"]
         expected_rows += [(f"b{here}", f"to b{there}: {entry}") for entry in entries]
 
-command = [os.environ["PROGRAM"], "--loss", "25", "--repeat", "25", "--delay", "6"]
-output = subprocess.run(
-    command, input="\n".join(script), stdout=subprocess.PIPE, text=True, check=True, timeout=300
-)
-
 deliveries, rows = [], []
-for line in output.stdout.splitlines():
+for line in run(script, ["--loss", "25", "--repeat", "25", "--delay", "6"]).lines:
     words = line.split()
     if line.startswith("    "):
         rows.append((broker, line.strip()))

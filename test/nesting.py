@@ -3,7 +3,8 @@
 import itertools
 import random
 
-from timing import check_growth, compare, star
+from program import star
+from timing import check_growth, compare
 
 alerts = star(30) + [f"subscribe c{n} at hub where price < {n}" for n in range(10_000)] + ["settle"]
 cancels = [f"cancel c{n}" for n in range(10_000)]

@@ -3,7 +3,8 @@
 entries can't be withdrawn."""
 import itertools
 
-from timing import check_growth, compare, star
+from program import star
+from timing import check_growth, compare
 
 EDGE = ["broker edge under hub", "broker dead under edge", "subscribe ann at edge where id = 0", "crash dead"]
 changes = [f"change ann where id = {n}\nsettle" for n in range(10_000)]

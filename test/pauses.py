@@ -1,16 +1,8 @@
 #!/usr/bin/env python3
 """Runs the built program with a very long backlog, and with very many paused consumers."""
-import os
-import subprocess
+from program import run
 
 EVENTS, CONSUMERS = 300_000, 50_000
-
-
-def run(script):
-    return subprocess.run(
-        [os.environ["PROGRAM"]], input="\n".join(script), stdout=subprocess.PIPE, text=True, check=True, timeout=120
-    ).stdout.splitlines()
-
 
 # This would run out of time if each crash or change had to go through the backlog.
 script = ["broker a", "subscribe ann at a", "pause ann"]
@@ -18,7 +10,7 @@ for n in range(EVENTS):
     script.append(f"publish e at a with n = {n}")
     if n % 3 == 0:
         script += ["crash a", "change ann where n >= 0", "restart a"]
-lines = run(script + ["tables", "wait 5", "resume ann"])
+lines = run(script + ["tables", "wait 5", "resume ann"]).lines
 assert lines[:4] == ["[0] tables", "  a", "    for ann: n >= 0", f"    for ann: (paused, {EVENTS:,} events waiting)"]
 assert lines[4:-3] == [f"[5] ann receives e with n = {n}" for n in range(EVENTS)]
 assert lines[-3:] == ["[5] tables", "  a", "    for ann: n >= 0"]
@@ -31,7 +23,7 @@ lines = run(
     + ["crash a"]
     + [f"resume {name}" for name in reversed(names[::2])]
     + ["restart a"]
-)
+).lines
 assert [line for line in lines if " receives " in line] == [
     f"[0] {name} receives e{n}" for name in names[::2] for n in range(5)
 ]

@@ -2,7 +2,8 @@
 """Checks that subscribing takes about as long while a restarted broker waits for a neighbor."""
 import itertools
 
-from timing import compare, star
+from program import star
+from timing import compare
 
 subscriptions = [f"subscribe c{n} at b{1 + n % 49} where id = {n}\nsettle" for n in range(3000)]
 lines = compare(

@@ -1,0 +1,29 @@
+"""Runs the built program. A script is given as a list of its lines."""
+import os
+import resource
+import subprocess
+from collections import namedtuple
+
+# `seconds` is processor time, and `lines` has what was printed.
+Run = namedtuple("Run", "seconds lines stderr")
+
+CHAIN = ["broker a", "broker b under a", "broker c under b"]
+
+
+def star(neighbors):
+    return ["broker hub"] + [f"broker b{n} under hub" for n in range(neighbors)]
+
+
+def listed(field, values):
+    return f"{field} in ({', '.join(map(str, values))})"
+
+
+def run(script, options=(), exit_code=0):
+    before = resource.getrusage(resource.RUSAGE_CHILDREN)
+    result = subprocess.run(
+        [os.environ["PROGRAM"], *options], input="\n".join(script), capture_output=True, text=True, timeout=120
+    )
+    after = resource.getrusage(resource.RUSAGE_CHILDREN)
+    assert result.returncode == exit_code, f"it exited with {result.returncode}: {result.stderr}"
+    seconds = after.ru_utime + after.ru_stime - before.ru_utime - before.ru_stime
+    return Run(seconds, result.stdout.splitlines(), result.stderr)
