@@ -181,10 +181,9 @@ update is acknowledged. The `settle` command doesn't get it there while a broker
   drawing faults, and printing the log and the tables, which add up a down broker's waiting events.
   `src/playback.tests` compares the whole trace of random scripts, where consumers move and events
   look alike, with a model's.
-- Time and memory. `test/growth.py` limits how much outages, nested subscriptions and overlapping
-  alternatives slow a run, and `src/rules.tests` checks that the log only has to hold one event's
-  deliveries at a time. `test/nesting.py`, `test/backlogs.py` and `test/outages.py` check that the work
+- Time and memory. `test/outage_held_events.py` limits how much outages slow a run, and `src/rules.tests` checks that the log only has to hold one event's
+  deliveries at a time. `test/nesting.py`, `test/backlogs.py` and `test/outage_old_entries.py` check that the work
   stays in step with the script's length while nested subscriptions are given up, a backlog is watched
-  or old entries pile up. `test/restarts.py` checks that no outage makes the same steps much slower.
+  or old entries pile up. `test/outage_subscriptions.py` checks that no outage makes the same steps much slower.
 
 Positions in lists, counters and `require` lines that the compiler can't prove are checked at run time.

@@ -1,4 +1,5 @@
-"""Runs the built program. A script is given as a list of its lines."""
+"""Runs the built program, and has pieces of scripts for it. A script is a list of lines."""
+import itertools
 import os
 import resource
 import subprocess
@@ -16,6 +17,12 @@ def star(neighbors):
 
 def listed(field, values):
     return f"{field} in ({', '.join(map(str, values))})"
+
+
+def outages(brokers):
+    """Yields the commands for each way in which the brokers can be up, down or restarted."""
+    for fates in itertools.product([[], ["crash"], ["crash", "restart"]], repeat=len(brokers)):
+        yield [f"{command} {broker}" for broker, fate in zip(brokers, fates) for command in fate]
 
 
 def run(script, options=(), exit_code=0):

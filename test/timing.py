@@ -1,6 +1,8 @@
 """Times the built program. Runs are compared with each other, by processor time, so a slow machine
 fails none."""
-from program import run
+from program import CHAIN, run
+
+PLAIN_SIZE = 1000
 
 
 def compare(what, script, plain_script, max_slowdown):
@@ -14,3 +16,14 @@ def compare(what, script, plain_script, max_slowdown):
 def check_growth(what, script_of_size, size):
     """Work that's in step with the size is 16 to 30 times as much, and with its square 256 times."""
     compare(f"{what}, at 16 times the size", script_of_size(size), script_of_size(size // 16), max_slowdown=75)
+
+
+def events_then_subscriptions(publisher, home):
+    events = [f"publish e{n} at {publisher} with price = -1" for n in range(PLAIN_SIZE)]
+    return events + [f"subscribe c{n} at {home} where price = {n}\nsettle" for n in range(PLAIN_SIZE)]
+
+
+def check_not_cubic(what, script):
+    """For a script of about PLAIN_SIZE steps of each kind. Work that grows with the square is up to 25
+    times that of a plain run, and with the cube over 130 times."""
+    compare(what, script, CHAIN + events_then_subscriptions("a", "c"), max_slowdown=75)

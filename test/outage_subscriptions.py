@@ -1,8 +1,6 @@
 #!/usr/bin/env python3
 """Checks that subscribing takes about as long while a restarted broker waits for a neighbor."""
-import itertools
-
-from program import star
+from program import outages, star
 from timing import compare
 
 subscriptions = [f"subscribe c{n} at b{1 + n % 49} where id = {n}\nsettle" for n in range(3000)]
@@ -20,6 +18,5 @@ HOMES = ["hub", "edge", "b1", "b2"]
 traffic = [f"subscribe c{n} at {HOMES[n % 4]} where id = {n}\nsettle" for n in range(6000)]
 traffic += [f"change c{n} where id = {-n}\nsettle" for n in range(0, 6000, 3)]
 traffic += [f"cancel c{n}\nsettle" for n in range(0, 6000, 2)]
-for fates in itertools.product([[], ["crash"], ["crash", "restart"]], repeat=3):
-    crashes = [f"{command} {broker}" for broker, fate in zip(["hub", "edge", "dead"], fates) for command in fate]
+for crashes in outages(["hub", "edge", "dead"]):
     compare(f"steps after {crashes}", TREE + crashes + traffic, TREE + traffic, max_slowdown=3)
