@@ -32,13 +32,14 @@ These are the ones that neither SPEC.md nor README.md gives.
 ### Tables and updates
 - Only a single alternative covers another, whoever they belong to, so part of a subscription may be
   withheld. Alternatives are never merged: prices 0 to 10 and 10 to 20 don't hide prices 5 to 15.
-- A link has one update on its way at a time. Whatever changes before that's acknowledged goes
-  together in the next. No event is routed between an update's installs and its withdrawals.
+- Each end of a link has one update on its way at a time. Whatever changes before that's acknowledged
+  goes together in the next. No event is routed between an update's installs and its withdrawals.
 - A count of waiting events has commas, as in `1,200 events`.
 
 ### Deliveries
 - A consumer is known by its name. It has one subscription at a time, and may subscribe again,
-  anywhere, after it cancels. A `change` keeps its broker, and its place in the order of deliveries.
+  anywhere, after it cancels. After a `change`, it keeps its broker and its place in the order of
+  deliveries.
 - Each `publish` is an event of its own, even if another has the same name, fields and broker.
 - A consumer ignores an event that it has already received, and not even `--trace` shows that.
 - Events may arrive out of order: a later one may overtake an earlier one.
@@ -58,8 +59,6 @@ These are the ones that neither SPEC.md nor README.md gives.
   first takes its consumers' subscriptions and pauses as they are by then. Next it delivers what's
   waiting for those who have resumed, one consumer at a time in its order of deliveries, and then it
   takes the events that were published to it meanwhile.
-- A broker that's down has no `for` lines, so its own count of waiting events includes its consumers',
-  once for each consumer.
 - A cancellation may wait for a broker that's down, and so may what a change gives up. They can't get
   past it, and a neighbor that restarts meanwhile can't tell which entries were for it, so withdraws
   none. An unwanted event may then cross a link, since the only other choice is to lose a wanted one.

@@ -6,6 +6,7 @@ with scenarios
 
 const example: [u8] = embed "../examples/prices.txt"
 const example_output: [u8] = embed "../examples/prices.out"
+const readme: [u8] = embed "../README.md"
 
 fn with_tool(scene: fn()) {
   scenarios.run(main, autostart: false, files: [("prices.txt", example.utf8_lossy())], scene)
@@ -33,6 +34,17 @@ test "plays the example, from a file or standard input" {
     expect run_command("prices.txt") == expected
     expect run_command("", input: example.utf8_lossy()) == expected
   })
+}
+
+fn between(text: Str, start: Str, end: Str) -> Text {
+  rest = text.cut_text(start).1 else panic("the start is there")
+  rest.cut_text(end).0
+}
+
+test "README.md's first run prints what it shows" {
+  page = readme.utf8_lossy()
+  expect run_script(between(page, "<<'END'\n", "END\n"))
+    == CommandResult { stdout: between(page, "```text\n", "```") }
 }
 
 test "faults change when things happen, but not what, and a seed repeats a run" (seed: u8) {
