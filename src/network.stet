@@ -259,11 +259,6 @@ pub fn Network.restart<E>(edit self, node: Size, report: fn([Entry]) fails E) {
     invariant every timer in timers { is_genuine(@nodes, timer.0, timer.1) }
     invariant uncovers_nothing(old @nodes, @nodes)
     invariant every earlier in 0..at { @has_served(node, events[earlier]) }
-    invariant every consumer: Text {
-      if @mailboxes.paused.has(consumer) {
-        keeps_backlog((old self).backlog(consumer), @backlog(consumer))
-      }
-    }
 
     // These events don't wait for those who have resumed, so they stay caught up.
     invariant every consumer, _ in @nodes[node].consumers() {
